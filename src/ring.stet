@@ -1,6 +1,7 @@
 // The layout of a controller's file, or ring: a header, and then slots that are overwritten in a
 // circle. README.md has the same layout as a table.
 import crc
+import json { Json }
 
 pub const header_size = 24
 const magic = "TIDELOG1"
@@ -24,7 +25,7 @@ pub data Header { id: FileId, slot_size: SlotSize, slot_count: SlotCount }
 
 // What identifies a record. `run` rises at each restart of the controller, when `sequence` goes
 // back to 0. `position` carries on through restarts and doesn't wrap.
-pub data Stamp { run: u32, sequence: u16, position: Position }
+pub data Stamp is Json { run: u32, sequence: u16, position: Position }
 
 pub data Record { stamp: Stamp, payload: List<u8> }
 

@@ -1,0 +1,150 @@
+// Decides which records are new, and what was missed between one record and the next.
+import json { Json }
+import ./ring { FileId, Stamp }
+
+// How many sequence numbers there are before the counter wraps.
+const counter_span = 65_536
+
+// How a person names a record.
+pub data Label is Json { run: u32, sequence: u16 }
+
+// Everything strictly between two records is missing. With no `after`, that's everything from the
+// start of the file. If the count isn't exact, it's a lower bound.
+pub data Gap is Json { after: Label?, before: Label, count: Int, is_exact: Bool }
+
+pub data Restart is Json { from_run: u32, to_run: u32 }
+
+// Another file has taken the name, or the file was formatted again. Nothing is left to say how many
+// more records the old one had.
+pub data Replacement is Json { after: Label, old_file: FileId, new_file: FileId }
+
+// What happened between a record and the one that was copied before it.
+pub data Events { replacement: Replacement?, gap: Gap?, restart: Restart? }
+
+// The run comes first because a controller that loses power may lose its last writes, after we've
+// seen them. Its next run then uses their positions again.
+pub fn is_after(next: Stamp, last: Stamp?) -> Bool {
+  previous = last else return true
+  next.run > previous.run or (next.run == previous.run and next.position > previous.position)
+}
+
+// So a record that comes after the last one copied is different from all that were ever copied.
+pub proof fn order_never_loops(first: Stamp, second: Stamp, third: Stamp) {
+  claim not is_after(first, first)
+  claim if is_after(second, first) and is_after(third, second) { is_after(third, first) }
+}
+
+fn label(stamp: Stamp) -> Label { Label { run: stamp.run, sequence: stamp.sequence } }
+
+fn gap_between(last: Stamp?, next: Stamp) -> Gap? {
+  require is_after(next, last)
+
+  // If no gap is reported, no sequence number and no slot was skipped.
+  claim if result is none {
+    next.position == (last?.position else 0) + 1
+      and if last is some(previous) and previous.run == next.run {
+        next.sequence == (Int(previous.sequence) + 1) % 65_536
+      } else {
+        next.sequence == 0
+      }
+  }
+
+  // A gap reaches all the way from one record to the other.
+  claim if result is some(gap) {
+    gap.before == Label { run: next.run, sequence: next.sequence } and match last {
+      some(previous) => gap.after == Label { run: previous.run, sequence: previous.sequence }
+      none => gap.after is none
+    }
+  }
+
+  slots_skipped = next.position - (last?.position else 0) - 1
+  var count = slots_skipped, is_exact = true
+  if last is some(previous) and previous.run == next.run {
+    // The positions say how often the counter wrapped. The counter adds any numbers that the
+    // controller used up without writing a record.
+    numbers_skipped = Int(next.sequence) - previous.sequence - 1
+    count += (numbers_skipped - slots_skipped).floor_mod(counter_span)
+  } else if next.sequence > slots_skipped {
+    // The new run has used more numbers than the positions have room for, so it has skipped some or
+    // the file has lost writes. Either way, the old run's end can't be worked out.
+    (count, is_exact) = (Int(next.sequence), false)
+  }
+
+  if count == 0 and is_exact { return none }
+  Gap { after: last.map(stamp => label(stamp)), before: label(next), count, is_exact }
+}
+
+// Take two records of a run, whose numbers would be `from` and `to` if the counter never wrapped.
+// The gap has exactly the numbers between them, however many times it did. The controller may even
+// have skipped numbers itself, if that was less than a whole turn of the counter.
+pub proof fn a_gap_in_a_run_is_exact(last: Stamp, next: Stamp, from: Size, to: Size) {
+  require last.run == next.run and last.position < next.position
+  require last.sequence == from % 65_536 and next.sequence == to % 65_536
+  require 0 <= (to - from) - (next.position - last.position) < 65_536
+
+  claim match gap_between(last, next) {
+    some(gap) => gap.is_exact and gap.count == to - from - 1 and gap.count > 0
+    none => to == from + 1
+  }
+}
+
+// Say that `earlier` records of older runs were missed, and then the new run's first `number`.
+pub proof fn a_gap_across_restarts_is_exact(
+  last: Stamp?,
+  next: Stamp,
+  earlier: Size,
+  number: Size,
+) {
+  require if last is some(previous) { previous.run < next.run }
+  require next.sequence == number % 65_536
+  require next.position == (last?.position else 0) + earlier + number + 1
+
+  claim match gap_between(last, next) {
+    some(gap) => gap.is_exact and gap.count == earlier + number and gap.count > 0
+    none => earlier + number == 0
+  }
+}
+
+// How far a history has got. It remembers every file that has had the ring's name, so that nothing
+// is copied twice if an old one is put back.
+pub type Progress { pub readonly latest: Map<FileId, Stamp> = Map(), current: FileId? = none }
+
+pub Progress is Json
+
+pub fn Progress.new() -> Progress { Progress {} }
+
+pub fn Progress.last_in(self, file: FileId) -> Stamp? { @latest.get(file) }
+
+// Moves on to this record, and returns what has to be reported before it. Returns none if the
+// record isn't new, and so mustn't be copied.
+pub fn Progress.admit(edit self, file: FileId, stamp: Stamp) -> Events? {
+  claim (result is not none) == is_after(stamp, old @last_in(file))
+  claim if result is none { identical(self, old self) } else { @last_in(file) == stamp }
+  claim every other: FileId {
+    if other != file { @last_in(other) == (old self).last_in(other) }
+  }
+
+  claim if result is some(events) { events.gap == gap_between(old @last_in(file), stamp) }
+
+  // A restart is reported when the run changes, and never because of what the counter did.
+  claim if result is some(events) {
+    (events.restart is not none) == (old @last_in(file) is some(last) and last.run != stamp.run)
+  }
+
+  last = @last_in(file)
+  if not is_after(stamp, last) { return none }
+
+  var events = Events { replacement: none, gap: gap_between(last, stamp), restart: none }
+  if last is some(previous) and previous.run != stamp.run {
+    events.restart = Restart { from_run: previous.run, to_run: stamp.run }
+  }
+
+  if @current is some(old_file) and old_file != file {
+    after = label(@last_in(old_file) else panic("the current file has a last record"))
+    events.replacement = Replacement { after, old_file, new_file: file }
+  }
+
+  @latest[file] = stamp
+  @current = file
+  events
+}

@@ -1,0 +1,58 @@
+import ./ring { Position }
+
+const nothing = Events { replacement: none, gap: none, restart: none }
+
+fn at(position: Position, run: u32, sequence: u16) -> Stamp { Stamp { run, sequence, position } }
+
+fn events_between(last: Stamp, next: Stamp) -> Events? {
+  var progress = Progress.new()
+  _ = progress.admit(7, last)
+  progress.admit(7, next)
+}
+
+fn missed(last: Stamp, next: Stamp) -> (Int, Bool)? {
+  gap = try events_between(last, next)?.gap
+  (gap.count, gap.is_exact)
+}
+
+test "a counter that wraps is neither a restart nor a gap" {
+  expect events_between(at(65_536, 1, 65_535), at(65_537, 1, 0)) == nothing
+}
+
+test "a restart just as the counter would wrap is still a restart" {
+  expect events_between(at(65_536, 1, 65_535), at(65_537, 2, 0))
+    == Events { ..nothing, restart: Restart { from_run: 1, to_run: 2 } }
+}
+
+test "a record that isn't newer is refused" {
+  expect events_between(at(9, 2, 3), each(at(9, 2, 3), at(8, 2, 2), at(10, 1, 9))) is none
+}
+
+test "a loss of whole turns of the counter is counted" {
+  expect missed(at(1, 1, 0), at(2 + 3 * 65_536, 1, 1)) == (3 * 65_536, true)
+}
+
+test "numbers that the controller skipped are a gap too" {
+  expect missed(at(1, 1, 65_534), at(2, 1, 3)) == (4, true)
+}
+
+test "a loss across restarts is counted" { expect missed(at(10, 1, 9), at(31, 4, 5)) == (20, true) }
+
+test "if the file lost writes, the count is only a lower bound" {
+  expect missed(at(10, 1, 9), at(8, 2, 0)) == (0, false)
+  expect missed(at(10, 1, 9), at(12, 2, 4)) == (4, false)
+}
+
+test "what came before the first record is a gap" {
+  var progress = Progress.new()
+  expect progress.admit(7, at(41, 1, 40))?.gap
+    == Gap { after: none, before: Label { run: 1, sequence: 40 }, count: 40, is_exact: true }
+}
+
+test "a new file starts afresh, and an old one that comes back isn't copied again" {
+  var progress = Progress.new()
+  expect progress.admit(7, at(1, 1, 0)) == nothing
+  replacement = Replacement { after: Label { run: 1, sequence: 0 }, old_file: 7, new_file: 8 }
+  expect progress.admit(8, at(1, 1, 0)) == Events { ..nothing, replacement }
+  expect progress.admit(7, at(1, 1, 0)) is none
+}
