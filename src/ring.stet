@@ -34,6 +34,9 @@ pub type Slot =
   | blank   // It has never been written.
   | broken  // It's half written or damaged.
 
+// Slots that are side by side in the file.
+pub data Span { first_slot: Int, count: Int }
+
 pub table BadRing | message: Str {
   not_a_file      | "it isn't a regular file"
   not_a_ring      | "it isn't a circular log"
@@ -57,6 +60,13 @@ pub fn Header.slot_of(self, position: Position) -> Int { (position - 1) % @slot_
 pub fn Header.offset_of(self, slot: Int) -> Int { header_size + slot * @slot_size }
 
 pub fn Header.file_size(self) -> Int { @offset_of(@slot_count) }
+
+pub fn Header.decode_span(self, span: Span, bytes: [u8], reread: [u8]) -> List<Slot> {
+  List.filled_by(span.count, i => {
+    (start, end) = (i * @slot_size, (i + 1) * @slot_size)
+    @decode_slot(span.first_slot + i, bytes[start..end], reread[start..end])
+  })
+}
 
 // Decodes a slot from two reads of it, where the second began after the first had ended. A write
 // that's under way makes the reads differ, and one that has stalled makes the slot's ends differ.

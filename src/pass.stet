@@ -1,0 +1,126 @@
+// One pass over a ring: a Search for the newest record, and then a Collection of the records up to
+// it. Both go a span at a time, so that a more urgent ring can be read in between.
+//
+// The search has to end before the collection begins. Every record up to the newest had been
+// written by then, so one that the collection can't read is lost for good. Reading just once, we
+// could see a slot before the controller got to it and the next slot after, and report a gap that
+// isn't there.
+import ./ring { Header, Record, Slot, Span, Stamp }
+import ./sequence { is_after }
+
+// Spans start small, since most passes find only a few new records, and grow to this many bytes.
+const first_span_slots = 8
+const max_span_bytes = 65_536
+
+// A trip round the ring, or part of the way.
+type Walk { header: Header, next_slot: Int, slots_left: Int, span_slots: Int = first_span_slots }
+
+fn Walk.next_span(self) -> Span? {
+  if @slots_left == 0 { return none }
+  wanted = min(@span_slots, max_span_bytes / @header.slot_size)
+  count = min(wanted, min(@slots_left, @header.slot_count - @next_slot))
+  Span { first_slot: @next_slot, count }
+}
+
+fn Walk.advance(edit self, count: Int) {
+  @next_slot = (@next_slot + count) % @header.slot_count
+  @slots_left -= count
+  if count == @span_slots { @span_slots *= 2 }
+}
+
+// A quick search stops where the records stop getting newer. A stale or wiped slot can look just
+// like that place, so a full one reads every slot.
+pub type Depth = quick | full
+
+pub type Search {
+  walk: Walk,
+  pub readonly depth: Depth,
+  // The last record that was copied, where the search starts.
+  last: Stamp?,
+  is_last_in_place: Bool = false,
+  pub readonly newest: Record? = none,
+}
+
+pub fn Search.new(header: Header, last: Stamp?, depth: Depth) -> Search {
+  next_slot = if last is some(stamp) { header.slot_of(stamp.position) } else { 0 }
+  Search { walk: Walk { header, next_slot, slots_left: header.slot_count }, depth, last }
+}
+
+// Returns none once the search has ended.
+pub fn Search.next_span(self) -> Span? { @walk.next_span() }
+
+// Takes the slots that `next_span` asked for.
+pub fn Search.accept(edit self, take slots: List<Slot>) {
+  @walk.advance(slots.size)
+  for slot in take slots {
+    match take slot {
+      // This may be the record that's being written, or damage with newer records beyond it.
+      :broken => {}
+      :whole(record) if is_after(record.stamp, @newest?.stamp) => {
+        if record.stamp == @last { @is_last_in_place = true }
+        @newest = record
+      }
+      :whole(_) | :blank => if @depth is :quick and not @is_behind() {
+        @walk.slots_left = 0
+        return
+      }
+    }
+  }
+}
+
+// Whether everything found so far is older than the last record that was copied. If that's still so
+// at the end, the file has gone backward.
+pub fn Search.is_behind(self) -> Bool { @last is some(last) and is_after(last, @newest?.stamp) }
+
+// How many records have been written since the last one that was copied, including any that have
+// been overwritten already.
+pub fn Search.backlog(self) -> Int {
+  newest = @newest?.stamp else return 0
+  if not is_after(newest, @last) { return 0 }
+
+  // If the file lost writes, the new run's own count is the better one.
+  distance = newest.position - (@last?.position else 0)
+  is_same_run = @last?.run == newest.run
+  if is_same_run or distance > 0 { distance } else { Int(newest.sequence) + 1 }
+}
+
+pub type Collection { walk: Walk, newest: Record }
+
+// Returns none if the search found nothing new.
+pub fn Search.collection(self) -> Collection? {
+  newest = try @newest
+  if not is_after(newest.stamp, @last) { return none }
+
+  // Unless the last record is still there, the new ones could begin anywhere.
+  header = @walk.header
+  distance = newest.stamp.position - (@last?.position else 0)
+  wanted = if @is_last_in_place and distance > 0 { distance } else { newest.stamp.position }
+  slots_left = min(wanted, header.slot_count)
+  next_slot = (newest.stamp.position - slots_left) % header.slot_count
+  Collection { walk: Walk { header, next_slot, slots_left }, newest }
+}
+
+// Returns none once the collection has ended.
+pub fn Collection.next_span(self) -> Span? { @walk.next_span() }
+
+pub fn Collection.slots_left(self) -> Int { @walk.slots_left }
+
+// Takes the slots that `next_span` asked for, and returns their records, oldest first. Some may
+// have been copied before, which is for `Progress.admit` to say.
+pub fn Collection.accept(edit self, take slots: List<Slot>) -> List<Record> {
+  @walk.advance(slots.size)
+
+  // A record that's newer than the search found has to wait for the next pass. Copying it now would
+  // skip all those in between.
+  var records = List<Record>()
+  for slot in take slots {
+    if take slot is :whole(record) and is_after(@newest.stamp, record.stamp) {
+      records.push(record)
+    }
+  }
+
+  // The search read this one whole. Using that copy means that even a controller that outruns us
+  // can't stop a pass from ending in a record, and so from reporting what was lost before it.
+  if @walk.slots_left == 0 { records.push(@newest) }
+  records
+}

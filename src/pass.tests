@@ -1,0 +1,184 @@
+import ./controller { Controller }
+import ./sequence { Events, Progress }
+
+// A controller, and a reader that follows it one span at a time.
+type Bench {
+  writer: Controller,
+  progress: Progress = Progress.new(),
+  copied: List<(Record, Events)> = [],
+  // Where the controller had got to when each record was given up as lost.
+  lost_at: Map<Int, Int> = Map(),
+  // How many bytes the controller writes before each slot that's read. It's used in rotation.
+  interruptions: List<Int> = [0],
+  slots_read: Int = 0,
+}
+
+fn Bench.header(self) -> Header { Header.decode(@writer.file[..24]) }
+
+fn Bench.read_once(edit self, span: Span) -> List<u8> {
+  var bytes = List<u8>()
+  for slot in span.first_slot..span.first_slot + span.count {
+    var left = @interruptions[@slots_read % @interruptions.size]
+    while left > 0 {
+      @writer.write_part(min(left, @writer.slot_size))
+      left -= @writer.slot_size
+    }
+
+    @slots_read += 1
+    bytes.extend(@writer.slot(slot))
+  }
+
+  bytes
+}
+
+fn Bench.read(edit self, span: Span) -> List<Slot> {
+  bytes = @read_once(span)
+  reread = @read_once(span)
+  @header().decode_span(span, bytes, reread)
+}
+
+fn Bench.search(edit self, depth: Depth) -> Search {
+  var search = Search.new(@header(), @progress.last_in(7), depth)
+  while search.next_span() is some(span) { search.accept(@read(span)) }
+  search
+}
+
+fn Bench.collect(edit self, search: Search) {
+  var collection = search.collection() else return
+  while collection.next_span() is some(span) {
+    for record in collection.accept(@read(span)) {
+      first_unread = (@progress.last_in(7)?.position else 0) + 1
+      events = @progress.admit(7, record.stamp) else continue
+      for position in first_unread..record.stamp.position { @lost_at[position] = @writer.position }
+      @copied.push((record, events))
+    }
+  }
+}
+
+// Runs a pass, and returns the payloads that it copied.
+fn Bench.pass(edit self, depth: Depth = :quick) -> Text {
+  before = @copied.size
+  search = @search(depth)
+  @collect(search)
+  @copied[before..].map(((record, _)) => record.payload.utf8_lossy()).join(" ")
+}
+
+fn bench_after(records: Int, slot_count: Int) -> Bench {
+  var bench = Bench { writer: Controller.new(slot_count) }
+  bench.writer.write(records)
+  _ = bench.pass()
+  bench
+}
+
+test "new records are copied across the end of the file, and only once" {
+  var bench = bench_after(3, 4)
+  bench.writer.write(4)
+  expect bench.pass() == "1/3 1/4 1/5 1/6"
+  expect bench.pass() == ""
+}
+
+test "after being lapped, the reader starts at the oldest record" {
+  var bench = bench_after(1, 4)
+  bench.writer.write(10)
+  expect bench.search(:quick).backlog() == 10
+  expect bench.pass() == "1/7 1/8 1/9 1/10"
+}
+
+test "a half-written record waits, and a damaged one is passed over" {
+  var bench = bench_after(1, 8)
+  bench.writer.write(3)
+  bench.writer.damage(2)
+  bench.writer.write_part(20)
+  expect bench.pass() == "1/1 1/3"
+  bench.writer.write(1)
+  expect bench.pass() == "1/4"
+}
+
+test "a quick search of a large ring reads little of it" {
+  var bench = bench_after(each(10, 5000), 3000)
+  bench.writer.write(2)
+  bench.slots_read = 0
+  _ = bench.pass()
+  expect bench.slots_read == 2 * (8 + 2)
+}
+
+test "only a full search sees past a wiped slot" {
+  var bench = bench_after(1, 8)
+  bench.writer.write(3)
+  for at in 24 + 48..24 + 2 * 48 { bench.writer.file[at] = 0 }
+  expect bench.pass(:quick) == ""
+  expect bench.pass(:full) == "1/2 1/3"
+}
+
+test "a run that starts behind the reader, because writes were lost, is found" {
+  var bench = bench_after(each(2, 10), 8)
+  on_disk = bench.writer
+  bench.writer.write(4)
+  _ = bench.pass()
+  bench.writer = on_disk
+  expect bench.search(:quick).is_behind()
+
+  bench.writer.restart()
+  bench.writer.write(2)
+  expect bench.search(:quick).backlog() == 2
+  expect bench.pass() == "2/0 2/1"
+}
+
+test "a pass ends in a record even if the whole ring is overwritten meanwhile" {
+  var bench = bench_after(1, 4)
+  bench.writer.write(2)
+  search = bench.search(:quick)
+  bench.writer.write(9)
+  bench.collect(search)
+  expect bench.copied.map(((record, _)) => record.stamp.sequence) == [0, 2]
+}
+
+type Few = Int where 0 <= it <= 30
+type Interruption = Int where 0 <= it <= 100
+type Slots = Int where 2 <= it <= 20
+type Step = write(Few) | stall(Few) | restart | skip_numbers(Few) | pass(Depth)
+
+test "whenever the controller writes, every record is either copied or rightly reported lost" (
+  slot_count: Slots,
+  starts_near_wrap: Bool,
+  interruptions: List<Interruption>,
+  steps: List<Step>,
+) {
+  var bench = Bench { writer: Controller.new(slot_count), interruptions: interruptions + [0] }
+  if starts_near_wrap { bench.writer.fast_forward(65_520 / slot_count * slot_count) }
+  bench.writer.write(1)
+  for step in steps {
+    match step {
+      :write(records) => bench.writer.write(records)
+      :stall(bytes) => bench.writer.write_part(bytes)
+      :restart => bench.writer.restart()
+      :skip_numbers(count) => if bench.writer.bytes_done == 0 { bench.writer.number += count }
+      :pass(depth) => _ = bench.pass(depth)
+    }
+  }
+
+  bench.interruptions = [0]
+  _ = bench.pass()
+
+  written = Map.of(bench.writer.written, each => (each.position, each))
+  var previous = controller.Written { run: 0, number: -1, position: 0, payload: [] }
+  for (record, events) in bench.copied {
+    truth = written[record.stamp.position]
+    expect record.payload == truth.payload and truth.position > previous.position
+    expect (events.restart is not none) == (previous.run != 0 and previous.run != truth.run)
+
+    missed = events.gap?.count else 0
+    if truth.run == previous.run {
+      expect missed == truth.number - previous.number - 1
+    } else {
+      expect missed == max(truth.position - previous.position - 1, truth.number % 65_536)
+    }
+
+    previous = truth
+  }
+
+  expect previous.position == bench.writer.position - 1
+  for position, writer_position in bench.lost_at {
+    expect writer_position >= position + slot_count or not written.has(position)
+  }
+}
