@@ -1,0 +1,71 @@
+// The lines of a history. Each is a JSON object that ends with a checksum, since a power cut can
+// leave anything at all in the part of a file that wasn't synced.
+import codec
+import crc
+import format
+import json { Json }
+import ./ring { FileId, Position, Record, Stamp }
+import ./sequence { Events, Gap, Replacement, Restart }
+
+// The payload is in `text` if it's UTF-8, and otherwise in `hex`.
+pub data Copied {
+  file: FileId,
+  run: u32,
+  sequence: u16,
+  position: Position,
+  text: Text? = none,
+  hex: Text? = none,
+}
+
+// `noticed` is the watcher's time, and not the controller's.
+pub data Noticed<T> { noticed: Moment, event: format.Flat<T> }
+
+pub type Entry =
+  | record(Copied)
+  | gap(Noticed<Gap>)
+  | restart(Noticed<Restart>)
+  | replacement(Noticed<Replacement>)
+
+Entry is Json { tag = :member("type") }
+
+pub fn Copied.stamp(self) -> Stamp {
+  Stamp { run: @run, sequence: @sequence, position: @position }
+}
+
+// Adds the lines for a record. The record's own line comes last, so its events only count once that
+// line is whole.
+pub fn add_record(edit lines: Text, file: FileId, record: Record, events: Events, now: Moment) {
+  if events.replacement is some(event) { add(edit lines, :replacement(noticed(event, now))) }
+  if events.gap is some(event) { add(edit lines, :gap(noticed(event, now))) }
+  if events.restart is some(event) { add(edit lines, :restart(noticed(event, now))) }
+
+  Stamp { run, sequence, position } = record.stamp
+  var copied = Copied { file, run, sequence, position, text: record.payload.utf8() }
+  if copied.text is none { copied.hex = codec.hex(record.payload) }
+  add(edit lines, :record(copied))
+}
+
+fn noticed<T>(take event: T, now: Moment) -> Noticed<T> {
+  Noticed { noticed: now, event: format.Flat(event) }
+}
+
+fn add(edit lines: Text, entry: Entry) {
+  start = lines.size
+  json.encode_to(entry, edit lines)
+  _ = lines.pop()  // The ending closes the object instead.
+  lines.add(ending_for(lines.bytes[start..]))
+}
+
+const ending_size = ending_for([]).size
+
+fn ending_for(body: [u8]) -> Text { ",\"check\":\"{crc.crc32(0, body).hex(8)}\"}\n" }
+
+// Whether a line, with its newline, is as it was written.
+pub fn is_intact(line: [u8]) -> Bool {
+  line.size >= ending_size and line.ends_with(ending_for(line[..line.size - ending_size]))
+}
+
+// Returns none if the line, with its newline, is cut short or damaged.
+pub fn decode(line: [u8]) -> Entry? {
+  if is_intact(line) { json.try_decode<Entry>(try line.utf8()) } else { none }
+}
