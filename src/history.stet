@@ -1,0 +1,118 @@
+// A ring's history, NAME.jsonl, and its checkpoint, NAME.checkpoint.
+//
+// The history is the only authority on what has been copied, so a crash can't make two files
+// disagree. The checkpoint says how much of it is known to be on the disk. A watcher that starts
+// reads only what comes after that, and never cuts anything before it.
+import crc
+import io
+import json { Json }
+import system
+import ./entries
+import ./sequence { Progress }
+
+pub data Place { folder: Path, name: Text }
+
+fn Place.lines(self) -> Path { "{@folder}/{@name}.jsonl" }
+
+fn Place.checkpoint(self) -> Path { "{@folder}/{@name}.checkpoint" }
+
+pub table Problem | message: Str {
+  in_use          | "is in use by another watcher"
+  bad_checkpoint  | "has a damaged checkpoint; remove that to have it rebuilt"
+  changed         | "has been cut or replaced; remove its checkpoint to carry on from what's there"
+  damaged         | "has no checkpoint, and is damaged or isn't a history"
+}
+
+pub data Unusable { path: Text, problem: Problem }
+
+Unusable is Shown {
+  fn text(self) -> LogLine { "{@path} {system.unquoted_line(@problem.message)}" }
+}
+
+fn Place.unusable(self, problem: Problem) -> Unusable {
+  Unusable { path: @lines().display(), problem }
+}
+
+// What a history's first `size` bytes come to.
+pub data State is Json { size: Size, progress: Progress }
+
+data Checkpoint { state: State, fingerprint: u32? }
+
+Checkpoint is Json { is_saved = true }
+
+// A checksum of the bytes just before `size`, or none if the file is shorter than that. They end in
+// a line's own checksum, so a few are enough to tell one history from another.
+fn fingerprint_at(file: io.File, size: Size) -> u32? {
+  start = max(size - 64, 0)
+  crc.crc32(0, try file.read_exact(start, size - start))
+}
+
+fn Place.read_checkpoint(self) -> Checkpoint? {
+  saved = io.read(@checkpoint()) catch io.Error { reason: :missing, .. } { return none }
+  json.decode_saved<Checkpoint>(saved) catch _ { fail @unusable(:bad_checkpoint) }
+}
+
+// Calls `visit` with each line from `start` on, newline included, until it returns false.
+fn each_line<E>(file: io.File, start: Size, visit: fn([u8]) -> Bool fails E) {
+  var reader = file.reader(start), at = start
+  while reader.read_until('\n') is some(found) {
+    var line = found
+    if reader.position() > at + line.size { line.push('\n') }
+    at += line.size
+    if not visit(line) { return }
+  }
+}
+
+// Returns the state after the last record that has only whole lines before it.
+fn Place.recover(self, file: io.File, checkpoint: Checkpoint?) -> State {
+  var state = State { size: 0, progress: Progress.new() }
+  if checkpoint is some(saved) {
+    if fingerprint_at(file, saved.state.size) != saved.fingerprint { fail @unusable(:changed) }
+    state = saved.state
+  }
+
+  var end = state.size
+  each_line(file, state.size, line => {
+    entry = entries.decode(line) else return false
+    end += line.size
+    :record(copied) = entry else return true
+    if state.progress.admit(copied.file, copied.stamp()) is none { return false }
+    state.size = end
+    true
+  })
+
+  // A checkpoint is saved before the first line is added, so this isn't the work of a crash.
+  if checkpoint is none and state.size != file.size() { fail @unusable(:damaged) }
+  state
+}
+
+// A history that's open for adding to. No other watcher can open it until this is dropped.
+pub type History { place: Place, log: io.Appender, pub readonly state: State }
+
+pub fn History.open(take place: Place) -> History {
+  var log = io.open_appender(place.lines(), wait: 0s) catch io.Error { reason: :busy, .. } {
+    fail place.unusable(:in_use)
+  }
+
+  state = place.recover(log.file, place.read_checkpoint())
+  log.cut_to(state.size)
+  var history = History { place, log, state }
+  history.sync()
+  history
+}
+
+// Adds lines, which bring the history up to `progress`. They survive a kill at once, and a power
+// cut after `sync`.
+pub fn History.add(edit self, lines: Str, take progress: Progress) {
+  @log.add(lines)
+  @state = State { size: @log.size, progress }
+}
+
+pub fn History.sync(edit self) {
+  // A checkpoint never vouches for lines before they're on the disk.
+  claim before io.save(_, _, _) { io.Appender.sync returned _ }
+
+  @log.sync()
+  checkpoint = Checkpoint { state: @state, fingerprint: fingerprint_at(@log.file, @state.size) }
+  io.save(@place.checkpoint(), json.encode(checkpoint) + "\n")
+}

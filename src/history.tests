@@ -1,0 +1,76 @@
+import system { FakeDisk }
+import ./ring { Position, Record, Stamp }
+
+with Fs, Disk, FileInfo, FileControl = FakeDisk.new()
+
+fn open() -> History { History.open(Place { folder: ".", name: "t1" }) }
+
+fn History.add_record(edit self, position: Position) {
+  var progress = @state.progress, lines = ""
+  stamp = Stamp { run: 1, sequence: u16(position - 1), position }
+  events = progress.admit(7, stamp) else panic("the record isn't new")
+  entries.add_record(edit lines, 7, Record { stamp, payload: [] }, events, Moment.epoch())
+  @add(lines, progress)
+}
+
+// Leaves records 1 and 2 before the checkpoint, and after it record 3, a gap and record 9.
+fn crash_after_writing() {
+  var history = open()
+  for position in [1, 2] { history.add_record(position) }
+  history.sync()
+  for position in [3, 9] { history.add_record(position) }
+}
+
+fn last_position() -> Int? { open().state.progress.last_in(7)?.position }
+
+fn line_count() -> Int { Fs.files["t1.jsonl"].count(byte => byte == '\n') }
+
+test "lines that were added after the checkpoint are kept" {
+  crash_after_writing()
+  expect last_position() == 9 and line_count() == 5
+}
+
+test "a gap whose record was cut short goes with it, so that it isn't reported twice" {
+  crash_after_writing()
+  bytes_lost = each(1, 2, 50, 120)
+  size = Fs.files["t1.jsonl"].size
+  Fs.files["t1.jsonl"].truncate(size - bytes_lost)
+  expect last_position() == 3 and line_count() == 3
+}
+
+test "nothing after a hole is kept, or the hole's records would be missing with no gap" {
+  crash_after_writing()
+  third = Fs.files["t1.jsonl"].find_bytes(`"position":3`) else panic("it was written")
+  Fs.files["t1.jsonl"][third] = 0
+  expect last_position() == 2 and line_count() == 2
+}
+
+test "a missing checkpoint is rebuilt" {
+  crash_after_writing()
+  io.remove("t1.checkpoint")
+  expect last_position() == 9 and line_count() == 5
+}
+
+test "a file that isn't a history is left alone" {
+  contents = each("notes\n", "notes")
+  io.save("t1.jsonl", contents)
+  expect open() fails Unusable { problem: :damaged, .. }
+  expect io.read_text("t1.jsonl") == contents
+}
+
+test "a history that doesn't match its checkpoint is refused" {
+  crash_after_writing()
+  io.save("t1.jsonl", each("", "x".repeat(1000)))
+  expect open() fails Unusable { problem: :changed, .. }
+}
+
+test "a damaged checkpoint is refused" {
+  crash_after_writing()
+  io.save("t1.checkpoint", "[")
+  expect open() fails Unusable { problem: :bad_checkpoint, .. }
+}
+
+test "only one watcher can have a history open" {
+  _first = open()
+  expect open() fails Unusable { problem: :in_use, .. }
+}
