@@ -68,6 +68,8 @@ pub fn Search.accept(edit self, take slots: List<Slot>) {
   }
 }
 
+pub const behind_message = "it has gone backward: its records are older than the last one copied"
+
 // Whether everything found so far is older than the last record that was copied. If that's still so
 // at the end, the file has gone backward.
 pub fn Search.is_behind(self) -> Bool { @last is some(last) and is_after(last, @newest?.stamp) }

@@ -1,0 +1,40 @@
+// Reads a ring while its controller writes it. It takes no lock, since a controller can't wait.
+import io
+import ./ring { BadRing, Header, Slot, Span }
+
+// Why a ring can't be read just now.
+pub data Unreadable { reason: Text }
+
+pub type RingFile { file: io.File, stat: io.Stat, pub readonly header: Header }
+
+fn or_unreadable<T>(work: fn() -> T fails io.Error | BadRing) -> T {
+  work() catch e {
+    fail Unreadable {
+      reason: match e {
+        io.Error(error) => "{error.reason}"
+        BadRing(problem) => problem.message
+      },
+    }
+  }
+}
+
+pub fn RingFile.open(path: Path) -> RingFile {
+  or_unreadable(() => {
+    file = io.open(path)
+    stat = file.stat()
+    if stat.kind is not :file { fail BadRing.not_a_file }
+
+    header = Header.decode(file.read_exact(0, ring.header_size) else fail BadRing.not_a_ring)
+    if stat.size < header.file_size() { fail BadRing.too_short }
+    RingFile { file, stat, header }
+  })
+}
+
+pub fn RingFile.read(self, span: Span) -> List<Slot> {
+  (start, size) = (@header.offset_of(span.first_slot), span.count * @header.slot_size)
+  or_unreadable(() => {
+    bytes = @file.read_exact(start, size) else fail BadRing.too_short
+    reread = @file.read_exact(start, size) else fail BadRing.too_short
+    @header.decode_span(span, bytes, reread)
+  })
+}

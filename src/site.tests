@@ -1,0 +1,24 @@
+// Helpers for the tests that run the real main on a simulated machine.
+import json
+import server/scenarios { main_host, read_file }
+import ./controller { Controller }
+
+// Puts what the controller has written on the machine's disk, in place.
+pub fn publish(name: Str, writer: Controller) {
+  main_host().edit_disk(disk => disk.files[name] = writer.file)
+}
+
+// Returns a ring's history in brief, as in "1/0 gap:3 restart 2/1".
+pub fn history_of(name: Str) -> Text {
+  lines = read_file("h/{name}.jsonl") else ""
+  lines.lines().map(line => in_brief(line) catch e { panic("{line}: {e}") }).join(" ")
+}
+
+fn in_brief(line: Str) -> Text {
+  entry = json.parse(line)
+  match entry.at("type").text() {
+    "record" => entry.at("text").text()
+    "gap" => "gap:{entry.at("count").int()}"
+    else => entry.at("type").text()
+  }
+}
