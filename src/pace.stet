@@ -1,0 +1,113 @@
+// Estimates how fast a controller writes, and from that when to look at its ring and which ring to
+// read first.
+
+// Records a second. It's 0 until it has been measured.
+pub type Rate = F64 where 0.0 <= it <= 1e30
+
+// Roughly how long the estimate takes to follow a controller that slows down.
+const memory_seconds = 2.0
+
+// We plan for a controller to be this much faster than it was, since the tide may be rising. One
+// that's idle may begin at any moment, so it counts as writing slowly.
+const headroom = 2.0
+const least_planned_rate = 1.0
+
+pub const min_wait = 1ms
+
+// What's known of one ring's write position over time.
+pub type Pace {
+  slot_count: Int,
+  pub readonly rate: Rate,
+  position: Int? = none,
+  began_at: MonotonicTime,
+  looked_at: MonotonicTime,
+  moved_at: MonotonicTime,
+}
+
+pub fn Pace.new(slot_count: Int, rate: Rate, now: MonotonicTime) -> Pace {
+  Pace { slot_count, rate, began_at: now, looked_at: now, moved_at: now }
+}
+
+// Notes the position of the ring's newest record, which is 0 if it has none.
+pub fn Pace.observe(edit self, position: Int, now: MonotonicTime) {
+  // With no earlier position, or after the file has lost writes, there's nothing to measure.
+  if @position is some(previous) and position >= previous {
+    if position > previous { @measure(position - previous, now) }
+  } else {
+    @moved_at = now
+  }
+
+  (@position, @looked_at) = (position, now)
+}
+
+// The estimate falls gradually, but rises at once. One record is left out of a rise, since even the
+// slowest controller sometimes writes one between two looks that are close together.
+fn Pace.measure(edit self, written: Int, now: MonotonicTime) {
+  surge = F64(written - 1) / max(now - @looked_at, min_wait).float_seconds()
+  @rate = max(@smoothed_rate(written, now), surge)
+  @moved_at = now
+}
+
+fn Pace.smoothed_rate(self, written: Int, now: MonotonicTime) -> F64 {
+  (@rate * memory_seconds + F64(written)) / (memory_seconds + (now - @moved_at).float_seconds())
+}
+
+fn Pace.time_to_write(self, records: Int) -> Duration {
+  planned_rate = max(@smoothed_rate(0, @looked_at) * headroom, least_planned_rate)
+  Duration.from_float_seconds(F64(records) / planned_rate) else panic("a ring has under 2^32 slots")
+}
+
+// When the oldest unread record may be overwritten, if this many were unread at the last look.
+pub fn Pace.overrun_at(self, unread: Int) -> MonotonicTime {
+  @looked_at + @time_to_write(@slot_count - unread)
+}
+
+// The next look comes well before an overrun. Waits start short and double, so that a controller
+// that's already fast is measured before it can lap us.
+pub fn Pace.next_look_at(self, max_wait: Duration) -> MonotonicTime {
+  require max_wait >= min_wait
+
+  wait = min(@time_to_write(@slot_count) / 4, @looked_at - @began_at)
+  @looked_at + wait.clamp(min_wait, max_wait)
+}
+
+// When a ring next has something to do, and how urgent that is.
+pub data Need { ready_at: MonotonicTime, overrun_at: MonotonicTime }
+
+// A ring that has been ready for this long gets a step anyway. Otherwise a controller that outruns
+// us could keep us from noticing that a quiet one has sped up.
+const max_neglect = 1s
+
+// Returns the ring to read now, or none if none is ready.
+pub fn most_urgent(needs: [Need], now: MonotonicTime) -> Int? {
+  claim (result is none) == every need in needs { need.ready_at > now }
+  claim if result is some(chosen) { 0 <= chosen < needs.size and needs[chosen].ready_at <= now }
+
+  // A ring that has waited a second goes first, and otherwise the one that's overrun soonest.
+  claim if result is some(chosen) and now - needs[chosen].ready_at < 1s {
+    every need in needs {
+      need.ready_at > now
+        or (now - need.ready_at < 1s and needs[chosen].overrun_at <= need.overrun_at)
+    }
+  }
+
+  if needs.find_where(need => now - need.ready_at >= max_neglect) is some(neglected) {
+    return neglected
+  }
+
+  var best: Int? = none
+  for i, need in needs {
+    invariant match best {
+      none => every other in needs[..i] { other.ready_at > now }
+      some(b) => 0 <= b < i and needs[b].ready_at <= now and every other in needs[..i] {
+        other.ready_at > now or needs[b].overrun_at <= other.overrun_at
+      }
+    }
+
+    if need.ready_at > now { continue }
+    if best is some(b) and needs[b].overrun_at <= need.overrun_at { continue }
+    best = i
+  }
+
+  best
+}
