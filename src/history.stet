@@ -108,6 +108,8 @@ pub fn History.add(edit self, lines: Str, take progress: Progress) {
   @state = State { size: @log.size, progress }
 }
 
+pub fn History.has_unsynced_lines(self) -> Bool { @log.size > @log.synced_size }
+
 pub fn History.sync(edit self) {
   // A checkpoint never vouches for lines before they're on the disk.
   claim before io.save(_, _, _) { io.Appender.sync returned _ }

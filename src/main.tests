@@ -1,5 +1,8 @@
 // These tests run the real main on a simulated machine.
-import server/scenarios { CommandResult, read_file_bytes, run_command, write_file }
+import server/scenarios {
+  CommandResult, read_file_bytes, run_command, write_file, check_concurrent, power_loss,
+  set_disk_fault,
+}
 import ./controller { Controller }
 import ./site { history_of, publish }
 
@@ -84,5 +87,44 @@ test "a ring is never taken for a history" with scenarios {
     publish(name, writer)
     expect run_command("follow --history h t1 {name}").exit_code == 3
     expect read_file_bytes(name) == writer.file
+  })
+}
+
+test "whatever fails, the next run leaves each record in the history once" with scenarios {
+  on_site(() => {
+    var writer = Controller.new(4)
+    writer.write(2)
+    copy_from(writer)
+    writer.write(3)
+    writer.restart()
+    writer.write(3)
+    write_file("t1", writer.file)
+
+    simulate(() => { _ = run_command(copy_once) })
+    expect run_command(copy_once) == CommandResult {}
+    power_loss()
+    expect history_of("t1") == "1/0 1/1 gap:2 1/4 restart 2/0 2/1 2/2"
+  })
+}
+
+test "a full disk stops the watcher, and loses nothing that's still in the ring" with scenarios {
+  on_site(() => {
+    var writer = Controller.new(4)
+    writer.write(2)
+    publish("t1", writer)
+    set_disk_fault(:full)
+    expect run_command(copy_once).exit_code == 3
+    set_disk_fault(:ok)
+    copy_from(writer)
+    expect history_of("t1") == "1/0 1/1"
+  })
+}
+
+test "two watchers at once don't both copy a record" with scenarios {
+  on_site(() => {
+    var writer = Controller.new(4)
+    writer.write(2)
+    write_file("t1", writer.file)
+    check_concurrent(copy_once, copy_once, busy: ["is in use by another watcher"])
   })
 }

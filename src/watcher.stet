@@ -1,23 +1,36 @@
 // Copies each ring into its history.
+import tasks
 import ./follower { Follower }
 import ./history { History, Place }
+import ./recorder { Batch, Outbox, Pending }
 
 pub data Ring { path: Path, history: Place }
 
 // Returns whether every ring could be read.
 pub fn run(rings: [Ring]) -> Bool {
-  var is_all_well = true
-  for each in rings {
-    var kept = History.open(each.history)
-    var reader = Follower.new(each.path, kept.state.progress)
-    while not reader.has_ended_a_pass {
-      lines = reader.step()
-      if not lines.is_empty() { kept.add(lines, reader.progress) }
-    }
+  var histories = rings.map(each => History.open(each.history))
+  states = histories.map(each => each.state)
+  with Outbox = Pending.new() {
+    (_, is_all_well) =
+      tasks.all(() => recorder.run(edit histories), () => read_rings(rings, states))
+    is_all_well
+  }
+}
 
-    kept.sync()
-    if reader.trouble is not none { is_all_well = false }
+fn read_rings(rings: [Ring], states: [history.State]) -> Bool {
+  var followers = List.filled_by(rings.size, i => Follower.new(rings[i].path, states[i].progress))
+  for i, edit reader in followers {
+    while not reader.has_ended_a_pass and tasks.yield_now() {
+      if Outbox.is_full() {
+        _ = tasks.sleep(1ms)
+        continue
+      }
+
+      lines = reader.step()
+      if not lines.is_empty() { Outbox.put(i, Batch { lines, progress: reader.progress }) }
+    }
   }
 
-  is_all_well
+  Outbox.close()
+  followers.all(reader => reader.trouble is none)
 }

@@ -1,0 +1,65 @@
+// Writes the histories in a task of its own. A sync can take longer than a small ring takes to
+// wrap, so the reading carries on meanwhile, and leaves its lines in the Outbox.
+import tasks
+import ./history { History }
+import ./sequence { Progress }
+
+const write_interval = 50ms
+const sync_interval = 1s
+
+// If the disk falls this far behind, reading waits for it. What the rings lose meanwhile is
+// reported like any other gap.
+const max_pending_bytes = 64 << 20
+
+// Lines for one history, and the progress that they bring it to.
+pub data Batch { lines: Text, progress: Progress }
+
+pub shared port Outbox = Pending { put, is_full, close, take_all }
+
+// The batches are keyed by their ring's place on the command line.
+pub type Pending { batches: Map<Int, Batch> = Map(), size: Int = 0, is_closed: Bool = false }
+
+pub fn Pending.new() -> Pending { Pending {} }
+
+fn Pending.put(edit self, ring: Int, take batch: Batch) {
+  @size += batch.lines.size
+  edit pending = @batches.get(ring) else {
+    @batches[ring] = batch
+    return
+  }
+
+  pending.lines.add(batch.lines)
+  pending.progress = batch.progress
+}
+
+fn Pending.is_full(self) -> Bool { @size >= max_pending_bytes }
+
+fn Pending.close(edit self) { @is_closed = true }
+
+// Also returns whether these are the last.
+fn Pending.take_all(edit self) -> (Map<Int, Batch>, Bool) {
+  @size = 0
+  (replace(edit @batches, Map()), @is_closed)
+}
+
+// Returns once the Outbox is closed and all that was in it is on the disk. A cancel doesn't stop
+// it, since the rings may no longer have those records.
+pub fn run(edit histories: List<History>) {
+  tasks.uncanceled(forever, () => {
+    var synced_at = Clock.monotonic()
+    loop {
+      _ = tasks.sleep(write_interval)
+      (batches, are_last) = Outbox.take_all()
+      for ring, batch in batches { histories[ring].add(batch.lines, batch.progress) }
+
+      if are_last or Clock.monotonic() - synced_at >= sync_interval {
+        synced_at = Clock.monotonic()
+        for edit each in histories {
+          if each.has_unsynced_lines() { each.sync() }
+        }
+      }
+
+      if are_last { return }
+    }
+  })
+}
