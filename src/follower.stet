@@ -1,30 +1,57 @@
 // Follows one ring, a step at a time. No step reads more than one span.
 import system
 import ./entries
-import ./pass { Collection, Search }
+import ./pace { Need, Pace }
+import ./pass { Collection, Depth, Search }
 import ./ring_file { RingFile, Unreadable }
 import ./sequence { Progress }
+
+// A ring that seems quiet is searched in full at most this often, and for at most 1% of the time.
+const full_search_interval = 1s
+const full_search_share = 100
 
 type Phase = resting | searching(Search) | collecting(Collection)
 
 pub type Follower {
   path: Path,
+  max_wait: Duration,
   pub readonly progress: Progress,
   file: RingFile? = none,
   phase: Phase = :resting,
+  // It's none until the ring has been opened.
+  pace: Pace? = none,
+  ready_at: MonotonicTime,
+  pass_began_at: MonotonicTime,
+  full_search_at: MonotonicTime,
+  seems_quiet: Bool = true,
   pub readonly has_ended_a_pass: Bool = false,
   // What was wrong with the ring in the latest pass.
   pub readonly trouble: Text? = none,
 }
 
-pub fn Follower.new(take path: Path, take progress: Progress) -> Follower {
-  Follower { path, progress }
+pub fn Follower.new(take path: Path, take progress: Progress, max_wait: Duration) -> Follower {
+  now = Clock.monotonic()
+  Follower { path, max_wait, progress, ready_at: now, pass_began_at: now, full_search_at: now }
+}
+
+pub fn Follower.need(self) -> Need {
+  unread = match @phase {
+    :resting => 0
+    // Until the write position has been found once, any slot that we haven't seen may be unread.
+    :searching(search) => if @pace?.position is none { search.slots_left() } else { 0 }
+    :collecting(collection) => collection.slots_left()
+  }
+
+  overrun_at = @pace?.overrun_at(unread) else MonotonicTime.distant_past()
+  Need { ready_at: @ready_at, overrun_at }
 }
 
 // Returns the lines to add to the history. A ring that can't be read doesn't stop the others, so
 // that's only logged.
 pub fn Follower.step(edit self) -> Text {
+  @ready_at = Clock.monotonic()
   @advance() catch Unreadable(e) {
+    @file = none
     @end_pass(e.reason)
     ""
   }
@@ -42,8 +69,19 @@ fn Follower.advance(edit self) -> Text {
 
 fn Follower.begin_pass(edit self) {
   file = RingFile.open(@path)
-  @phase = :searching(Search.new(file.header, @progress.last_in(file.header.id), :full))
+  @pass_began_at = Clock.monotonic()
+  if @file?.header != file.header {
+    @pace = Pace.new(file.header.slot_count, @pace?.rate else 0.0, @pass_began_at)
+    (@seems_quiet, @full_search_at) = (true, @pass_began_at)
+  }
+
   @file = file
+  @begin_search(if @seems_quiet and @pass_began_at >= @full_search_at { :full } else { :quick })
+}
+
+fn Follower.begin_search(edit self, depth: Depth) {
+  header = @open_file().header
+  @phase = :searching(Search.new(header, @progress.last_in(header.id), depth))
 }
 
 fn Follower.open_file(self) -> read RingFile { @file else panic("a pass has a file") }
@@ -52,7 +90,18 @@ fn Follower.search_on(edit self, take search: Search) {
   search.accept(@open_file().read(search.next_span() else panic("the search hasn't ended")))
   if search.next_span() is not none {
     @phase = :searching(search)
-  } else if search.collection() is some(collection) {
+    return
+  }
+
+  now = Clock.monotonic()
+  edit speed = @pace else panic("a pass has a pace")
+  speed.observe(search.newest?.stamp.position else 0, now)
+  if search.depth is :full {
+    @full_search_at = now + max(full_search_interval, (now - @pass_began_at) * full_search_share)
+  }
+
+  @seems_quiet = search.backlog() == 0
+  if search.collection() is some(collection) {
     @phase = :collecting(collection)
   } else {
     @end_pass(if search.is_behind() { pass.behind_message } else { none })
@@ -72,9 +121,19 @@ fn Follower.collect_on(edit self, take collection: Collection) -> Text {
   lines
 }
 
-// Logs trouble when it begins or ends, and not at each pass.
 fn Follower.end_pass(edit self, take trouble: Text?) {
   @has_ended_a_pass = true
+  @ready_at = if @file is not none and @pace is some(speed) {
+    speed.next_look_at(@max_wait)
+  } else {
+    Clock.monotonic() + @max_wait
+  }
+
+  @note_trouble(trouble)
+}
+
+// Logs trouble when it begins or ends, and not at each pass.
+fn Follower.note_trouble(edit self, take trouble: Text?) {
   if trouble == @trouble { return }
 
   news = system.unquoted_line(trouble else "it's being followed again")

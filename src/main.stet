@@ -1,8 +1,10 @@
-// tidewatch follow --history FOLDER RING...
+// tidewatch follow --history FOLDER [--once] [--max-wait DURATION] RING...
 import cli
 import io
+import sockets
 import system
 import ./history { Place }
+import ./pace
 import ./watcher { Ring }
 
 // Follows circular logs, copies their records into histories, and counts what it missed.
@@ -10,13 +12,23 @@ type Command =
   | follow(rings: RingFiles, Follow)  // copy new records into FOLDER/RING.jsonl
 
 data Follow {
-  history: cli.File,  // where the histories are kept
+  history: cli.File,       // where the histories are kept
+  once: Bool,              // copy what's there now, and exit
+  max_wait: Wait = 250ms,  // the longest time between two looks at a ring
 }
 
 Command is cli.Cli
-Follow is cli.Cli { history as "--history FOLDER" }
+
+Follow is cli.Cli {
+  history as "--history FOLDER"
+  max_wait as "--max-wait DURATION"
+}
 
 type RingFiles = List<cli.File> where it.size > 0
+type Wait = Duration where it >= pace.min_wait, "has to be at least 1ms"
+
+// How long the histories have to reach the disk after a signal.
+const grace = 30s
 
 const exit_unreadable_ring = 1
 const exit_bad_history = 3
@@ -35,7 +47,12 @@ fn locate(files: [cli.File], folder: Path) -> List<Ring> {
 fn follow(files: [cli.File], options: Follow) -> Bool {
   rings = locate(files, options.history.path())
   io.make_folders(options.history.path())
-  watcher.run(rings)
+  (is_all_well, received) = sockets.until_signal([:int, :term, :hup], grace, () => {
+    watcher.run(rings, watcher.Options { is_once: options.once, max_wait: options.max_wait })
+  })
+
+  if received is some(signal) { Signals.exit_with_signal(signal) }
+  is_all_well
 }
 
 fn run() -> Bool {

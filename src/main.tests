@@ -1,12 +1,13 @@
 // These tests run the real main on a simulated machine.
 import server/scenarios {
   CommandResult, read_file_bytes, run_command, write_file, check_concurrent, power_loss,
-  set_disk_fault,
+  set_disk_fault, start_command, wait,
 }
 import ./controller { Controller }
-import ./site { history_of, publish }
+import ./site { history_of, publish, unbroken, write_steadily }
 
-const copy_once = "follow --history h t1"
+const copy_once = "follow --history h --once t1"
+const keep_following = "follow --history h t1"
 
 fn on_site(scene: fn()) { scenarios.run(main, autostart: false, scene) }
 
@@ -53,7 +54,7 @@ test "a ring that can't be read doesn't hold up the others" with scenarios {
       ("h", "it isn't a regular file"),
     )
 
-    expect run_command("follow --history h {name} t1")
+    expect run_command("follow --history h --once {name} t1")
       == CommandResult { exit_code: 1, stderr: "tidewatch: {name}: {reason}\n" }
     expect history_of("t1") == "1/0"
   })
@@ -85,7 +86,7 @@ test "a ring is never taken for a history" with scenarios {
     writer = Controller.new(3)
     name = each("h/t1.jsonl", "h/t1.checkpoint")
     publish(name, writer)
-    expect run_command("follow --history h t1 {name}").exit_code == 3
+    expect run_command("follow --history h --once t1 {name}").exit_code == 3
     expect read_file_bytes(name) == writer.file
   })
 }
@@ -126,5 +127,79 @@ test "two watchers at once don't both copy a record" with scenarios {
     writer.write(2)
     write_file("t1", writer.file)
     check_concurrent(copy_once, copy_once, busy: ["is in use by another watcher"])
+  })
+}
+
+test "nothing is lost as the tide rises, even while the disk is slow to sync" with scenarios {
+  on_site(() => {
+    var writer = Controller.new(40)
+    publish("t1", writer)
+    process = start_command(keep_following)
+    wait(1s)
+    set_disk_fault(:slow(500ms))
+
+    // At the end, the ring wraps in 40 ms.
+    for per_tick in 1..=10 { write_steadily("t1", edit writer, per_tick, 10ms, 30) }
+    process.signal(:term)
+    expect process.wait_for_exit(1m) == 143 and process.stderr() == ""
+    power_loss()
+    expect history_of("t1") == unbroken(writer.number)
+  })
+}
+
+test "a burst that laps the watcher is a gap of just the right size" with scenarios {
+  on_site(() => {
+    var writer = Controller.new(3)
+    publish("t1", writer)
+    _ = start_command(keep_following)
+    write_steadily("t1", edit writer, 1, 1s, 1)
+    write_steadily("t1", edit writer, 100, 1s, 1)
+    expect history_of("t1") == "1/0 gap:97 1/98 1/99 1/100"
+  })
+}
+
+test "a wiped slot doesn't stall the watcher" with scenarios {
+  on_site(() => {
+    var writer = Controller.new(8)
+    publish("t1", writer)
+    _ = start_command(keep_following)
+    write_steadily("t1", edit writer, 1, 500ms, 1)
+    writer.write(3)
+    for at in 24 + 48..24 + 2 * 48 { writer.file[at] = 0 }
+    publish("t1", writer)
+    wait(2s)
+    expect history_of("t1") == "1/0 gap:1 1/2 1/3"
+  })
+}
+
+test "a ring that appears later is followed, and its absence is logged once" with scenarios {
+  on_site(() => {
+    process = start_command(keep_following)
+    wait(5s)
+    var writer = Controller.new(8)
+    write_steadily("t1", edit writer, 2, 1s, 1)
+    expect history_of("t1") == "1/0 1/1"
+    expect process.stderr().lines()
+      == ["tidewatch: t1: no such file or folder", "tidewatch: t1: it's being followed again"]
+  })
+}
+
+test "whatever stops a running watcher, each record ends up in the history once" with scenarios {
+  on_site(() => {
+    var writer = Controller.new(8)
+    write_file("t1", writer.file)
+    simulate(() => {
+      process = start_command(keep_following)
+      for _ in 0..2 {
+        writer.write(2)
+        write_file("t1", writer.file)
+        wait(600ms)
+      }
+
+      process.signal(:kill)
+    })
+
+    expect run_command(copy_once) == CommandResult {}
+    expect history_of("t1") == unbroken(4)
   })
 }

@@ -18,7 +18,7 @@ pub const min_wait = 1ms
 pub type Pace {
   slot_count: Int,
   pub readonly rate: Rate,
-  position: Int? = none,
+  pub readonly position: Int? = none,
   began_at: MonotonicTime,
   looked_at: MonotonicTime,
   moved_at: MonotonicTime,

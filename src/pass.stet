@@ -49,6 +49,8 @@ pub fn Search.new(header: Header, last: Stamp?, depth: Depth) -> Search {
 // Returns none once the search has ended.
 pub fn Search.next_span(self) -> Span? { @walk.next_span() }
 
+pub fn Search.slots_left(self) -> Int { @walk.slots_left }
+
 // Takes the slots that `next_span` asked for.
 pub fn Search.accept(edit self, take slots: List<Slot>) {
   @walk.advance(slots.size)

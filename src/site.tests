@@ -1,6 +1,6 @@
 // Helpers for the tests that run the real main on a simulated machine.
 import json
-import server/scenarios { main_host, read_file }
+import server/scenarios { main_host, read_file, wait }
 import ./controller { Controller }
 
 // Puts what the controller has written on the machine's disk, in place.
@@ -22,3 +22,21 @@ fn in_brief(line: Str) -> Text {
     else => entry.at("type").text()
   }
 }
+
+// Has the controller write this many records at each tick.
+pub fn write_steadily(
+  name: Str,
+  edit writer: Controller,
+  records: Int,
+  tick: Duration,
+  ticks: Int,
+) {
+  for _ in 0..ticks {
+    writer.write(records)
+    publish(name, writer)
+    wait(tick)
+  }
+}
+
+// What `history_of` returns if the first run's first records were all copied.
+pub fn unbroken(count: Int) -> Text { List.filled_by(count, i => "1/{i}").join(" ") }

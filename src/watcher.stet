@@ -1,34 +1,59 @@
-// Copies each ring into its history.
+// Shares the reading time among the rings, and passes what's read to the recorder.
 import tasks
 import ./follower { Follower }
 import ./history { History, Place }
+import ./pace
 import ./recorder { Batch, Outbox, Pending }
 
 pub data Ring { path: Path, history: Place }
 
-// Returns whether every ring could be read.
-pub fn run(rings: [Ring]) -> Bool {
+pub data Options { is_once: Bool, max_wait: Duration }
+
+// Runs until the task is canceled, or with `is_once` until each ring has had a pass. Returns
+// whether every ring could be read in its latest pass.
+pub fn run(rings: [Ring], options: Options) -> Bool {
   var histories = rings.map(each => History.open(each.history))
   states = histories.map(each => each.state)
   with Outbox = Pending.new() {
-    (_, is_all_well) =
-      tasks.all(() => recorder.run(edit histories), () => read_rings(rings, states))
+    (_, is_all_well) = tasks.all(
+      () => recorder.run(edit histories),
+      () => {
+        followers = List.filled_by(rings.size, i => {
+          Follower.new(rings[i].path, states[i].progress, options.max_wait)
+        })
+
+        read_rings(followers, options.is_once)
+      },
+    )
+
     is_all_well
   }
 }
 
-fn read_rings(rings: [Ring], states: [history.State]) -> Bool {
-  var followers = List.filled_by(rings.size, i => Follower.new(rings[i].path, states[i].progress))
-  for i, edit reader in followers {
-    while not reader.has_ended_a_pass and tasks.yield_now() {
-      if Outbox.is_full() {
-        _ = tasks.sleep(1ms)
-        continue
-      }
-
-      lines = reader.step()
-      if not lines.is_empty() { Outbox.put(i, Batch { lines, progress: reader.progress }) }
+fn read_rings(take followers: List<Follower>, is_once: Bool) -> Bool {
+  // The places of the rings that are still being followed.
+  var active = List.filled_by(followers.size, i => i)
+  while not active.is_empty() and tasks.yield_now() {
+    if Outbox.is_full() {
+      _ = tasks.sleep(pace.min_wait)
+      continue
     }
+
+    needs = active.map(ring => followers[ring].need())
+    now = Clock.monotonic()
+    chosen = pace.most_urgent(needs, now) else {
+      next = needs.min_by(need => need.ready_at) else panic("a ring is active")
+      _ = tasks.sleep(next.ready_at - now)
+      continue
+    }
+
+    edit reader = followers[active[chosen]]
+    lines = reader.step()
+    if not lines.is_empty() {
+      Outbox.put(active[chosen], Batch { lines, progress: reader.progress })
+    }
+
+    if is_once and reader.has_ended_a_pass { _ = active.remove(chosen) }
   }
 
   Outbox.close()

@@ -15,6 +15,7 @@ expect_failure() {
 }
 
 mkfifo pipe
-expect_failure 1 "isn't a regular file" follow --history h pipe
-expect_failure 1 'no such file or folder' follow --history h missing
+expect_failure 1 "isn't a regular file" follow --once --history h pipe
+expect_failure 1 'no such file or folder' follow --once --history h missing
 expect_failure 2 'history' follow missing
+expect_failure 2 'at least 1ms' follow --history h --max-wait 0s missing

@@ -1,0 +1,28 @@
+import system { FakeDisk }
+import ./controller { Controller }
+import ./sequence { Progress }
+
+with Fs, Disk, FileInfo, FileControl = FakeDisk.new(), Outbox = Pending.new()
+
+fn follower_of(name: Str, slot_count: Int, records: Int) -> Follower {
+  var writer = Controller.new(slot_count)
+  writer.write(records)
+  Fs.files[name] = writer.file
+  Follower.new("./{name}", Progress.new(), 250ms)
+}
+
+test "the rings are read in the order that they'd be overrun" {
+  followers: List<Follower> = [
+    follower_of("a", 900, 30),
+    follower_of("b", 20, 5),
+    follower_of("c", 100, 50),
+  ]
+  expect read_rings(followers, is_once: true)
+  expect Outbox.take_all().0.keys() == [1, 2, 0]
+}
+
+test "a small ring that's full is read before a smaller one that has room" {
+  followers: List<Follower> = [follower_of("a", 20, 1), follower_of("b", 24, 24)]
+  expect read_rings(followers, is_once: true)
+  expect Outbox.take_all().0.keys() == [1, 0]
+}
