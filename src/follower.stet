@@ -17,6 +17,8 @@ pub type Follower {
   max_wait: Duration,
   pub readonly progress: Progress,
   file: RingFile? = none,
+  // The open file has lost its name, and this pass is its last.
+  is_draining: Bool = false,
   phase: Phase = :resting,
   // It's none until the ring has been opened.
   pace: Pace? = none,
@@ -51,7 +53,7 @@ pub fn Follower.need(self) -> Need {
 pub fn Follower.step(edit self) -> Text {
   @ready_at = Clock.monotonic()
   @advance() catch Unreadable(e) {
-    @file = none
+    (@file, @is_draining) = (none, false)
     @end_pass(e.reason)
     ""
   }
@@ -67,9 +69,16 @@ fn Follower.advance(edit self) -> Text {
   ""
 }
 
+// Each pass opens the ring by its name, to notice a new file or a new header.
 fn Follower.begin_pass(edit self) {
-  file = RingFile.open(@path)
   @pass_began_at = Clock.monotonic()
+  file = RingFile.open(@path) catch e {
+    if @file is none { fail e }
+    return @begin_draining()
+  }
+
+  if @file is some(previous) and not previous.is_same_file(file) { return @begin_draining() }
+
   if @file?.header != file.header {
     @pace = Pace.new(file.header.slot_count, @pace?.rate else 0.0, @pass_began_at)
     (@seems_quiet, @full_search_at) = (true, @pass_began_at)
@@ -77,6 +86,12 @@ fn Follower.begin_pass(edit self) {
 
   @file = file
   @begin_search(if @seems_quiet and @pass_began_at >= @full_search_at { :full } else { :quick })
+}
+
+// A file that has been removed or replaced may still have records that we haven't read.
+fn Follower.begin_draining(edit self) {
+  @is_draining = true
+  @begin_search(:full)
 }
 
 fn Follower.begin_search(edit self, depth: Depth) {
@@ -122,6 +137,11 @@ fn Follower.collect_on(edit self, take collection: Collection) -> Text {
 }
 
 fn Follower.end_pass(edit self, take trouble: Text?) {
+  if @is_draining {
+    (@file, @is_draining) = (none, false)
+    return
+  }
+
   @has_ended_a_pass = true
   @ready_at = if @file is not none and @pace is some(speed) {
     speed.next_look_at(@max_wait)

@@ -1,6 +1,7 @@
 // These tests run the real main on a simulated machine.
+import io
 import server/scenarios {
-  CommandResult, read_file_bytes, run_command, write_file, check_concurrent, power_loss,
+  CommandResult, read_file_bytes, run_command, write_file, check_concurrent, power_loss, main_host,
   set_disk_fault, start_command, wait,
 }
 import ./controller { Controller }
@@ -201,5 +202,32 @@ test "whatever stops a running watcher, each record ends up in the history once"
 
     expect run_command(copy_once) == CommandResult {}
     expect history_of("t1") == unbroken(4)
+  })
+}
+
+test "a file that's replaced is read to its end before the new one" with scenarios {
+  on_site(() => {
+    var first = Controller.new(8), second = Controller.new(4, id: 8)
+    publish("t1", first)
+    process = start_command(keep_following)
+    write_steadily("t1", edit first, 1, 1s, 1)
+
+    first.write(2)
+    second.write(1)
+    publish("t1", first)
+    publish("t1.new", second)
+    main_host().run_function(() => io.rename("t1.new", "t1", durable: false))
+    wait(1s)
+    expect history_of("t1") == "1/0 1/1 1/2 replacement 1/0" and process.stderr() == ""
+  })
+}
+
+test "a file that's formatted again in place starts afresh" with scenarios {
+  on_site(() => {
+    var first = Controller.new(8), second = Controller.new(4, 64, id: 8)
+    _ = start_command(keep_following)
+    write_steadily("t1", edit first, 2, 1s, 1)
+    write_steadily("t1", edit second, 5, 1s, 1)
+    expect history_of("t1") == "1/0 1/1 replacement gap:1 1/1 1/2 1/3 1/4"
   })
 }

@@ -30,6 +30,8 @@ pub fn RingFile.open(path: Path) -> RingFile {
   })
 }
 
+pub fn RingFile.is_same_file(self, other: RingFile) -> Bool { @stat.is_same_file(other.stat) }
+
 pub fn RingFile.read(self, span: Span) -> List<Slot> {
   (start, size) = (@header.offset_of(span.first_slot), span.count * @header.slot_size)
   or_unreadable(() => {
