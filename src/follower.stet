@@ -1,7 +1,8 @@
 // Follows one ring, a step at a time. No step reads more than one span.
 import system
 import ./entries
-import ./pace { Need, Pace }
+import ./history
+import ./pace { Need, Pace, Rate }
 import ./pass { Collection, Depth, Search }
 import ./ring_file { RingFile, Unreadable }
 import ./sequence { Progress }
@@ -15,6 +16,8 @@ type Phase = resting | searching(Search) | collecting(Collection)
 pub type Follower {
   path: Path,
   max_wait: Duration,
+  // What the last watcher measured.
+  saved_rate: Rate,
   pub readonly progress: Progress,
   file: RingFile? = none,
   // The open file has lost its name, and this pass is its last.
@@ -31,10 +34,20 @@ pub type Follower {
   pub readonly trouble: Text? = none,
 }
 
-pub fn Follower.new(take path: Path, take progress: Progress, max_wait: Duration) -> Follower {
+pub fn Follower.new(take path: Path, state: history.State, max_wait: Duration) -> Follower {
   now = Clock.monotonic()
-  Follower { path, max_wait, progress, ready_at: now, pass_began_at: now, full_search_at: now }
+  Follower {
+    path,
+    max_wait,
+    saved_rate: state.rate,
+    progress: state.progress,
+    ready_at: now,
+    pass_began_at: now,
+    full_search_at: now,
+  }
 }
+
+pub fn Follower.rate(self) -> Rate { @pace?.rate else @saved_rate }
 
 pub fn Follower.need(self) -> Need {
   unread = match @phase {
@@ -80,7 +93,7 @@ fn Follower.begin_pass(edit self) {
   if @file is some(previous) and not previous.is_same_file(file) { return @begin_draining() }
 
   if @file?.header != file.header {
-    @pace = Pace.new(file.header.slot_count, @pace?.rate else 0.0, @pass_began_at)
+    @pace = Pace.new(file.header.slot_count, @rate(), @pass_began_at)
     (@seems_quiet, @full_search_at) = (true, @pass_began_at)
   }
 

@@ -19,7 +19,7 @@ pub fn run(rings: [Ring], options: Options) -> Bool {
       () => recorder.run(edit histories),
       () => {
         followers = List.filled_by(rings.size, i => {
-          Follower.new(rings[i].path, states[i].progress, options.max_wait)
+          Follower.new(rings[i].path, states[i], options.max_wait)
         })
 
         read_rings(followers, options.is_once)
@@ -50,7 +50,7 @@ fn read_rings(take followers: List<Follower>, is_once: Bool) -> Bool {
     edit reader = followers[active[chosen]]
     lines = reader.step()
     if not lines.is_empty() {
-      Outbox.put(active[chosen], Batch { lines, progress: reader.progress })
+      Outbox.put(active[chosen], Batch { lines, progress: reader.progress, rate: reader.rate() })
     }
 
     if is_once and reader.has_ended_a_pass { _ = active.remove(chosen) }

@@ -4,11 +4,11 @@ import ./sequence { Progress }
 
 with Fs, Disk, FileInfo, FileControl = FakeDisk.new(), Outbox = Pending.new()
 
-fn follower_of(name: Str, slot_count: Int, records: Int) -> Follower {
+fn follower_of(name: Str, slot_count: Int, records: Int, rate: pace.Rate = 0.0) -> Follower {
   var writer = Controller.new(slot_count)
   writer.write(records)
   Fs.files[name] = writer.file
-  Follower.new("./{name}", Progress.new(), 250ms)
+  Follower.new("./{name}", history.State { size: 0, progress: Progress.new(), rate }, 250ms)
 }
 
 test "the rings are read in the order that they'd be overrun" {
@@ -23,6 +23,12 @@ test "the rings are read in the order that they'd be overrun" {
 
 test "a small ring that's full is read before a smaller one that has room" {
   followers: List<Follower> = [follower_of("a", 20, 1), follower_of("b", 24, 24)]
+  expect read_rings(followers, is_once: true)
+  expect Outbox.take_all().0.keys() == [1, 0]
+}
+
+test "a large ring that was filling fast is read before a small, slow one" {
+  followers: List<Follower> = [follower_of("a", 20, 5, 1.0), follower_of("b", 900, 30, 500.0)]
   expect read_rings(followers, is_once: true)
   expect Outbox.take_all().0.keys() == [1, 0]
 }
