@@ -61,8 +61,13 @@ const ending_size = ending_for([]).size
 fn ending_for(body: [u8]) -> Text { ",\"check\":\"{crc.crc32(0, body).hex(8)}\"}\n" }
 
 // Whether a line, with its newline, is as it was written.
-pub fn is_intact(line: [u8]) -> Bool {
+fn is_intact(line: [u8]) -> Bool {
   line.size >= ending_size and line.ends_with(ending_for(line[..line.size - ending_size]))
+}
+
+// This is much quicker than `decode`, for counting the records of a long history.
+pub fn is_intact_record(line: [u8]) -> Bool {
+  line.starts_with(`{"type":"record",`) and is_intact(line)
 }
 
 // Returns none if the line, with its newline, is cut short or damaged.

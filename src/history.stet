@@ -87,6 +87,25 @@ fn Place.recover(self, file: io.File, checkpoint: Checkpoint?) -> State {
   state
 }
 
+// A history as it was at one moment. A watcher may be adding to it.
+pub type Snapshot { file: io.File, pub readonly state: State }
+
+pub fn Place.snapshot(self) -> Snapshot {
+  file = io.open(@lines())
+  state = @recover(file, @read_checkpoint())
+  Snapshot { file, state }
+}
+
+pub fn Snapshot.each_line(self, visit: fn([u8])) {
+  var end = 0
+  each_line(@file, 0, line => {
+    end += line.size
+    if end > @state.size { return false }
+    visit(line)
+    true
+  })
+}
+
 // A history that's open for adding to. No other watcher can open it until this is dropped.
 pub type History { place: Place, log: io.Appender, pub readonly state: State }
 

@@ -1,15 +1,18 @@
 // tidewatch follow --history FOLDER [--once] [--max-wait DURATION] RING...
+// tidewatch report --history FOLDER RING...
 import cli
 import io
 import sockets
 import system
 import ./history { Place }
 import ./pace
+import ./report
 import ./watcher { Ring }
 
 // Follows circular logs, copies their records into histories, and counts what it missed.
 type Command =
   | follow(rings: RingFiles, Follow)  // copy new records into FOLDER/RING.jsonl
+  | report(rings: RingFiles, Report)  // list losses, restarts and the safety margin
 
 data Follow {
   history: cli.File,       // where the histories are kept
@@ -17,7 +20,12 @@ data Follow {
   max_wait: Wait = 250ms,  // the longest time between two looks at a ring
 }
 
+data Report {
+  history: cli.File,  // where the histories are kept
+}
+
 Command is cli.Cli
+Report is cli.Cli { history as "--history FOLDER" }
 
 Follow is cli.Cli {
   history as "--history FOLDER"
@@ -30,7 +38,7 @@ type Wait = Duration where it >= pace.min_wait, "has to be at least 1ms"
 // How long the histories have to reach the disk after a signal.
 const grace = 30s
 
-const exit_unreadable_ring = 1
+const exit_trouble = 1
 const exit_bad_history = 3
 
 // A history is named after its ring's file, so no two of those can have the same name.
@@ -55,9 +63,17 @@ fn follow(files: [cli.File], options: Follow) -> Bool {
   is_all_well
 }
 
+fn print_report(files: [cli.File], options: Report) -> Bool {
+  reports =
+    locate(files, options.history.path()).map(ring => report.of_ring(ring.path, ring.history))
+  io.with_stdout(print => print(reports.map(each => each.text).join("\n")))
+  reports.all(each => each.is_all_well)
+}
+
 fn run() -> Bool {
   match cli.read<Command>("tidewatch") {
     :follow(files, options) => follow(files, options)
+    :report(files, options) => print_report(files, options)
   }
 }
 
@@ -70,5 +86,5 @@ fn main() -> u8 {
     }
   }
 
-  if is_all_well { 0 } else { exit_unreadable_ring }
+  if is_all_well { 0 } else { exit_trouble }
 }

@@ -2,7 +2,7 @@
 import io
 import server/scenarios {
   CommandResult, read_file_bytes, run_command, write_file, check_concurrent, power_loss, main_host,
-  set_disk_fault, start_command, wait,
+  read_file, remove_file, set_disk_fault, start_command, wait,
 }
 import ./controller { Controller }
 import ./site { history_of, publish, unbroken, write_steadily }
@@ -229,5 +229,92 @@ test "a file that's formatted again in place starts afresh" with scenarios {
     write_steadily("t1", edit first, 2, 1s, 1)
     write_steadily("t1", edit second, 5, 1s, 1)
     expect history_of("t1") == "1/0 1/1 replacement gap:1 1/1 1/2 1/3 1/4"
+  })
+}
+
+// The report on t1, without the times at which things were noticed.
+fn report_lines(exit_code: Int = 0) -> List<Text> {
+  outcome = run_command("report --history h t1")
+  expect outcome.exit_code == exit_code and outcome.stderr == ""
+  outcome.stdout.lines().map(line => copy (line.cut_text("Z  ").1 else line.trim()))
+}
+
+test "the report lists losses, restarts and the margin" with scenarios {
+  on_site(() => {
+    var writer = Controller.new(4)
+    writer.fast_forward(65_528)
+    writer.write(4)
+    copy_from(writer)
+    writer.write(10)
+    copy_from(writer)
+    writer.write(5)
+    copy_from(writer)
+    writer.write(2)
+    writer.restart()
+    writer.write(5)
+    copy_from(writer)
+    writer.write(1)
+    publish("t1", writer)
+    expect report_lines() == [
+      "t1",
+      "copied: 16 records",
+      "lost: 65,538 records",
+      "65,528 records: before run 1 #65528",
+      "6 records: run 1 #65532 to #1",
+      "1 record: run 1 #6",
+      "3 records: between run 1 #10 and run 2 #1",
+      "restarts: 1",
+      "from run 1 to run 2",
+      "margin: 3 of 4 slots, at a rate that hasn't been measured",
+    ]
+
+    writer.write(5)
+    publish("t1", writer)
+    expect report_lines().last() == "margin: none; 2 records overwritten since the last copy"
+  })
+}
+
+test "beside a running watcher, the report gives the margin as a time" with scenarios {
+  on_site(() => {
+    var writer = Controller.new(50)
+    publish("t1", writer)
+    _ = start_command(keep_following)
+    write_steadily("t1", edit writer, 1, 500ms, 60)
+    wait(2s)
+    expect report_lines()[1..] == [
+      "copied: 60 records",
+      "lost: 0 records",
+      "restarts: 0",
+      "margin: 50 of 50 slots, or 25.00 s at 2.00 records/s",
+    ]
+  })
+}
+
+test "the report says when a loss can't be counted" with scenarios {
+  on_site(() => {
+    for id in [7, 8] {
+      var writer = Controller.new(4, id: u32(id))
+      writer.write(1)
+      copy_from(writer)
+    }
+
+    expect report_lines()[2..4]
+      == ["lost: at least 0 records", "any after run 1 #0, when the file was replaced"]
+  })
+}
+
+test "the report notices a missing ring, and damage to the history" with scenarios {
+  on_site(() => {
+    var writer = Controller.new(4)
+    writer.write(3)
+    copy_from(writer)
+    remove_file("t1")
+    expect report_lines(exit_code: 1).last() == "margin: unknown: no such file or folder"
+
+    publish("t1", writer)
+    lines = read_file("h/t1.jsonl") else panic("it was copied")
+    write_file("h/t1.jsonl", lines.replace("1/0", "1/9"))
+    expect report_lines(exit_code: 1).has("damaged lines in the history: 1")
+    expect run_command("report --history elsewhere t1").exit_code == 3
   })
 }

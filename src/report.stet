@@ -1,0 +1,125 @@
+// Reports a ring's losses and restarts from its history, and its margin from the ring as it is now.
+// It only reads, so it can run beside a watcher.
+import ./entries
+import ./history { Place }
+import ./pace { Rate }
+import ./pass { Search }
+import ./ring_file { RingFile, Unreadable }
+import ./sequence { Gap, Label }
+
+pub data Report { text: Text, is_all_well: Bool }
+
+pub fn of_ring(path: Path, place: Place) -> Report {
+  snapshot = place.snapshot()
+
+  // This comes first, since a running watcher moves on while we read the history.
+  var is_ring_well = true
+  margin = margin_of(path, snapshot.state) catch Unreadable(e) {
+    is_ring_well = false
+    "unknown: {e.reason}"
+  }
+
+  var tally = Tally {}
+  snapshot.each_line(line => tally.add(line))
+  Report {
+    text: "{place.name}\n{tally.describe()}  margin: {margin}\n",
+    is_all_well: is_ring_well and tally.damaged_lines == 0,
+  }
+}
+
+fn margin_of(path: Path, state: history.State) -> Text {
+  file = RingFile.open(path)
+  var search = Search.new(file.header, state.progress.last_in(file.header.id), :full)
+  while search.next_span() is some(span) { search.accept(file.read(span)) }
+  if search.is_behind() { fail Unreadable { reason: pass.behind_message } }
+  describe_margin(file.header.slot_count, search.backlog(), state.rate)
+}
+
+fn describe_margin(slot_count: Int, backlog: Int, rate: Rate) -> Text {
+  if backlog > slot_count {
+    return "none; {records(backlog - slot_count)} overwritten since the last copy"
+  }
+
+  free = slot_count - backlog
+  slots = "{free.with_commas()} of {slot_count.with_commas()} slots"
+  if rate == 0.0 { return "{slots}, at a rate that hasn't been measured" }
+  "{slots}, or {(F64(free) / rate).to_fixed(2)} s at {rate.to_fixed(2)} records/s"
+}
+
+type Tally {
+  copied: Int = 0,
+  lost: Int = 0,
+  is_loss_exact: Bool = true,
+  losses: List<Text> = [],
+  restarts: List<Text> = [],
+  damaged_lines: Int = 0,
+}
+
+fn Tally.add(edit self, line: [u8]) {
+  if entries.is_intact_record(line) {
+    @copied += 1
+    return
+  }
+
+  match entries.decode(line) {
+    some(:record(_)) => @copied += 1
+    some(:gap(entry)) => {
+      gap = entry.event.value
+      @add_loss(gap)
+      @losses.push("{entry.noticed}  {describe_gap(gap)}")
+    }
+    some(:replacement(entry)) => {
+      @is_loss_exact = false
+      after = name_of(entry.event.value.after)
+      @losses.push("{entry.noticed}  any after {after}, when the file was replaced")
+    }
+    some(:restart(entry)) => {
+      restart = entry.event.value
+      @restarts.push("{entry.noticed}  from run {restart.from_run} to run {restart.to_run}")
+    }
+    none => @damaged_lines += 1
+  }
+}
+
+// A ring with absurd positions can give a total that doesn't fit. What fits is still a lower bound.
+fn Tally.add_loss(edit self, gap: Gap) {
+  total = @lost.checked_add(gap.count)
+  if total is none or not gap.is_exact { @is_loss_exact = false }
+  if total is some(sum) { @lost = sum }
+}
+
+fn Tally.describe(self) -> Text {
+  var text = "  copied: {records(@copied)}\n"
+  text.add("  lost: {qualifier(@is_loss_exact)}{records(@lost)}\n")
+  for loss in @losses { text.add("    {loss}\n") }
+  text.add("  restarts: {@restarts.size.with_commas()}\n")
+  for restart in @restarts { text.add("    {restart}\n") }
+  if @damaged_lines > 0 {
+    text.add("  damaged lines in the history: {@damaged_lines}\n")
+  }
+
+  text
+}
+
+fn describe_gap(gap: Gap) -> Text {
+  range = match gap.after {
+    none => "before {name_of(gap.before)}"
+    some(after) if after.run != gap.before.run => {
+      "between {name_of(after)} and {name_of(gap.before)}"
+    }
+    some(after) if gap.count == 1 => "run {after.run} #{after.sequence +% 1}"
+    some(after) => "run {after.run} #{after.sequence +% 1} to #{gap.before.sequence -% 1}"
+  }
+
+  "{qualifier(gap.is_exact)}{records(gap.count)}: {range}"
+}
+
+fn name_of(label: Label) -> Text { "run {label.run} #{label.sequence}" }
+
+fn qualifier(is_exact: Bool) -> Str {
+  if is_exact { "" } else { "at least " }
+}
+
+fn records(count: Int) -> Text {
+  "{count.with_commas()} {if count == 1 { "record" } else { "records" }}"
+}
