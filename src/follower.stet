@@ -2,7 +2,7 @@
 import system
 import ./entries
 import ./history
-import ./pace { Need, Pace, Rate }
+import ./pace { Need, Pace, Reading }
 import ./pass { Collection, Depth, Search }
 import ./ring_file { RingFile, Unreadable }
 import ./sequence { Progress }
@@ -16,8 +16,7 @@ type Phase = resting | searching(Search) | collecting(Collection)
 pub type Follower {
   path: Path,
   max_wait: Duration,
-  // What the last watcher measured.
-  saved_rate: Rate,
+  pub readonly reading: Reading,
   pub readonly progress: Progress,
   file: RingFile? = none,
   // The open file has lost its name, and this pass is its last.
@@ -39,15 +38,13 @@ pub fn Follower.new(take path: Path, state: history.State, max_wait: Duration) -
   Follower {
     path,
     max_wait,
-    saved_rate: state.rate,
+    reading: state.reading,
     progress: state.progress,
     ready_at: now,
     pass_began_at: now,
     full_search_at: now,
   }
 }
-
-pub fn Follower.rate(self) -> Rate { @pace?.rate else @saved_rate }
 
 pub fn Follower.need(self) -> Need {
   unread = match @phase {
@@ -93,7 +90,7 @@ fn Follower.begin_pass(edit self) {
   if @file is some(previous) and not previous.is_same_file(file) { return @begin_draining() }
 
   if @file?.header != file.header {
-    @pace = Pace.new(file.header.slot_count, @rate(), @pass_began_at)
+    @pace = Pace.new(file.header.slot_count, @reading.rate, @pass_began_at)
     (@seems_quiet, @full_search_at) = (true, @pass_began_at)
   }
 
@@ -130,6 +127,7 @@ fn Follower.search_on(edit self, take search: Search) {
 
   @seems_quiet = search.backlog() == 0
   if search.collection() is some(collection) {
+    @reading = Reading { rate: speed.rate, spare_slots: search.spare_slots() }
     @phase = :collecting(collection)
   } else {
     @end_pass(if search.is_behind() { pass.behind_message } else { none })

@@ -8,7 +8,7 @@ import io
 import json { Json }
 import system
 import ./entries
-import ./pace { Rate }
+import ./pace { Reading }
 import ./sequence { Progress }
 
 pub data Place { folder: Path, name: Text }
@@ -34,8 +34,8 @@ fn Place.unusable(self, problem: Problem) -> Unusable {
   Unusable { path: @lines().display(), problem }
 }
 
-// What a history's first `size` bytes come to, and the controller's rate when they were added.
-pub data State is Json { size: Size, progress: Progress, rate: Rate }
+// What a history's first `size` bytes come to, and what was measured as they were added.
+pub data State is Json { size: Size, progress: Progress, reading: Reading }
 
 data Checkpoint { state: State, fingerprint: u32? }
 
@@ -66,7 +66,7 @@ fn each_line<E>(file: io.File, start: Size, visit: fn([u8]) -> Bool fails E) {
 
 // Returns the state after the last record that has only whole lines before it.
 fn Place.recover(self, file: io.File, checkpoint: Checkpoint?) -> State {
-  var state = State { size: 0, progress: Progress.new(), rate: 0.0 }
+  var state = State { size: 0, progress: Progress.new(), reading: Reading {} }
   if checkpoint is some(saved) {
     if fingerprint_at(file, saved.state.size) != saved.fingerprint { fail @unusable(:changed) }
     state = saved.state
@@ -123,9 +123,9 @@ pub fn History.open(take place: Place) -> History {
 
 // Adds lines, which bring the history up to `progress`. They survive a kill at once, and a power
 // cut after `sync`.
-pub fn History.add(edit self, lines: Str, take progress: Progress, rate: Rate) {
+pub fn History.add(edit self, lines: Str, take progress: Progress, reading: Reading) {
   @log.add(lines)
-  @state = State { size: @log.size, progress, rate }
+  @state = State { size: @log.size, progress, reading }
 }
 
 pub fn History.has_unsynced_lines(self) -> Bool { @log.size > @log.synced_size }

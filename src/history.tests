@@ -10,7 +10,7 @@ fn History.add_record(edit self, position: Position) {
   stamp = Stamp { run: 1, sequence: u16(position - 1), position }
   events = progress.admit(7, stamp) else panic("the record isn't new")
   entries.add_record(edit lines, 7, Record { stamp, payload: [] }, events, Moment.epoch())
-  @add(lines, progress, 0.0)
+  @add(lines, progress, Reading {})
 }
 
 // Leaves records 1 and 2 before the checkpoint, and after it record 3, a gap and record 9.

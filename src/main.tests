@@ -265,12 +265,13 @@ test "the report lists losses, restarts and the margin" with scenarios {
       "3 records: between run 1 #10 and run 2 #1",
       "restarts: 1",
       "from run 1 to run 2",
-      "margin: 3 of 4 slots, at a rate that hasn't been measured",
+      "margin when last read: none",
+      "margin now: 3 slots; the history is 1 record behind",
     ]
 
     writer.write(5)
     publish("t1", writer)
-    expect report_lines().last() == "margin: none; 2 records overwritten since the last copy"
+    expect report_lines().last() == "margin now: none; the history is 6 records behind"
   })
 }
 
@@ -285,7 +286,8 @@ test "beside a running watcher, the report gives the margin as a time" with scen
       "copied: 60 records",
       "lost: 0 records",
       "restarts: 0",
-      "margin: 50 of 50 slots, or 25.00 s at 2.00 records/s",
+      "margin when last read: 49 slots, or 24.50 s at 2.00 records/s",
+      "margin now: 50 slots, or 25.00 s at 2.00 records/s; the history is 0 records behind",
     ]
   })
 }
@@ -309,7 +311,7 @@ test "the report notices a missing ring, and damage to the history" with scenari
     writer.write(3)
     copy_from(writer)
     remove_file("t1")
-    expect report_lines(exit_code: 1).last() == "margin: unknown: no such file or folder"
+    expect report_lines(exit_code: 1).last() == "margin now: unknown: no such file or folder"
 
     publish("t1", writer)
     lines = read_file("h/t1.jsonl") else panic("it was copied")

@@ -1,8 +1,13 @@
 // Estimates how fast a controller writes, and from that when to look at its ring and which ring to
 // read first.
+import json { Json }
 
 // Records a second. It's 0 until it has been measured.
 pub type Rate = F64 where 0.0 <= it <= 1e30
+
+// What the watcher measured in its latest pass that found records. `spare_slots` is how many more
+// the controller could have written before that pass without one being lost.
+pub data Reading is Json { rate: Rate = 0.0, spare_slots: Size? = none }
 
 // Roughly how long the estimate takes to follow a controller that slows down.
 const memory_seconds = 2.0

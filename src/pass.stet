@@ -88,6 +88,9 @@ pub fn Search.backlog(self) -> Int {
   if is_same_run or distance > 0 { distance } else { Int(newest.sequence) + 1 }
 }
 
+// How many more records fit before one that hasn't been copied is overwritten.
+pub fn Search.spare_slots(self) -> Size { max(@walk.header.slot_count - @backlog(), 0) }
+
 pub type Collection { walk: Walk, newest: Record }
 
 // Returns none if the search found nothing new.

@@ -2,7 +2,7 @@
 // wrap, so the reading carries on meanwhile, and leaves its lines in the Outbox.
 import tasks
 import ./history { History }
-import ./pace { Rate }
+import ./pace { Reading }
 import ./sequence { Progress }
 
 const write_interval = 50ms
@@ -13,7 +13,7 @@ const sync_interval = 1s
 const max_pending_bytes = 64 << 20
 
 // Lines for one history, and the progress that they bring it to.
-pub data Batch { lines: Text, progress: Progress, rate: Rate }
+pub data Batch { lines: Text, progress: Progress, reading: Reading }
 
 pub shared port Outbox = Pending { put, is_full, close, take_all }
 
@@ -30,7 +30,7 @@ fn Pending.put(edit self, ring: Int, take batch: Batch) {
   }
 
   pending.lines.add(batch.lines)
-  (pending.progress, pending.rate) = (batch.progress, batch.rate)
+  (pending.progress, pending.reading) = (batch.progress, batch.reading)
 }
 
 fn Pending.is_full(self) -> Bool { @size >= max_pending_bytes }
@@ -51,7 +51,9 @@ pub fn run(edit histories: List<History>) {
     loop {
       _ = tasks.sleep(write_interval)
       (batches, are_last) = Outbox.take_all()
-      for ring, batch in batches { histories[ring].add(batch.lines, batch.progress, batch.rate) }
+      for ring, batch in batches {
+        histories[ring].add(batch.lines, batch.progress, batch.reading)
+      }
 
       if are_last or Clock.monotonic() - synced_at >= sync_interval {
         synced_at = Clock.monotonic()

@@ -14,36 +14,42 @@ pub fn of_ring(path: Path, place: Place) -> Report {
 
   // This comes first, since a running watcher moves on while we read the history.
   var is_ring_well = true
-  margin = margin_of(path, snapshot.state) catch Unreadable(e) {
+  margin = margin_now(path, snapshot.state) catch Unreadable(e) {
     is_ring_well = false
     "unknown: {e.reason}"
   }
 
   var tally = Tally {}
   snapshot.each_line(line => tally.add(line))
-  Report {
-    text: "{place.name}\n{tally.describe()}  margin: {margin}\n",
-    is_all_well: is_ring_well and tally.damaged_lines == 0,
+  var text = "{place.name}\n{tally.describe()}"
+  reading = snapshot.state.reading
+  if reading.spare_slots is some(slots) {
+    text.add("  margin when last read: {describe_margin(slots, reading.rate)}\n")
   }
+
+  text.add("  margin now: {margin}\n")
+  Report { text, is_all_well: is_ring_well and tally.damaged_lines == 0 }
 }
 
-fn margin_of(path: Path, state: history.State) -> Text {
+// This is what would be left if the watcher were killed. A running one may have read a little
+// further than its history shows, so we can't say that the rest is lost.
+fn margin_now(path: Path, state: history.State) -> Text {
   file = RingFile.open(path)
   var search = Search.new(file.header, state.progress.last_in(file.header.id), :full)
   while search.next_span() is some(span) { search.accept(file.read(span)) }
   if search.is_behind() { fail Unreadable { reason: pass.behind_message } }
-  describe_margin(file.header.slot_count, search.backlog(), state.rate)
+
+  margin = describe_margin(search.spare_slots(), state.reading.rate)
+  "{margin}; the history is {records(search.backlog())} behind"
 }
 
-fn describe_margin(slot_count: Int, backlog: Int, rate: Rate) -> Text {
-  if backlog > slot_count {
-    return "none; {records(backlog - slot_count)} overwritten since the last copy"
-  }
+fn describe_margin(spare_slots: Int, rate: Rate) -> Text {
+  if spare_slots == 0 { return "none" }
+  slots = counted(spare_slots, "slot")
+  if rate == 0.0 { return slots }
 
-  free = slot_count - backlog
-  slots = "{free.with_commas()} of {slot_count.with_commas()} slots"
-  if rate == 0.0 { return "{slots}, at a rate that hasn't been measured" }
-  "{slots}, or {(F64(free) / rate).to_fixed(2)} s at {rate.to_fixed(2)} records/s"
+  seconds = F64(spare_slots) / rate
+  "{slots}, or {seconds.to_fixed(2)} s at {rate.to_fixed(if rate < 10.0 { 2 } else { 0 })} records/s"
 }
 
 type Tally {
@@ -120,6 +126,8 @@ fn qualifier(is_exact: Bool) -> Str {
   if is_exact { "" } else { "at least " }
 }
 
-fn records(count: Int) -> Text {
-  "{count.with_commas()} {if count == 1 { "record" } else { "records" }}"
+fn records(count: Int) -> Text { counted(count, "record") }
+
+fn counted(count: Int, noun: Str) -> Text {
+  "{count.with_commas()} {noun}{if count == 1 { "" } else { "s" }}"
 }

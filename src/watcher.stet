@@ -50,7 +50,11 @@ fn read_rings(take followers: List<Follower>, is_once: Bool) -> Bool {
     edit reader = followers[active[chosen]]
     lines = reader.step()
     if not lines.is_empty() {
-      Outbox.put(active[chosen], Batch { lines, progress: reader.progress, rate: reader.rate() })
+      Outbox.put(active[chosen], Batch {
+        lines,
+        progress: reader.progress,
+        reading: reader.reading,
+      })
     }
 
     if is_once and reader.has_ended_a_pass { _ = active.remove(chosen) }

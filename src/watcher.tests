@@ -8,7 +8,8 @@ fn follower_of(name: Str, slot_count: Int, records: Int, rate: pace.Rate = 0.0) 
   var writer = Controller.new(slot_count)
   writer.write(records)
   Fs.files[name] = writer.file
-  Follower.new("./{name}", history.State { size: 0, progress: Progress.new(), rate }, 250ms)
+  reading = pace.Reading { rate }
+  Follower.new("./{name}", history.State { size: 0, progress: Progress.new(), reading }, 250ms)
 }
 
 test "the rings are read in the order that they'd be overrun" {
