@@ -1,0 +1,28 @@
+#!/usr/bin/env python3
+"""Copies a ring of a million slots, and one of the largest slots, and reports on them."""
+import json
+import os
+import subprocess
+import sys
+
+sys.dont_write_bytecode = True
+sys.path.insert(0, os.path.join(os.path.dirname(os.path.realpath(__file__)), "..", "demo"))
+from controller import Controller, format_ring
+
+
+def check(name, slot_count, slot_size, lost, payload):
+    format_ring(name, slot_count, slot_size)
+    controller = Controller(name)
+    for _ in range(slot_count + lost):
+        controller.write(payload)
+
+    subprocess.run([os.environ["PROGRAM"], "follow", "--once", "--history", "h", name], check=True)
+    report = subprocess.check_output([os.environ["PROGRAM"], "report", "--history", "h", name], text=True)
+    assert f"copied: {slot_count:,} records\n  lost: {lost:,} records\n" in report, report
+    with open(f"h/{name}.jsonl") as lines:
+        assert json.loads(next(lines))["count"] == lost
+        assert json.loads(next(lines))["hex"] == payload.hex()
+
+
+check("many", 1_000_000, 32, 1234, b"\xff" * 4)
+check("wide", 600, 65_536, 7, b"\xff" * (65_536 - 28))
