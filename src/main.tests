@@ -1,5 +1,6 @@
 // These tests run the real main on a simulated machine.
 import io
+import sim
 import server/scenarios {
   CommandResult, read_file_bytes, run_command, write_file, check_concurrent, power_loss, main_host,
   read_file, remove_file, set_disk_fault, start_command, wait,
@@ -318,5 +319,28 @@ test "the report notices a missing ring, and damage to the history" with scenari
     write_file("h/t1.jsonl", lines.replace("1/0", "1/9"))
     expect report_lines(exit_code: 1).has("damaged lines in the history: 1")
     expect run_command("report --history elsewhere t1").exit_code == 3
+  })
+}
+
+test "the controller may write between any two of the watcher's file operations" with scenarios {
+  on_site(() => {
+    var writer = Controller.new(4)
+    writer.write(4)
+    publish("t1", writer)
+    writer.write(1)
+    writer.write_part(20)
+
+    operation = each(1..=80)
+    (outcome, overwrite) = sim.pause_at_file_operation(
+      operation,
+      1m,
+      () => run_command(copy_once),
+      _ => publish("t1", writer),
+    )
+
+    if operation == 80 { expect overwrite is none }  // So no operation was left out.
+    expect outcome == CommandResult {}
+    copy_from(writer)
+    expect history_of("t1") is "gap:2 1/2 1/3 1/4" | "1/0 1/1 1/2 1/3 1/4"
   })
 }

@@ -33,3 +33,17 @@ test "a large ring that was filling fast is read before a small, slow one" {
   expect read_rings(followers, is_once: true)
   expect Outbox.take_all().0.keys() == [1, 0]
 }
+
+test "reading waits while the outbox is full, and then carries on" {
+  backlog = "x".repeat(64 << 20)
+  Outbox.put(9, Batch { lines: backlog, progress: Progress.new(), reading: pace.Reading {} })
+  (_, waiting) = tasks.all(
+    () => read_rings([follower_of("a", 20, 5)], is_once: true),
+    () => {
+      _ = tasks.sleep(1s)
+      Outbox.take_all().0.keys()
+    },
+  )
+
+  expect waiting == [9] and Outbox.take_all().0.keys() == [0]
+}
