@@ -24,6 +24,12 @@ pub data Events { replacement: Replacement?, gap: Gap?, restart: Restart? }
 // The run comes first because a controller that loses power may lose its last writes, after we've
 // seen them. Its next run then uses their positions again.
 pub fn is_after(next: Stamp, last: Stamp?) -> Bool {
+  claim match last {
+    some(earlier) if earlier.run == next.run => result == (earlier.position < next.position)
+    some(earlier) => result == (earlier.run < next.run)
+    none => result
+  }
+
   previous = last else return true
   next.run > previous.run or (next.run == previous.run and next.position > previous.position)
 }
