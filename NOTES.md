@@ -14,6 +14,31 @@
 3. A record that was half written, or overwritten while it was being read, never reaches the history.
 4. A counter that wraps is never called a restart, and a restart is never missed.
 5. A record that's still whole in its file when its turn comes is copied, and not called lost.
-6. Of the files that are waiting to be read, the one that will be overrun soonest goes first.
+6. Of the files that are waiting to be read, the one that will be overrun soonest goes first, but
+   none is passed over for more than about a second.
 7. Killing the watcher, or cutting its power, breaks none of these, and it never changes a
    controller's file.
+
+## Other rules
+- A history is named after its ring's file, without the folder. Two rings of one name are refused, and
+  so is a second watcher on a history.
+- Rings are polled, since inotify doesn't report writes through mmap or from another machine. The wait
+  is an eighth of a lap at the estimated rate, and at least 1 ms.
+- Overruns are estimated at twice the measured rate, and at no less than one record a second.
+- A half-written newest record isn't a loss. It's copied once it's whole, or the next run overwrites it.
+- A damaged record is a loss, and is reported when the next whole record is copied.
+- A wiped or stale slot can hide newer records until the next full search of a quiet ring. That comes
+  after a second, or after 100 times as long as the last one took if that's longer.
+- A sequence number that a controller repeats reads as a skip of 65,535 numbers.
+- A ring that's missing, malformed or older than its history is logged once and tried again, while
+  the others carry on. One whose run number went down isn't copied until that passes the last run
+  copied, or the ring is formatted again.
+- A ring that's replaced or removed is read to its end first.
+- Records reach the history in about 50 ms, and the disk in about a second. After a crash, those that
+  didn't are read again, or are a gap if the ring no longer has them. Reading stops while 64 MB wait
+  to be written.
+- SIGINT, SIGTERM and SIGHUP save what has been read, and then end the watcher by that signal.
+- If any history can't be written, or is moved or changed while it's open, the watcher stops.
+- A history is never trimmed. To start a new one, stop the watcher and move both of its files away.
+  The new one begins with whatever the ring still holds.
+- The report's rate is from the last time that records were copied. `--once` doesn't measure one.
