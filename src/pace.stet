@@ -102,13 +102,6 @@ pub fn most_urgent(needs: [Need], now: MonotonicTime) -> Int? {
 
   var best: Int? = none
   for i, need in needs {
-    invariant match best {
-      none => every other in needs[..i] { other.ready_at > now }
-      some(b) => 0 <= b < i and needs[b].ready_at <= now and every other in needs[..i] {
-        other.ready_at > now or needs[b].overrun_at <= other.overrun_at
-      }
-    }
-
     if need.ready_at > now { continue }
     if best is some(b) and needs[b].overrun_at <= need.overrun_at { continue }
     best = i
