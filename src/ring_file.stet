@@ -33,6 +33,17 @@ pub fn RingFile.open(path: Path) -> RingFile {
 pub fn RingFile.is_same_file(self, other: RingFile) -> Bool { @stat.is_same_file(other.stat) }
 
 pub fn RingFile.read(self, span: Span) -> List<Slot> {
+  // What's decoded is two separate reads, both of the span's own bytes.
+  claim before io.File.read_exact(_, at, length) {
+    at == @header.offset_of(span.first_slot) and length == span.count * @header.slot_size
+  }
+
+  claim before Header.decode_span(_, _, first, second) {
+    io.File.read_exact.calls.size == 2
+      and (last io.File.read_exact returned some(latest) and latest == second)
+      and every io.File.read_exact(_, _, _) returned found { found == first or found == second }
+  }
+
   (start, size) = (@header.offset_of(span.first_slot), span.count * @header.slot_size)
   or_unreadable(() => {
     bytes = @file.read_exact(start, size) else fail BadRing.too_short
