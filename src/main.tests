@@ -306,6 +306,30 @@ test "the report says when a loss can't be counted" with scenarios {
   })
 }
 
+test "one gap that's only a lower bound makes the total a lower bound" with scenarios {
+  on_site(() => {
+    var writer = Controller.new(4)
+    writer.write(1)
+    on_disk = writer
+    writer.write(2)
+    copy_from(writer)
+
+    // The controller loses its last two writes, and its next run laps the watcher twice.
+    writer = copy on_disk
+    writer.restart()
+    for _ in 0..2 {
+      writer.write(7)
+      copy_from(writer)
+    }
+
+    expect report_lines()[2..5] == [
+      "lost: at least 6 records",
+      "at least 3 records: between run 1 #2 and run 2 #3",
+      "3 records: run 2 #7 to #9",
+    ]
+  })
+}
+
 test "the report notices a missing ring, and damage to the history" with scenarios {
   on_site(() => {
     var writer = Controller.new(4)

@@ -89,6 +89,15 @@ fn Tally.add(edit self, line: [u8]) {
 
 // A ring with absurd positions can give a total that doesn't fit. What fits is still a lower bound.
 fn Tally.add_loss(edit self, gap: Gap) {
+  // The total is only called exact if every gap is exact, and none has been left out.
+  claim @is_loss_exact == (old @is_loss_exact and gap.is_exact and @lost == old @lost + gap.count)
+  claim @lost
+    == if Int.min_value() <= old @lost + gap.count <= Int.max_value() {
+      old @lost + gap.count
+    } else {
+      old @lost
+    }
+
   total = @lost.checked_add(gap.count)
   if total is none or not gap.is_exact { @is_loss_exact = false }
   if total is some(sum) { @lost = sum }
