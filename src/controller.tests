@@ -77,4 +77,8 @@ pub fn Controller.restart(edit self) {
   @bytes_done = 0
 }
 
+pub fn Controller.wipe(edit self, slot: Int) {
+  for i in 0..@slot_size { @file[24 + slot * @slot_size + i] = 0 }
+}
+
 pub fn Controller.damage(edit self, slot: Int) { @file[24 + slot * @slot_size + 16] ^= 0xff }

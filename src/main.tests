@@ -167,7 +167,7 @@ test "a wiped slot doesn't stall the watcher" with scenarios {
     _ = start_command(keep_following)
     write_steadily("t1", edit writer, 1, 500ms, 1)
     writer.write(3)
-    for at in 24 + 48..24 + 2 * 48 { writer.file[at] = 0 }
+    writer.wipe(1)
     publish("t1", writer)
     wait(2s)
     expect history_of("t1") == "1/0 gap:1 1/2 1/3"
@@ -220,6 +220,28 @@ test "a file that's replaced is read to its end before the new one" with scenari
     main_host().run_function(() => io.rename("t1.new", "t1", durable: false))
     wait(1s)
     expect history_of("t1") == "1/0 1/1 1/2 replacement 1/0" and process.stderr() == ""
+  })
+}
+
+test "the last pass over a replaced or removed file sees past a wiped slot" with scenarios {
+  on_site(() => {
+    var writer = Controller.new(8)
+    publish("t1", writer)
+    _ = start_command(keep_following)
+    write_steadily("t1", edit writer, 1, 1s, 1)
+
+    writer.write(3)
+    writer.wipe(1)
+    publish("t1", writer)
+    if each(true, false) {
+      publish("t1.new", Controller.new(4, id: 8))
+      main_host().run_function(() => io.rename("t1.new", "t1", durable: false))
+    } else {
+      main_host().run_function(() => io.remove("t1", durable: false))
+    }
+
+    wait(1s)
+    expect history_of("t1") == "1/0 gap:1 1/2 1/3"
   })
 }
 

@@ -105,7 +105,7 @@ test "a quick search of a large ring reads little of it" {
 test "only a full search sees past a wiped slot" {
   var bench = bench_after(1, 8)
   bench.writer.write(3)
-  for at in 24 + 48..24 + 2 * 48 { bench.writer.file[at] = 0 }
+  bench.writer.wipe(1)
   expect bench.pass(:quick) == ""
   expect bench.pass(:full) == "1/2 1/3"
 }
