@@ -160,6 +160,44 @@ test "a burst that laps the watcher is a gap of just the right size" with scenar
   })
 }
 
+test "--max-wait decides whether a burst from idle laps the watcher" with scenarios {
+  on_site(() => {
+    var writer = Controller.new(4)
+    publish("t1", writer)
+    (option, is_lapped) = each(("--max-wait 10ms", false), ("", true))
+    _ = start_command("{keep_following} {option}")
+    wait(10s)
+    write_steadily("t1", edit writer, 4, 20ms, 4)
+    wait(1s)
+    expect (history_of("t1") != unbroken(16)) == is_lapped
+  })
+}
+
+// Has the controller write a record, and returns how long that takes to reach the history.
+fn time_to_copy(edit writer: Controller) -> Duration {
+  writer.write(1)
+  publish("t1", writer)
+  written_at = Clock.monotonic()
+  while history_of("t1") != unbroken(writer.number) { wait(10ms) }
+  Clock.monotonic() - written_at
+}
+
+test "a quiet or missing ring is looked at every --max-wait, or else 250ms" with scenarios {
+  on_site(() => {
+    var writer = Controller.new(100)
+    (option, max_wait) = each(("", 250ms), ("--max-wait 100ms", 100ms), ("--max-wait 3s", 3s))
+    process = start_command("{keep_following} {option}")
+
+    // Each record that's timed comes just after a look. The recorder adds up to 50 ms to either
+    // end.
+    while process.stderr() == "" { wait(1ms) }
+    expect max_wait - 60ms <= time_to_copy(edit writer) <= max_wait + 60ms
+    wait(10s)
+    _ = time_to_copy(edit writer)
+    expect max_wait - 60ms <= time_to_copy(edit writer) <= max_wait + 60ms
+  })
+}
+
 test "a wiped slot doesn't stall the watcher" with scenarios {
   on_site(() => {
     var writer = Controller.new(8)
