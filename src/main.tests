@@ -1,6 +1,7 @@
 // These tests run the real main on a simulated machine.
 import io
 import sim
+import unix
 import server/scenarios {
   CommandResult, read_file_bytes, run_command, write_file, check_concurrent, power_loss, main_host,
   read_file, remove_file, set_disk_fault, start_command, wait,
@@ -146,6 +147,46 @@ test "nothing is lost as the tide rises, even while the disk is slow to sync" wi
     expect process.wait_for_exit(1m) == 143 and process.stderr() == ""
     power_loss()
     expect history_of("t1") == unbroken(writer.number)
+  })
+}
+
+test "each signal saves what has been read, and then ends the watcher" with scenarios {
+  on_site(() => {
+    var writer = Controller.new(4)
+    writer.write(2)
+    write_file("t1", writer.file)
+    process = start_command(keep_following)
+    wait(1s)
+
+    // The slow disk leaves the next two records waiting in memory.
+    set_disk_fault(:slow(2s))
+    write_steadily("t1", edit writer, 1, 1s, 2)
+    expect history_of("t1") == unbroken(2)
+
+    (signal, exit_code) = each((unix.SignalKind.hup, 129), (:int, 130), (:term, 143))
+    process.signal(signal)
+    expect process.wait_for_exit(1m) == exit_code and process.stderr() == ""
+    power_loss()
+    expect history_of("t1") == unbroken(4)
+  })
+}
+
+test "a signal at any file operation ends the watcher, and the next one carries on" with scenarios {
+  on_site(() => {
+    var writer = Controller.new(4)
+    writer.write(2)
+    write_file("t1", writer.file)
+    process = start_command(keep_following)
+    (exit_code, _) = sim.pause_at_file_operation(
+      each(1..=80),
+      1m,
+      () => process.wait_for_exit(1m),
+      _ => process.signal(:term),
+    )
+
+    expect exit_code == 143
+    copy_from(writer)
+    expect history_of("t1") == "1/0 1/1"
   })
 }
 
