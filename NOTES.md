@@ -7,12 +7,15 @@
   position that never wraps, a loss of 65,536 records looks the same as no loss.
 - **Do records that were overwritten before the watcher first ran count as lost?** They do here, since
   their numbers are missing from the history.
+- **Does a run number always rise by exactly one?** README.md only asks that it rise. The report counts
+  a jump from run 1 to run 6 as five restarts, and adds that it may be as few as one.
 
 ## Rules that must always hold
 1. No record is in the history twice, and a run's records are in the order they were written.
 2. Every sequence number that the history skips is in a reported gap, and the gap's count is right.
 3. A record that was half written, or overwritten while it was being read, never reaches the history.
-4. A counter that wraps is never called a restart, and a restart is never missed.
+4. A counter that wraps is never called a restart, and a restart is never missed: the report counts
+   every one between a file's first copied record and its last, even of a run that left no record.
 5. A record that's still whole in its file when its turn comes is copied, and not called lost.
 6. Of the files that are waiting to be read, the one that will be overrun soonest goes first, but
    none is passed over for more than about a second.

@@ -377,6 +377,26 @@ test "the report lists losses, restarts and the margin" with scenarios {
   })
 }
 
+test "the report counts every restart between two copied records" with scenarios {
+  on_site(() => {
+    var writer = Controller.new(4)
+    writer.write(1)
+    copy_from(writer)
+    for restarts in [5, 1] {
+      for _ in 0..restarts { writer.restart() }
+      writer.write(1)
+      copy_from(writer)
+    }
+
+    expect report_lines()[2..6] == [
+      "lost: 0 records",
+      "restarts: 6, or as few as 2 if the controller skips run numbers",
+      "from run 1 to run 6",
+      "from run 6 to run 7",
+    ]
+  })
+}
+
 test "beside a running watcher, the report gives the margin as a time" with scenarios {
   on_site(() => {
     var writer = Controller.new(50)

@@ -5,7 +5,7 @@ import ./history { Place }
 import ./pace { Rate }
 import ./pass { Search }
 import ./ring_file { RingFile, Unreadable }
-import ./sequence { Gap, Label }
+import ./sequence { Gap, Label, Restart }
 
 pub data Report { text: Text, is_all_well: Bool }
 
@@ -57,6 +57,8 @@ type Tally {
   lost: Int = 0,
   is_loss_exact: Bool = true,
   losses: List<Text> = [],
+  restart_count: Int = 0,
+  // One line can stand for several restarts.
   restarts: List<Text> = [],
   damaged_lines: Int = 0,
 }
@@ -79,10 +81,7 @@ fn Tally.add(edit self, line: [u8]) {
       after = name_of(entry.event.value.after)
       @losses.push("{entry.noticed}  any after {after}, when the file was replaced")
     }
-    some(:restart(entry)) => {
-      restart = entry.event.value
-      @restarts.push("{entry.noticed}  from run {restart.from_run} to run {restart.to_run}")
-    }
+    some(:restart(entry)) => @add_restart(entry.event.value, entry.noticed)
     none => @damaged_lines += 1
   }
 }
@@ -103,17 +102,33 @@ fn Tally.add_loss(edit self, gap: Gap) {
   if total is some(sum) { @lost = sum }
 }
 
+fn Tally.add_restart(edit self, restart: Restart, noticed: Moment) {
+  // Each run after the old one began with a restart, whether or not any of its records was copied.
+  claim @restart_count == old @restart_count + restart.to_run - restart.from_run
+  claim @restarts.size == (old @restarts).size + 1
+
+  @restart_count += restart.to_run - restart.from_run
+  @restarts.push("{noticed}  from run {restart.from_run} to run {restart.to_run}")
+}
+
 fn Tally.describe(self) -> Text {
   var text = "  copied: {records(@copied)}\n"
   text.add("  lost: {qualifier(@is_loss_exact)}{records(@lost)}\n")
   for loss in @losses { text.add("    {loss}\n") }
-  text.add("  restarts: {@restarts.size.with_commas()}\n")
+  text.add("  restarts: {@describe_restarts()}\n")
   for restart in @restarts { text.add("    {restart}\n") }
   if @damaged_lines > 0 {
     text.add("  damaged lines in the history: {@damaged_lines}\n")
   }
 
   text
+}
+
+// A run number only has to rise, so a jump in it may be fewer restarts than it seems.
+fn Tally.describe_restarts(self) -> Text {
+  count = @restart_count.with_commas()
+  if @restart_count == @restarts.size { return count }
+  "{count}, or as few as {@restarts.size.with_commas()} if the controller skips run numbers"
 }
 
 fn describe_gap(gap: Gap) -> Text {

@@ -12,7 +12,8 @@ pub data Label is Json { run: u32, sequence: u16 }
 // start of the file. If the count isn't exact, it's a lower bound.
 pub data Gap is Json { after: Label?, before: Label, count: Int, is_exact: Bool }
 
-pub data Restart is Json { from_run: u32, to_run: u32 }
+// It stands for every restart between the two runs. The runs in between left no record to copy.
+pub data Restart is Json { from_run: u32, to_run: u32 } where from_run < to_run
 
 // Another file has taken the name, or the file was formatted again. Nothing is left to say how many
 // more records the old one had.
@@ -135,6 +136,10 @@ pub fn Progress.admit(edit self, file: FileId, stamp: Stamp) -> Events? {
   // A restart is reported when the run changes, and never because of what the counter did.
   claim if result is some(events) {
     (events.restart is not none) == (old @last_in(file) is some(last) and last.run != stamp.run)
+  }
+
+  claim if result?.restart is some(restart) {
+    restart.from_run == (old @last_in(file))?.run and restart.to_run == stamp.run
   }
 
   last = @last_in(file)
