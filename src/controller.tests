@@ -77,6 +77,12 @@ pub fn Controller.restart(edit self) {
   @bytes_done = 0
 }
 
+// A power cut takes the file back to what it was earlier, and then the controller restarts.
+pub fn Controller.lose_writes_since(edit self, earlier: Controller) {
+  self = Controller { ..earlier, run: @run }
+  @restart()
+}
+
 pub fn Controller.wipe(edit self, slot: Int) {
   for i in 0..@slot_size { @file[24 + slot * @slot_size + i] = 0 }
 }

@@ -5,7 +5,7 @@
 // written by then, so one that the collection can't read is lost for good. Reading just once, we
 // could see a slot before the controller got to it and the next slot after, and report a gap that
 // isn't there.
-import ./ring { Header, Record, Slot, Span, Stamp }
+import ./ring { Header, Position, Record, Slot, Span, Stamp }
 import ./sequence { is_after }
 
 // Spans start small, since most passes find only a few new records, and grow to this many bytes.
@@ -14,6 +14,12 @@ const max_span_bytes = 65_536
 
 // A trip round the ring, or part of the way.
 type Walk { header: Header, next_slot: Int, slots_left: Int, span_slots: Int = first_span_slots }
+
+// A walk over this many positions, or as many as the ring holds, that ends at `end`.
+fn Walk.ending_at(header: Header, end: Position, positions: Int) -> Walk {
+  slots_left = min(positions, header.slot_count)
+  Walk { header, next_slot: (end - slots_left) % header.slot_count, slots_left }
+}
 
 fn Walk.next_span(self) -> Span? {
   if @slots_left == 0 { return none }
@@ -91,7 +97,12 @@ pub fn Search.backlog(self) -> Int {
 // How many more records fit before one that hasn't been copied is overwritten.
 pub fn Search.spare_slots(self) -> Size { max(@walk.header.slot_count - @backlog(), 0) }
 
-pub type Collection { walk: Walk, newest: Record }
+pub type Collection {
+  walk: Walk,
+  newest: Record,
+  // The record that has to be in the first slot, for the slots before that to be left out.
+  anchor: Stamp? = none,
+}
 
 // Returns none if the search found nothing new.
 pub fn Search.collection(self) -> Collection? {
@@ -99,12 +110,18 @@ pub fn Search.collection(self) -> Collection? {
   if not is_after(newest.stamp, @last) { return none }
 
   // Unless the last record is still there, the new ones could begin anywhere.
-  header = @walk.header
-  distance = newest.stamp.position - (@last?.position else 0)
-  wanted = if @is_last_in_place and distance > 0 { distance } else { newest.stamp.position }
-  slots_left = min(wanted, header.slot_count)
-  next_slot = (newest.stamp.position - slots_left) % header.slot_count
-  Collection { walk: Walk { header, next_slot, slots_left }, newest }
+  (header, end) = (@walk.header, newest.stamp.position)
+  distance = end - (@last?.position else 0)
+  if not @is_last_in_place or distance <= 0 {
+    return Collection { walk: Walk.ending_at(header, end, end), newest }
+  }
+
+  if @last?.run == newest.stamp.run {
+    return Collection { walk: Walk.ending_at(header, end, distance), newest }
+  }
+
+  // The restart may have come after the search saw the last record, and lost it. So look again.
+  Collection { walk: Walk.ending_at(header, end, distance + 1), newest, anchor: @last }
 }
 
 // Returns none once the collection has ended.
@@ -115,6 +132,12 @@ pub fn Collection.slots_left(self) -> Int { @walk.slots_left }
 // Takes the slots that `next_span` asked for, and returns their records, oldest first. Some may
 // have been copied before, which is for `Progress.admit` to say.
 pub fn Collection.accept(edit self, take slots: List<Slot>) -> List<Record> {
+  if @anchor.take() is some(last) and not (slots[0] is :whole(first) and first.stamp == last) {
+    end = @newest.stamp.position
+    @walk = Walk.ending_at(@walk.header, end, end)
+    return []
+  }
+
   @walk.advance(slots.size)
 
   // A record that's newer than the search found has to wait for the next pass. Copying it now would

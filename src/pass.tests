@@ -100,6 +100,13 @@ test "a quick search of a large ring reads little of it" {
   bench.slots_read = 0
   _ = bench.pass()
   expect bench.slots_read == 2 * (8 + 2)
+
+  // A restart costs one more slot.
+  bench.writer.restart()
+  bench.writer.write(2)
+  bench.slots_read = 0
+  expect bench.pass() == "2/0 2/1"
+  expect bench.slots_read == 2 * (8 + 3)
 }
 
 test "only a full search sees past a wiped slot" {
@@ -122,6 +129,23 @@ test "a run that starts behind the reader, because writes were lost, is found" {
   bench.writer.write(2)
   expect bench.search(:quick).backlog() == 2
   expect bench.pass() == "2/0 2/1"
+}
+
+test "a run that starts behind the reader in the middle of a search is copied from its start" {
+  var bench = bench_after(3, 40)
+  on_disk = bench.writer
+  bench.writer.write(3)
+  _ = bench.pass()
+  bench.writer.write(10)
+
+  var search = Search.new(bench.header(), bench.progress.last_in(7), :quick)
+  search.accept(bench.read(search.next_span() else panic("it has just begun")))
+  bench.writer.lose_writes_since(on_disk)
+  bench.writer.write(20)
+  while search.next_span() is some(span) { search.accept(bench.read(span)) }
+  bench.collect(search)
+  expect bench.copied[6..].map(((record, _)) => Int(record.stamp.sequence))
+    == List.filled_by(20, i => i)
 }
 
 test "a pass ends in a record even if the whole ring is overwritten meanwhile" {
