@@ -9,10 +9,21 @@
   their numbers are missing from the history.
 - **Does a run number always rise by exactly one?** README.md only asks that it rise. The report counts
   a jump from run 1 to run 6 as five restarts, and adds that it may be as few as one.
+- **Can a controller lose writes in a power cut?** It's assumed that it can, and any number. Once the
+  last copied record has been overwritten, a file that lost it can be the same, byte for byte, as one
+  that didn't. So a gap across a restart is then marked "at least", unless the positions rule
+  that out, which they can only do in a file's first 65,535 records. If no writes were lost, that count is in fact exact. A slot that held its
+  run's first position would settle it for a single restart.
+- **Can a controller use up sequence numbers without writing records?** It's assumed that it can, and
+  they count as lost. The file has no trace of 65,536 or more skipped within one gap, or of some
+  that are skipped in a gap across a restart, so those are left out. So are writes that a controller
+  loses before the watcher has seen them, if it loses none that were copied.
 
 ## Rules that must always hold
 1. No record is in the history twice, and a run's records are in the order they were written.
-2. Every sequence number that the history skips is in a reported gap, and the gap's count is right.
+2. Every sequence number that the history skips is in a reported gap, and the gap's count is right:
+   it's never too high, and it's marked as a lower bound unless it's exact. (The last open question
+   has the cases that leave no trace.)
 3. A record that was half written, or overwritten while it was being read, never reaches the history.
 4. A counter that wraps is never called a restart, and a restart is never missed: the report counts
    every one between a file's first copied record and its last, even of a run that left no record.

@@ -138,9 +138,9 @@ fn Follower.collect_on(edit self, take collection: Collection) -> Text {
   slots = @open_file().read(collection.next_span() else panic("the collection hasn't ended"))
   (id, now) = (@open_file().header.id, Clock.now())
   var lines = ""
-  for record in collection.accept(slots) {
-    events = @progress.admit(id, record.stamp) else continue
-    entries.add_record(edit lines, id, record, events, now)
+  for found in collection.accept(slots) {
+    events = @progress.admit(id, found.record.stamp, survivor: found.previous) else continue
+    entries.add_record(edit lines, id, found.record, events, now)
   }
 
   if collection.next_span() is none { @end_pass(none) } else { @phase = :collecting(collection) }

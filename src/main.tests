@@ -351,6 +351,8 @@ test "the report lists losses, restarts and the margin" with scenarios {
     copy_from(writer)
     writer.write(5)
     copy_from(writer)
+    expect report_lines()[2] == "lost: 65,535 records"
+
     writer.write(2)
     writer.restart()
     writer.write(5)
@@ -360,11 +362,11 @@ test "the report lists losses, restarts and the margin" with scenarios {
     expect report_lines() == [
       "t1",
       "copied: 16 records",
-      "lost: 65,538 records",
+      "lost: at least 65,538 records",
       "65,528 records: before run 1 #65528",
       "6 records: run 1 #65532 to #1",
       "1 record: run 1 #6",
-      "3 records: between run 1 #10 and run 2 #1",
+      "at least 3 records: between run 1 #10 and run 2 #1",
       "restarts: 1",
       "from run 1 to run 2",
       "margin when last read: none",
@@ -436,8 +438,7 @@ test "one gap that's only a lower bound makes the total a lower bound" with scen
     copy_from(writer)
 
     // The controller loses its last two writes, and its next run laps the watcher twice.
-    writer = copy on_disk
-    writer.restart()
+    writer.lose_writes_since(on_disk)
     for _ in 0..2 {
       writer.write(7)
       copy_from(writer)
@@ -448,6 +449,58 @@ test "one gap that's only a lower bound makes the total a lower bound" with scen
       "at least 3 records: between run 1 #2 and run 2 #3",
       "3 records: run 2 #7 to #9",
     ]
+  })
+}
+
+// Writes this many records, of which only the last lap really has to be written.
+fn write_many(edit writer: Controller, records: Int) {
+  writer.fast_forward(records - writer.slot_count)
+  for _ in 0..writer.slot_count { writer.write_part(writer.slot_size, copy "x".bytes) }
+}
+
+test "a count isn't called exact if lost writes could have left the same file" with scenarios {
+  on_site(() => {
+    var writer = Controller.new(8)
+    writer.write(3)
+    on_disk = writer
+    writer.write(3)
+    copy_from(writer)
+
+    // This twin loses no writes, and 69,989 of its records are missed.
+    var twin = copy writer
+    write_many(edit twin, 65_533)
+    twin.restart()
+    write_many(edit twin, 4464)
+
+    // Here 69,992 are missed.
+    writer.lose_writes_since(on_disk)
+    write_many(edit writer, 70_000)
+    expect writer.file == twin.file
+
+    copy_from(writer)
+    expect report_lines()[2..4] == [
+      "lost: at least 69,989 records",
+      "at least 69,989 records: between run 1 #5 and run 2 #4456",
+    ]
+  })
+}
+
+test "restarts in an old ring leave no doubt if the watcher isn't lapped" with scenarios {
+  on_site(() => {
+    var writer = Controller.new(4)
+    write_many(edit writer, each(65_536, 200_000))
+    copy_from(writer)
+    total = report_lines()[2]
+    expect total == "lost: {(writer.number - 4).with_commas()} records"
+
+    // The first restart comes between two passes, and the second is inside one.
+    writer.restart()
+    writer.write(2)
+    writer.restart()
+    writer.write(1)
+    copy_from(writer)
+    expect history_of("t1").ends_with("x restart 2/0 2/1 restart 3/0")
+    expect report_lines()[2] == total
   })
 }
 

@@ -102,7 +102,12 @@ pub type Collection {
   newest: Record,
   // The record that has to be in the first slot, for the slots before that to be left out.
   anchor: Stamp? = none,
+  previous: Stamp? = none,
 }
+
+// A record, and the one that the collection read before it. That one was still in the file after
+// this one had been written, so a restart between the two didn't lose it.
+pub data Found { record: Record, previous: Stamp? }
 
 // Returns none if the search found nothing new.
 pub fn Search.collection(self) -> Collection? {
@@ -131,7 +136,7 @@ pub fn Collection.slots_left(self) -> Int { @walk.slots_left }
 
 // Takes the slots that `next_span` asked for, and returns their records, oldest first. Some may
 // have been copied before, which is for `Progress.admit` to say.
-pub fn Collection.accept(edit self, take slots: List<Slot>) -> List<Record> {
+pub fn Collection.accept(edit self, take slots: List<Slot>) -> List<Found> {
   if @anchor.take() is some(last) and not (slots[0] is :whole(first) and first.stamp == last) {
     end = @newest.stamp.position
     @walk = Walk.ending_at(@walk.header, end, end)
@@ -142,15 +147,16 @@ pub fn Collection.accept(edit self, take slots: List<Slot>) -> List<Record> {
 
   // A record that's newer than the search found has to wait for the next pass. Copying it now would
   // skip all those in between.
-  var records = List<Record>()
+  var records = List<Found>()
   for slot in take slots {
     if take slot is :whole(record) and is_after(@newest.stamp, record.stamp) {
-      records.push(record)
+      previous = replace(edit @previous, record.stamp)
+      records.push(Found { record, previous })
     }
   }
 
   // The search read this one whole. Using that copy means that even a controller that outruns us
   // can't stop a pass from ending in a record, and so from reporting what was lost before it.
-  if @walk.slots_left == 0 { records.push(@newest) }
+  if @walk.slots_left == 0 { records.push(Found { record: @newest, previous: @previous }) }
   records
 }

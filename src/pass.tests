@@ -46,9 +46,9 @@ fn Bench.search(edit self, depth: Depth) -> Search {
 fn Bench.collect(edit self, search: Search) {
   var collection = search.collection() else return
   while collection.next_span() is some(span) {
-    for record in collection.accept(@read(span)) {
+    for Found { record, previous } in collection.accept(@read(span)) {
       first_unread = (@progress.last_in(7)?.position else 0) + 1
-      events = @progress.admit(7, record.stamp) else continue
+      events = @progress.admit(7, record.stamp, survivor: previous) else continue
       for position in first_unread..record.stamp.position { @lost_at[position] = @writer.position }
       @copied.push((record, events))
     }

@@ -43,7 +43,17 @@ pub proof fn order_never_loops(first: Stamp, second: Stamp, third: Stamp) {
 
 fn label(stamp: Stamp) -> Label { Label { run: stamp.run, sequence: stamp.sequence } }
 
-fn gap_between(last: Stamp?, next: Stamp) -> Gap? {
+// Whether the file may have lost `last` in a power cut, so that later runs used its position again.
+// They would have written more records than the positions show.
+fn may_have_been_lost(last: Stamp, next: Stamp) -> Bool {
+  // A run in between could have begun anywhere. The new one began this far into the file, or whole
+  // turns of the counter further.
+  earliest_start = (next.position - next.sequence - 1).floor_mod(counter_span) + 1
+  next.run - last.run > 1 or earliest_start <= last.position
+}
+
+// `has_last_survived` says that `last` was seen in the file after `next` had been written.
+fn gap_between(last: Stamp?, next: Stamp, has_last_survived: Bool) -> Gap? {
   require is_after(next, last)
 
   // If no gap is reported, no sequence number and no slot was skipped.
@@ -75,6 +85,8 @@ fn gap_between(last: Stamp?, next: Stamp) -> Gap? {
     // The new run has used more numbers than the positions have room for, so it has skipped some or
     // the file has lost writes. Either way, the old run's end can't be worked out.
     (count, is_exact) = (Int(next.sequence), false)
+  } else if last is some(previous) and not has_last_survived {
+    is_exact = not may_have_been_lost(previous, next)
   }
 
   if count == 0 and is_exact { return none }
@@ -84,31 +96,65 @@ fn gap_between(last: Stamp?, next: Stamp) -> Gap? {
 // Take two records of a run, whose numbers would be `from` and `to` if the counter never wrapped.
 // The gap has exactly the numbers between them, however many times it did. The controller may even
 // have skipped numbers itself, if that was less than a whole turn of the counter.
-pub proof fn a_gap_in_a_run_is_exact(last: Stamp, next: Stamp, from: Size, to: Size) {
+pub proof fn a_gap_in_a_run_is_exact(
+  last: Stamp,
+  next: Stamp,
+  has_last_survived: Bool,
+  from: Size,
+  to: Size,
+) {
   require last.run == next.run and last.position < next.position
   require last.sequence == from % 65_536 and next.sequence == to % 65_536
   require 0 <= (to - from) - (next.position - last.position) < 65_536
 
-  claim match gap_between(last, next) {
+  claim match gap_between(last, next, has_last_survived) {
     some(gap) => gap.is_exact and gap.count == to - from - 1 and gap.count > 0
     none => to == from + 1
   }
 }
 
-// Say that `earlier` records of older runs were missed, and then the new run's first `number`.
-pub proof fn a_gap_across_restarts_is_exact(
+// Say that the file lost the `lost` writes up to and including `last`. Then `earlier` records of
+// older runs were missed, and then the new run's first `number`.
+pub proof fn a_gap_across_restarts_is_true(
   last: Stamp?,
   next: Stamp,
+  has_last_survived: Bool,
+  lost: Size,
   earlier: Size,
   number: Size,
 ) {
   require if last is some(previous) { previous.run < next.run }
   require next.sequence == number % 65_536
-  require next.position == (last?.position else 0) + earlier + number + 1
+  require lost <= (last?.position else 0)
+  require next.position == (last?.position else 0) - lost + earlier + number + 1
+  require if has_last_survived { lost == 0 }
 
-  claim match gap_between(last, next) {
-    some(gap) => gap.is_exact and gap.count == earlier + number and gap.count > 0
+  // If `last` was lost, so was the rest of its run. Any `earlier` records need a run of their own.
+  require if last is some(previous) and lost > 0 and earlier > 0 { previous.run + 1 < next.run }
+
+  // However much was lost, a count is never too high, and is only called exact if it is.
+  claim match gap_between(last, next, has_last_survived) {
+    some(gap) => if gap.is_exact {
+      gap.count == earlier + number > 0
+    } else {
+      gap.count <= earlier + number
+    }
     none => earlier + number == 0
+  }
+
+  // If nothing was lost, the count is right, whatever it's called.
+  claim if lost == 0 {
+    (gap_between(last, next, has_last_survived)?.count else 0) == earlier + number
+  }
+
+  // And it's called exact if there's no last record, if that survived, or if there was one restart
+  // and the file is too new for a counter to have wrapped.
+  claim if lost == 0
+      and gap_between(last, next, has_last_survived) is some(gap)
+      and not gap.is_exact {
+    last is some(previous)
+      and not has_last_survived
+      and (previous.run + 1 < next.run or next.position > 65_536)
   }
 }
 
@@ -123,15 +169,18 @@ pub fn Progress.new() -> Progress { Progress {} }
 pub fn Progress.last_in(self, file: FileId) -> Stamp? { @latest.get(file) }
 
 // Moves on to this record, and returns what has to be reported before it. Returns none if the
-// record isn't new, and so mustn't be copied.
-pub fn Progress.admit(edit self, file: FileId, stamp: Stamp) -> Events? {
+// record isn't new, and so mustn't be copied. `survivor` is a record that was seen in the file
+// after this one had been written.
+pub fn Progress.admit(edit self, file: FileId, stamp: Stamp, survivor: Stamp? = none) -> Events? {
   claim (result is not none) == is_after(stamp, old @last_in(file))
   claim if result is none { identical(self, old self) } else { @last_in(file) == stamp }
   claim every other: FileId {
     if other != file { @last_in(other) == (old self).last_in(other) }
   }
 
-  claim if result is some(events) { events.gap == gap_between(old @last_in(file), stamp) }
+  claim if result is some(events) {
+    events.gap == gap_between(old @last_in(file), stamp, survivor == old @last_in(file))
+  }
 
   // A restart is reported when the run changes, and never because of what the counter did.
   claim if result is some(events) {
@@ -145,7 +194,8 @@ pub fn Progress.admit(edit self, file: FileId, stamp: Stamp) -> Events? {
   last = @last_in(file)
   if not is_after(stamp, last) { return none }
 
-  var events = Events { replacement: none, gap: gap_between(last, stamp), restart: none }
+  gap = gap_between(last, stamp, has_last_survived: survivor == last)
+  var events = Events { replacement: none, gap, restart: none }
   if last is some(previous) and previous.run != stamp.run {
     events.restart = Restart { from_run: previous.run, to_run: stamp.run }
   }

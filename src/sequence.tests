@@ -4,14 +4,14 @@ const nothing = Events { replacement: none, gap: none, restart: none }
 
 fn at(position: Position, run: u32, sequence: u16) -> Stamp { Stamp { run, sequence, position } }
 
-fn events_between(last: Stamp, next: Stamp) -> Events? {
+fn events_between(last: Stamp, next: Stamp, survivor: Stamp? = none) -> Events? {
   var progress = Progress.new()
   _ = progress.admit(7, last)
-  progress.admit(7, next)
+  progress.admit(7, next, survivor)
 }
 
-fn missed(last: Stamp, next: Stamp) -> (Int, Bool)? {
-  gap = try events_between(last, next)?.gap
+fn missed(last: Stamp, next: Stamp, survivor: Stamp? = none) -> (Int, Bool)? {
+  gap = try events_between(last, next, survivor)?.gap
   (gap.count, gap.is_exact)
 }
 
@@ -20,8 +20,10 @@ test "a counter that wraps is neither a restart nor a gap" {
 }
 
 test "a restart just as the counter would wrap is still a restart" {
-  expect events_between(at(65_536, 1, 65_535), at(65_537, 2, 0))
-    == Events { ..nothing, restart: Restart { from_run: 1, to_run: 2 } }
+  (last, next) = (at(65_536, 1, 65_535), at(65_537, 2, 0))
+  restart = Restart { from_run: 1, to_run: 2 }
+  expect events_between(last, next, survivor: last) == Events { ..nothing, restart }
+  expect events_between(last, next)?.restart == restart
 }
 
 test "a record that isn't newer is refused" {
@@ -36,7 +38,21 @@ test "numbers that the controller skipped are a gap too" {
   expect missed(at(1, 1, 65_534), at(2, 1, 3)) == (4, true)
 }
 
-test "a loss across restarts is counted" { expect missed(at(10, 1, 9), at(31, 4, 5)) == (20, true) }
+test "a loss across restarts is counted" {
+  last = at(10, 1, 9)
+  expect missed(last, at(31, 2, 5)) == (20, true)
+  expect missed(last, at(31, 4, 5), survivor: last) == (20, true)
+}
+
+test "if the file may have lost writes, the count is only a lower bound" {
+  // Run 2 or 3 may have begun before position 10.
+  expect missed(at(10, 1, 9), at(31, 4, 5), survivor: each(none, at(9, 1, 8))) == (20, false)
+
+  // Run 2 may have begun at position 10, and its counter wrapped. In the second, it began after
+  // that.
+  expect missed(at(10, 1, 9), at(65_546, 2, 0)) == (65_535, false)
+  expect missed(at(10, 1, 9), at(65_547, 2, 0)) == (65_536, true)
+}
 
 test "if the file lost writes, the count is only a lower bound" {
   expect missed(at(10, 1, 9), at(8, 2, 0)) == (0, false)

@@ -42,7 +42,7 @@ def label(position):
 
 
 def check_history(name):
-    last, events, copied = 0, [], 0
+    last, events, copied, qualifier = 0, [], 0, ""
     for line in open(f"h/{name}.jsonl"):
         entry = json.loads(line)
         if entry["type"] != "record":
@@ -54,19 +54,28 @@ def check_history(name):
         assert position > last, entry
         assert (entry["run"], entry["sequence"], entry["text"]) == truth(position), entry
 
+        if not last:
+            first_run = entry["run"]
+
         expected = []
-        if position > last + 1:
+        has_restarted = last and truth(last)[0] != entry["run"]
+        # Across a restart, that depends on whether the last record was still in the ring to be seen.
+        is_exact = not has_restarted or all(event.get("is_exact", True) for event in events)
+        if not is_exact:
+            qualifier = "at least "
+        if position > last + 1 or not is_exact:
             after = {"after": label(last)} if last else {}
             count = position - last - 1
-            expected.append(dict(type="gap", **after, before=label(position), count=count, is_exact=True))
-        if last and truth(last)[0] != entry["run"]:
+            expected.append(dict(type="gap", **after, before=label(position), count=count, is_exact=is_exact))
+        if has_restarted:
             expected.append(dict(type="restart", from_run=truth(last)[0], to_run=entry["run"]))
         assert events == expected, (events, expected)
         last, events, copied = position, [], copied + 1
 
     assert last == RECORDS and not events
     report = subprocess.check_output([PROGRAM, "report", "--history", "h", name], text=True)
-    assert f"copied: {copied:,} record" in report and f"lost: {RECORDS - copied:,} record" in report
+    assert f"copied: {copied:,} record" in report and f"lost: {qualifier}{RECORDS - copied:,} record" in report
+    assert f"restarts: {truth(RECORDS)[0] - first_run}" in report, report
     print(f"{name}: copied {copied} of {RECORDS}")
 
 
