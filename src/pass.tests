@@ -206,3 +206,95 @@ test "whenever the controller writes, every record is either copied or rightly r
     expect writer_position >= position + slot_count or not written.has(position)
   }
 }
+
+type Mishap =
+  | write(Few)
+  | write_about_a_turn(Few)  // The counter comes back to about where it was.
+  | stall(Few)
+  | restart
+  | sync
+  | power_cut
+  | damage(Few)
+  | wipe(Few)
+  | pass(Depth)
+
+fn Bench.whole_stamps(self) -> List<Stamp> {
+  List
+    .filled_by(@writer.slot_count, slot => {
+      @header().decode_slot(slot, @writer.slot(slot), @writer.slot(slot))
+    })
+    .filter_map(slot => if slot is :whole(record) { record.stamp } else { none })
+}
+
+// Takes the steps. After each pass, it checks what was reported against what really happened.
+fn check_mishaps(slot_count: Int, steps: [Mishap]) {
+  var bench = Bench { writer: Controller.new(slot_count) }
+  var on_disk = bench.writer
+
+  // Every position up to `settled` has been copied or reported, and hasn't been lost since.
+  var settled = 0, last: Stamp? = none
+  for step in steps {
+    match step {
+      :write(records) => bench.writer.write(records)
+      :write_about_a_turn(records) => {
+        bench.writer.bytes_done = 0
+        bench.writer.fast_forward(65_520 + records - slot_count)
+        bench.writer.write(slot_count)
+      }
+      :stall(bytes) => bench.writer.write_part(bytes)
+      :restart => bench.writer.restart()
+      :sync => on_disk = bench.writer
+      :power_cut => {
+        bench.writer.lose_writes_since(on_disk)
+        settled = min(settled, bench.writer.position - 1)
+      }
+      :damage(slot) => bench.writer.damage(slot % slot_count)
+      :wipe(slot) => bench.writer.wipe(slot % slot_count)
+      :pass(depth) => {
+        in_file = bench.whole_stamps().sorted_by(stamp => (stamp.run, stamp.position))
+        uncopied = in_file.filter(stamp => {
+          last is none
+            or (stamp.run, stamp.position) > ((last?.run else 0), (last?.position else 0))
+        })
+
+        bench.copied.clear()
+        _ = bench.pass(depth)
+
+        // A quick pass may stop early, but no pass skips a whole record.
+        stamps = bench.copied.map(((record, _)) => record.stamp)
+        expect stamps == if depth is :full { uncopied[..] } else { uncopied[..stamps.size] }
+
+        for (record, events) in bench.copied {
+          missed = record.stamp.position - settled - 1
+          count = events.gap?.count else 0
+          is_exact = events.gap?.is_exact else true
+          expect if is_exact or settled == (last?.position else 0) {
+            count == missed
+          } else {
+            count <= missed
+          }
+
+          restarts = events.restart.map(each => each.to_run - each.from_run) else 0
+          expect restarts == record.stamp.run - (last?.run else record.stamp.run)
+          (settled, last) = (record.stamp.position, record.stamp)
+        }
+      }
+    }
+  }
+}
+
+test "whatever happens to the file, whole records are copied and no count misleads" (
+  slot_count: Slots,
+  steps: List<Mishap>,
+) {
+  check_mishaps(slot_count, steps + [:pass(:full)])
+}
+
+// Generated steps seldom line up like this, so these are all tried.
+test "no count misleads after a power cut, whatever is lost and written" {
+  var steps: List<Mishap> = [:write(3), :sync, :write(each(0, 1, 5)), :pass(:quick), :power_cut]
+  if each(true, false) { steps.extend([:write(each(0, 1, 3)), :restart]) }
+  size = each(0..=30)
+  steps.push(if each(true, false) { :write(size) } else { :write_about_a_turn(size) })
+  check_mishaps(4, steps + [:pass(:quick), :pass(:full)])
+}
