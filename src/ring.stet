@@ -62,6 +62,18 @@ pub fn Header.offset_of(self, slot: Int) -> Int { header_size + slot * @slot_siz
 pub fn Header.file_size(self) -> Int { @offset_of(@slot_count) }
 
 pub fn Header.decode_span(self, span: Span, bytes: [u8], reread: [u8]) -> List<Slot> {
+  require bytes.size == reread.size == span.count * @slot_size
+
+  // Each slot is decoded from its own part of each read.
+  claim result.size == span.count
+  claim every i in 0..span.count {
+    result[i] == @decode_slot(
+      span.first_slot + i,
+      bytes[i * @slot_size..(i + 1) * @slot_size],
+      reread[i * @slot_size..(i + 1) * @slot_size],
+    )
+  }
+
   List.filled_by(span.count, i => {
     (start, end) = (i * @slot_size, (i + 1) * @slot_size)
     @decode_slot(span.first_slot + i, bytes[start..end], reread[start..end])
@@ -75,6 +87,11 @@ pub fn Header.decode_slot(self, slot: Int, bytes: [u8], reread: [u8]) -> Slot {
   require bytes.size == @slot_size
 
   claim if result is :whole(_) { bytes == reread and has_matching_ends(bytes) }
+
+  // A steady slot gives the record that it holds, and nothing else gives one.
+  claim every record: Record {
+    (result == :whole(record)) == (bytes == reread and holds(self, slot, bytes, record))
+  }
 
   if bytes != reread or not has_matching_ends(bytes) { return :broken }
   if bytes.all(byte => byte == 0) { return :blank }
@@ -91,6 +108,20 @@ pub fn Header.decode_slot(self, slot: Int, bytes: [u8], reread: [u8]) -> Slot {
 
   stamp = Stamp { run: u32_at(bytes, 8), sequence: u16_at(bytes, 12), position }
   :whole(Record { stamp, payload: bytes[payload_start..payload_end] })
+}
+
+// README.md's layout of a slot.
+spec fn holds(header: Header, slot: Int, bytes: [u8], record: Record) -> Bool {
+  (stamp, end) = (record.stamp, 16 + record.payload.size)
+  end <= bytes.size - 12
+    and (stamp.position - 1) % header.slot_count == slot
+    and bytes.le64(0) == u64(stamp.position)
+    and bytes.le32(8) == stamp.run
+    and bytes.le16(12) == stamp.sequence
+    and (bytes.le16(14) is some(size) and size == record.payload.size)
+    and bytes[16..end] == record.payload[..]
+    and bytes.le32(bytes.size - 12) == crc.crc32(header.id, bytes[..end])
+    and bytes[bytes.size - 8..] == bytes[..8]
 }
 
 fn has_matching_ends(bytes: [u8]) -> Bool {

@@ -53,6 +53,13 @@ test "a flipped bit anywhere in a full slot is noticed" {
   expect read_slot(writer, 0) == :broken
 }
 
+test "a payload size that runs into the trailer is broken" {
+  var writer = Controller.new(2, 32)
+  writer.write_part(32, copy "full".bytes)
+  writer.file[header_size + 14] = each(5, 8, 16, 17, 255)
+  expect read_slot(writer, 0) == :broken
+}
+
 test "a record in the wrong slot, or from before a format, is broken" {
   var writer = Controller.new(4)
   writer.write(1)
