@@ -3,7 +3,8 @@ import system
 import ./entries
 import ./history
 import ./pace { Need, Pace, Reading }
-import ./pass { Collection, Depth, Search }
+import ./pass { Collection, Depth, Found, Search }
+import ./ring { FileId }
 import ./ring_file { RingFile, Unreadable }
 import ./sequence { Progress }
 
@@ -138,13 +139,29 @@ fn Follower.collect_on(edit self, take collection: Collection) -> Text {
   slots = @open_file().read(collection.next_span() else panic("the collection hasn't ended"))
   (id, now) = (@open_file().header.id, Clock.now())
   var lines = ""
-  for found in collection.accept(slots) {
-    events = @progress.admit(id, found.record.stamp, survivor: found.previous) else continue
-    entries.add_record(edit lines, id, found.record, events, now)
-  }
+  for found in collection.accept(slots) { add_if_new(edit lines, edit @progress, id, found, now) }
 
   if collection.next_span() is none { @end_pass(none) } else { @phase = :collecting(collection) }
   lines
+}
+
+fn add_if_new(edit lines: Text, edit progress: Progress, file: FileId, found: Found, now: Moment) {
+  // A record is added once if it's new, and otherwise not at all.
+  claim entries.add_record.calls.size <= 1
+  claim (entries.add_record called)
+    == sequence.is_after(found.record.stamp, old progress.last_in(file))
+  claim if entries.add_record called { progress.last_in(file) == found.record.stamp }
+
+  // It has the events that it was admitted with.
+  claim before entries.add_record(_, added_file, record, added_events, _) {
+    added_file == file
+      and record == found.record
+      and last Progress.admit returned some(given)
+      and given == added_events
+  }
+
+  events = progress.admit(file, found.record.stamp, survivor: found.previous) else return
+  entries.add_record(edit lines, file, found.record, events, now)
 }
 
 fn Follower.end_pass(edit self, take trouble: Text?) {

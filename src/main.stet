@@ -4,6 +4,8 @@ import cli
 import io
 import sockets
 import system
+import ./entries
+import ./follower
 import ./history { Place }
 import ./pace
 import ./report
@@ -40,6 +42,9 @@ const grace = 30s
 
 const exit_trouble = 1
 const exit_bad_history = 3
+
+// There's one way for a record to get into a history.
+claim never uses entries.add_record except [follower.add_if_new]
 
 // A history is named after its ring's file, so no two of those can have the same name.
 fn locate(files: [cli.File], folder: Path) -> List<Ring> {

@@ -59,6 +59,15 @@ pub fn Search.slots_left(self) -> Int { @walk.slots_left }
 
 // Takes the slots that `next_span` asked for.
 pub fn Search.accept(edit self, take slots: List<Slot>) {
+  // The newest record is one that was read whole. A full search passes over none that's newer.
+  claim @newest == old @newest or (@newest is some(record) and (old slots).has(:whole(record)))
+  claim if old @newest is some(earlier) { not is_after(earlier.stamp, @newest?.stamp) }
+  claim if @depth is :full {
+    @slots_left() == old @slots_left() - (old slots).size and every slot in old slots {
+      if slot is :whole(record) { not is_after(record.stamp, @newest?.stamp) }
+    }
+  }
+
   @walk.advance(slots.size)
   for slot in take slots {
     match take slot {
@@ -137,6 +146,27 @@ pub fn Collection.slots_left(self) -> Int { @walk.slots_left }
 // Takes the slots that `next_span` asked for, and returns their records, oldest first. Some may
 // have been copied before, which is for `Progress.admit` to say.
 pub fn Collection.accept(edit self, take slots: List<Slot>) -> List<Found> {
+  // Only records that were read whole come out, and none that's newer than the search found.
+  claim every found in result {
+    found.record == @newest
+      or ((old slots).has(:whole(found.record)) and is_after(@newest.stamp, found.record.stamp))
+  }
+
+  // None of the others is left out, unless the collection begins again, round the whole ring.
+  claim if old @anchor is some(last)
+      and not ((old slots)[0] is :whole(first) and first.stamp == last) {
+    @slots_left() == min(@newest.stamp.position, @walk.header.slot_count) and @anchor is none
+  } else {
+    every slot in old slots {
+      if slot is :whole(record) and is_after(@newest.stamp, record.stamp) {
+        result.any(found => found.record == record)
+      }
+    }
+  }
+
+  claim @newest == old @newest
+  claim if @slots_left() == 0 { result.last()?.record == @newest }
+
   if @anchor.take() is some(last) and not (slots[0] is :whole(first) and first.stamp == last) {
     end = @newest.stamp.position
     @walk = Walk.ending_at(@walk.header, end, end)
