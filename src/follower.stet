@@ -62,6 +62,9 @@ pub fn Follower.need(self) -> Need {
 // Returns the lines to add to the history. A ring that can't be read doesn't stop the others, so
 // that's only logged.
 pub fn Follower.step(edit self) -> Text {
+  // The limits in package.stet wouldn't protect a ring that's inside the history folder.
+  claim never uses files except [files.read]
+
   @ready_at = Clock.monotonic()
   @advance() catch Unreadable(e) {
     (@file, @is_draining) = (none, false)

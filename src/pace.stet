@@ -72,6 +72,9 @@ pub fn Pace.overrun_at(self, unread: Int) -> MonotonicTime {
 pub fn Pace.next_look_at(self, max_wait: Duration) -> MonotonicTime {
   require max_wait >= min_wait
 
+  // Whatever the estimate, a ring is neither left alone nor read without a pause.
+  claim @looked_at + 1ms <= result <= @looked_at + max_wait
+
   wait = min(@time_to_write(@slot_count) / 4, @looked_at - @began_at)
   @looked_at + wait.clamp(min_wait, max_wait)
 }

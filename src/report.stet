@@ -10,6 +10,8 @@ import ./sequence { Gap, Label, Restart }
 pub data Report { text: Text, is_all_well: Bool }
 
 pub fn of_ring(path: Path, place: Place) -> Report {
+  claim never uses files except [files.read]
+
   snapshot = place.snapshot()
 
   // This comes first, since a running watcher moves on while we read the history.
