@@ -45,6 +45,13 @@ test "nothing after a hole is kept, or the hole's records would be missing with 
   expect last_position() == 2 and line_count() == 2
 }
 
+test "lines that are there twice are only kept once" {
+  crash_after_writing()
+  lines = io.read("t1.jsonl")
+  io.save("t1.jsonl", lines + lines)
+  expect last_position() == 9 and io.read("t1.jsonl") == lines
+}
+
 test "a missing checkpoint is rebuilt" {
   crash_after_writing()
   io.remove("t1.checkpoint")

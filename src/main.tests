@@ -43,6 +43,21 @@ test "each run carries on from the last, and reports what was overwritten" with 
   })
 }
 
+test "each ring carries on from its own history, in whatever order they're named" with scenarios {
+  on_site(() => {
+    var first = Controller.new(8), second = Controller.new(8)
+    for rings in ["t1 t2", "t2 t1", "t1 t2"] {
+      first.write(1)
+      second.write(3)
+      publish("t1", first)
+      publish("t2", second)
+      expect run_command("follow --history h --once {rings}") == CommandResult {}
+      expect history_of("t1") == unbroken(first.number)
+      expect history_of("t2") == unbroken(second.number)
+    }
+  })
+}
+
 test "a ring that can't be read doesn't hold up the others" with scenarios {
   on_site(() => {
     var writer = Controller.new(3)
@@ -282,6 +297,49 @@ test "whatever stops a running watcher, each record ends up in the history once"
 
     expect run_command(copy_once) == CommandResult {}
     expect history_of("t1") == unbroken(4)
+  })
+}
+
+test "records reach the disk in about a second, so a power cut doesn't lose them" with scenarios {
+  on_site(() => {
+    var writer = Controller.new(4)
+    write_file("t1", writer.file)
+    _ = start_command(keep_following)
+    wait(5s)
+    write_steadily("t1", edit writer, 2, 1500ms, 1)
+    power_loss()
+
+    writer.write(4)
+    copy_from(writer)
+    expect history_of("t1") == unbroken(6)
+  })
+}
+
+test "the watcher stops if its history is changed or removed under it" with scenarios {
+  on_site(() => {
+    var writer = Controller.new(4)
+    process = start_command(keep_following)
+    write_steadily("t1", edit writer, 2, 2s, 1)
+    if each(true, false) { write_file("h/t1.jsonl", "") } else { remove_file("h/t1.jsonl") }
+    write_steadily("t1", edit writer, 1, 2s, 1)
+    expect process.wait_for_exit(1s) == 3
+  })
+}
+
+test "a ring that's cut short for a while is logged once, and nothing is repeated" with scenarios {
+  on_site(() => {
+    var writer = Controller.new(4)
+    publish("t1", writer)
+    process = start_command(keep_following)
+    write_steadily("t1", edit writer, 2, 1s, 1)
+    write_file("t1", writer.file[..100])
+    wait(5s)
+    write_steadily("t1", edit writer, 2, 1s, 1)
+    expect history_of("t1") == unbroken(4)
+    expect process.stderr().lines() == [
+      "tidewatch: t1: it's shorter than its header says",
+      "tidewatch: t1: it's being followed again",
+    ]
   })
 }
 

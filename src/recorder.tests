@@ -1,0 +1,16 @@
+import ./ring { Position, Stamp }
+
+fn batch(lines: Str, position: Position, spare_slots: Size) -> Batch {
+  var progress = Progress.new()
+  _ = progress.admit(7, Stamp { run: 1, sequence: u16(position - 1), position })
+  Batch { lines, progress, reading: Reading { spare_slots } }
+}
+
+test "a ring's batches are joined in order, and end in the latest state" {
+  var pending = Pending.new()
+  pending.put(0, batch("a", 1, 30))
+  pending.put(1, batch("x", 9, 5))
+  pending.put(0, batch("b", 2, 20))
+  expect pending.take_all().0 == Map.of_pairs([(0, batch("ab", 2, 20)), (1, batch("x", 9, 5))])
+  expect pending.take_all().0.is_empty()
+}
