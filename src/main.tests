@@ -578,6 +578,70 @@ test "the report notices a missing ring, and damage to the history" with scenari
   })
 }
 
+test "the report's margin sees past a wiped slot, and isn't given for an older ring"
+    with scenarios {
+  on_site(() => {
+    var writer = Controller.new(8)
+    backup = writer
+    writer.write(1)
+    copy_from(writer)
+    writer.write(3)
+    writer.wipe(1)
+    publish("t1", writer)
+    expect report_lines().last() == "margin now: 5 slots; the history is 3 records behind"
+
+    publish("t1", backup)
+    expect report_lines(exit_code: 1).last()
+      == "margin now: unknown: it has gone backward: its records are older than the last one copied"
+  })
+}
+
+test "the report fails if any one of its rings is in trouble" with scenarios {
+  on_site(() => {
+    for name in ["t1", "t2"] { publish(name, Controller.new(4)) }
+    expect run_command("follow --history h --once t1 t2") == CommandResult {}
+    remove_file(each("t1", "t2"))
+    expect run_command("report --history h t1 t2").exit_code == 1
+  })
+}
+
+test "the report is of one moment, whenever a watcher adds to the history" with scenarios {
+  on_site(() => {
+    var writer = Controller.new(4)
+    writer.write(2)
+    copy_from(writer)
+    writer.write(5)
+    publish("t1", writer)
+    lines = read_file("h/t1.jsonl") else panic("it was copied")
+    checkpoint = read_file("h/t1.checkpoint") else panic("it was saved")
+    copy_from(writer)
+    longer = read_file("h/t1.jsonl") else panic("it was copied")
+    write_file("h/t1.jsonl", lines)
+    write_file("h/t1.checkpoint", checkpoint)
+
+    // The last of the new lines is only partly written.
+    operation = each(1..=40)
+    (report, addition) = sim.pause_at_file_operation(
+      operation,
+      1m,
+      () => report_lines(),
+      _ => write_file("h/t1.jsonl", longer[..longer.size - 9]),
+    )
+
+    if operation == 40 { expect addition is none }  // So no operation was left out.
+    expect (report[1], report[2], report.last()) is (
+      "copied: 2 records",
+      "lost: 0 records",
+      some("margin now: none; the history is 5 records behind"),
+    )
+      | (
+        "copied: 5 records",
+        "lost: 1 record",
+        some("margin now: 3 slots; the history is 1 record behind"),
+      )
+  })
+}
+
 test "the controller may write between any two of the watcher's file operations" with scenarios {
   on_site(() => {
     var writer = Controller.new(4)
