@@ -22,6 +22,9 @@ fn Walk.ending_at(header: Header, end: Position, positions: Int) -> Walk {
 }
 
 fn Walk.next_span(self) -> Span? {
+  // No one step can keep the other rings waiting for long.
+  claim if result is some(span) { span.count * @header.slot_size <= 65_536 }
+
   if @slots_left == 0 { return none }
   wanted = min(@span_slots, max_span_bytes / @header.slot_size)
   count = min(wanted, min(@slots_left, @header.slot_count - @next_slot))
