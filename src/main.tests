@@ -510,6 +510,21 @@ test "one gap that's only a lower bound makes the total a lower bound" with scen
   })
 }
 
+test "lost writes leave a gap, even if none of the next run is missed" with scenarios {
+  on_site(() => {
+    var writer = Controller.new(4)
+    writer.write(1)
+    on_disk = writer
+    writer.write(2)
+    copy_from(writer)
+    writer.lose_writes_since(on_disk)
+    writer.write(1)
+    copy_from(writer)
+    expect history_of("t1") == "1/0 1/1 1/2 gap:0 restart 2/0"
+    expect report_lines()[2] == "lost: at least 0 records"
+  })
+}
+
 // Writes this many records, of which only the last lap really has to be written.
 fn write_many(edit writer: Controller, records: Int) {
   writer.fast_forward(records - writer.slot_count)
