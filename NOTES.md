@@ -8,16 +8,16 @@
 - **Do records that were overwritten before the watcher first ran count as lost?** They do here, since
   their numbers are missing from the history.
 - **Does a run number always rise by exactly one?** README.md only asks that it rise. The report counts
-  a jump from run 1 to run 6 as five restarts, and adds that it may be as few as one.
+  a jump from run 1 to run 6 as five restarts, and adds that it may be as few as one. A restart that
+  takes no new number can't be counted. The demo's controller does that after a run with no records.
 - **Can a controller lose writes in a power cut?** It's assumed that it can, and any number. Once the
   last copied record has been overwritten, a file that lost it can be the same, byte for byte, as one
-  that didn't. So a gap across a restart is then marked "at least", unless the positions rule
-  that out, which they can only do in a file's first 65,535 records. If no writes were lost, that count is in fact exact. A slot that held its
-  run's first position would settle it for a single restart.
-- **Can a controller use up sequence numbers without writing records?** It's assumed that it can, and
-  they count as lost. The file has no trace of 65,536 or more skipped within one gap, or of some
-  that are skipped in a gap across a restart, so those are left out. So are writes that a controller
-  loses before the watcher has seen them, if it loses none that were copied.
+  that didn't. So a gap across a restart is then marked "at least", unless the positions rule that
+  out, which they can only do in a file's first 65,535 records. If no writes were lost, that count is
+  in fact exact, so a "no" would remove the mark.
+- **Does it matter that some losses leave no trace in the file?** These aren't counted: 65,536 or more
+  numbers that a controller skips within one gap, some numbers that it skips in a gap across a
+  restart, and writes that it loses unseen without losing any that were copied.
 
 ## Rules that must always hold
 1. No record is in the history twice, and a run's records are in the order they were written.
@@ -40,6 +40,9 @@
   is an eighth of a lap at the estimated rate, and at least 1 ms.
 - Overruns are estimated at twice the measured rate, and at no less than one record a second.
 - A half-written newest record isn't a loss. It's copied once it's whole, or the next run overwrites it.
+- A gap across a restart can be "at least 0", if no record is known to be missing but some may be.
+- A restart is reported once a record of the new run is copied. Run numbers aren't compared between a
+  file and its replacement.
 - A damaged record is a loss, and is reported when the next whole record is copied.
 - A wiped or stale slot can hide newer records until the next full search of a quiet ring. That comes
   after a second, or after 100 times as long as the last one took if that's longer.
