@@ -126,6 +126,25 @@ test "whatever fails, the next run leaves each record in the history once" with 
   })
 }
 
+test "lines whose sync failed just before a kill aren't taken for saved" with scenarios {
+  on_site(() => {
+    var writer = Controller.new(4)
+    writer.write(2)
+    copy_from(writer)
+    writer.write(3)
+    write_file("t1", writer.file)
+
+    // The watcher is killed before it can cut the lines off again.
+    faults = "error(Disk.sync_yielding, 6, failed(other)), crash(Disk.truncate_and_reopen, 1)"
+    simulate(except: [:power_loss], replay: faults, () => { _ = run_command(copy_once) })
+    expect history_of("t1") == unbroken(5)
+    copy_from(writer)
+    power_loss()
+    copy_from(writer)
+    expect history_of("t1") == unbroken(5)
+  })
+}
+
 test "a full disk stops the watcher, and loses nothing that's still in the ring" with scenarios {
   on_site(() => {
     var writer = Controller.new(4)
