@@ -81,3 +81,42 @@ test "only one watcher can have a history open" {
   _first = open()
   expect open() fails Unusable { problem: :in_use, .. }
 }
+
+type Mishap = add | sync | fail_to_sync | kill | power_cut(u8)
+
+// Has a new watcher take these steps, and returns the ones that are left when it dies.
+fn live_through(steps: [Mishap]) -> [Mishap] {
+  var history = open()
+  for i, step in steps {
+    match step {
+      :add => history.add_record((history.state.progress.last_in(7)?.position else 0) + 1)
+      :sync => history.sync()
+      :kill => return steps[i + 1..]
+      :power_cut(seed) => {
+        Disk.restart(seed)
+        return steps[i + 1..]
+      }
+      // This goes round the History, which would otherwise cut the lines off again.
+      :fail_to_sync => {
+        Disk.failing_syncs = 1
+        expect io.open_to_write("t1.jsonl", durable: false).sync() fails _
+        return steps[i + 1..]
+      }
+    }
+  }
+
+  []
+}
+
+test "however earlier watchers ended, what a new one carries on from is on the disk" (
+  steps: List<Mishap>,
+  seed: u8,
+) {
+  var left = steps[..]
+  while not left.is_empty() { left = live_through(left) }
+
+  (position, lines) = (last_position(), io.read("t1.jsonl"))
+  Disk.restart(seed)
+  expect io.read("t1.jsonl") == lines and last_position() == position
+  expect line_count() == (position else 0)
+}
