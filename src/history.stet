@@ -100,7 +100,9 @@ pub fn Snapshot.each_line(self, visit: fn([u8])) {
   var end = 0
   each_line(@file, 0, line => {
     end += line.size
-    if end > @state.size { return false }
+
+    // A watcher that's starting may have cut the last lines off for a moment.
+    if end > @state.size or not line.ends_with("\n") { return false }
     visit(line)
     true
   })
@@ -114,8 +116,15 @@ pub fn History.open(take place: Place) -> History {
     fail place.unusable(:in_use)
   }
 
-  state = place.recover(log.file, place.read_checkpoint())
-  log.cut_to(state.size)
+  checkpoint = place.read_checkpoint()
+  state = place.recover(log.file, checkpoint)
+
+  // Lines whose sync failed still read back, but no later sync will save them. So those that the
+  // checkpoint doesn't vouch for are cut off and added again.
+  vouched = checkpoint?.state.size else state.size
+  rest = log.file.read_exact(vouched, state.size - vouched) else fail place.unusable(:changed)
+  log.cut_to(vouched)
+  log.add(rest)
   var history = History { place, log, state }
   history.sync()
   history

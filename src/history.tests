@@ -82,6 +82,15 @@ test "only one watcher can have a history open" {
   expect open() fails Unusable { problem: :in_use, .. }
 }
 
+test "a snapshot gives only whole lines, even if the last ones are cut off meanwhile" {
+  crash_after_writing()
+  snapshot = Place { folder: ".", name: "t1" }.snapshot()
+  io.open_to_write("t1.jsonl").resize(snapshot.state.size - 5)
+  var count = 0
+  snapshot.each_line(_ => count += 1)
+  expect count == 4
+}
+
 type Mishap = add | sync | fail_to_sync | kill | power_cut(u8)
 
 // Has a new watcher take these steps, and returns the ones that are left when it dies.
