@@ -218,7 +218,7 @@ test "a signal at any file operation ends the watcher, and the next one carries 
       _ => process.signal(:term),
     )
 
-    expect exit_code == 143
+    expect exit_code == 143 and process.stderr() == ""
     copy_from(writer)
     expect history_of("t1") == "1/0 1/1"
   })
