@@ -12,7 +12,8 @@ pub data Options { is_once: Bool, max_wait: Duration }
 // Runs until the task is canceled, or with `is_once` until each ring has had a pass. Returns
 // whether every ring could be read in its latest pass.
 pub fn run(rings: [Ring], options: Options) -> Bool {
-  var histories = rings.map(each => History.open(each.history))
+  // Opening a history writes to it, so a signal waits for that as it does for the recorder.
+  var histories = tasks.uncanceled(forever, () => rings.map(each => History.open(each.history)))
   states = histories.map(each => each.state)
   with Outbox = Pending.new() {
     (_, is_all_well) = tasks.all(
