@@ -145,6 +145,25 @@ test "lines whose sync failed just before a kill aren't taken for saved" with sc
   })
 }
 
+test "a checkpoint with a wrong digit doesn't repeat or skip records" with scenarios {
+  on_site(() => {
+    var writer = Controller.new(8)
+    writer.write(5)
+    copy_from(writer)
+    saved = read_file("h/t1.checkpoint") else panic("it was saved")
+    write_file("h/t1.checkpoint", saved.replace(`"position":5`, `"position":` + each("1", "7")))
+    writer.write(3)
+    publish("t1", writer)
+    outcome = run_command(copy_once)
+    expect history_of("t1") == unbroken(5)
+    expect outcome.exit_code == 3 and outcome.stderr.contains("has a damaged checkpoint")
+
+    remove_file("h/t1.checkpoint")
+    copy_from(writer)
+    expect history_of("t1") == unbroken(8)
+  })
+}
+
 test "a full disk stops the watcher, and loses nothing that's still in the ring" with scenarios {
   on_site(() => {
     var writer = Controller.new(4)
