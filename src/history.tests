@@ -77,6 +77,15 @@ test "a damaged checkpoint is refused" {
   expect open() fails Unusable { problem: :bad_checkpoint, .. }
 }
 
+test "a checkpoint that's changed anywhere is refused" {
+  crash_after_writing()
+  var saved = io.read("t1.checkpoint")
+  at = each(0..saved.size)
+  saved[at] ^= each(1, 4, 0x20)
+  io.save("t1.checkpoint", saved)
+  expect open() fails Unusable { problem: :bad_checkpoint, .. }
+}
+
 test "only one watcher can have a history open" {
   _first = open()
   expect open() fails Unusable { problem: :in_use, .. }
