@@ -1,9 +1,9 @@
 // The lines of a history. Each is a JSON object that ends with a checksum, since a power cut can
 // leave anything at all in the part of a file that wasn't synced.
 import codec
-import crc
 import format
 import json { Json }
+import ./checked_line { is_intact }
 import ./ring { FileId, Position, Record, Stamp }
 import ./sequence { Events, Gap, Replacement, Restart }
 
@@ -49,21 +49,7 @@ fn noticed<T>(take event: T, now: Moment) -> Noticed<T> {
   Noticed { noticed: now, event: format.Flat(event) }
 }
 
-fn add(edit lines: Text, entry: Entry) {
-  start = lines.size
-  json.encode_to(entry, edit lines)
-  _ = lines.pop()  // The ending closes the object instead.
-  lines.add(ending_for(lines.bytes[start..]))
-}
-
-const ending_size = ending_for([]).size
-
-fn ending_for(body: [u8]) -> Text { ",\"check\":\"{crc.crc32(0, body).hex(8)}\"}\n" }
-
-// Whether a line, with its newline, is as it was written.
-fn is_intact(line: [u8]) -> Bool {
-  line.size >= ending_size and line.ends_with(ending_for(line[..line.size - ending_size]))
-}
+fn add(edit lines: Text, entry: Entry) { checked_line.add(edit lines, entry) }
 
 // This is much quicker than `decode`, for counting the records of a long history.
 pub fn is_intact_record(line: [u8]) -> Bool {

@@ -7,6 +7,7 @@ import crc
 import io
 import json { Json }
 import system
+import ./checked_line
 import ./entries
 import ./pace { Reading }
 import ./sequence { Progress }
@@ -37,7 +38,8 @@ fn Place.unusable(self, problem: Problem) -> Unusable {
 // What a history's first `size` bytes come to, and what was measured as they were added.
 pub data State is Json { size: Size, progress: Progress, reading: Reading }
 
-data Checkpoint { state: State, fingerprint: u32? }
+// `check` is added as the line is written. The first checkpoints were saved without it.
+data Checkpoint { state: State, fingerprint: u32?, check: Text? = none }
 
 Checkpoint is Json { is_saved = true }
 
@@ -50,7 +52,12 @@ fn fingerprint_at(file: io.File, size: Size) -> u32? {
 
 fn Place.read_checkpoint(self) -> Checkpoint? {
   saved = io.read(@checkpoint()) catch io.Error { reason: :missing, .. } { return none }
-  json.decode_saved<Checkpoint>(saved) catch _ { fail @unusable(:bad_checkpoint) }
+  checkpoint = json.decode_saved<Checkpoint>(saved) catch _ { fail @unusable(:bad_checkpoint) }
+  if checkpoint.check is not none and not checked_line.is_intact(saved) {
+    fail @unusable(:bad_checkpoint)
+  }
+
+  checkpoint
 }
 
 // Calls `visit` with each line from `start` on, newline included, until it returns false.
@@ -145,5 +152,7 @@ pub fn History.sync(edit self) {
 
   @log.sync()
   checkpoint = Checkpoint { state: @state, fingerprint: fingerprint_at(@log.file, @state.size) }
-  io.save(@place.checkpoint(), json.encode(checkpoint) + "\n")
+  var line = ""
+  checked_line.add(edit line, checkpoint)
+  io.save(@place.checkpoint(), line)
 }

@@ -86,6 +86,14 @@ test "a checkpoint that's changed anywhere is refused" {
   expect open() fails Unusable { problem: :bad_checkpoint, .. }
 }
 
+test "a checkpoint from before they had a checksum is still used" {
+  crash_after_writing()
+  saved = io.read_text("t1.checkpoint")
+  (body, some(_)) = saved.cut_text(`,"check"`) else panic("it has a checksum")
+  io.save("t1.checkpoint", body + "}\n")
+  expect last_position() == 9 and line_count() == 5
+}
+
 test "only one watcher can have a history open" {
   _first = open()
   expect open() fails Unusable { problem: :in_use, .. }
