@@ -1,11 +1,18 @@
+import clock { FakeClock }
 import system { FakeDisk }
 import ./controller { Controller }
 import ./sequence { Progress }
 
 with Fs, Disk, FileInfo, FileControl = FakeDisk.new(), Outbox = Pending.new()
 
-fn follower_of(name: Str, slot_count: Int, records: Int, rate: pace.Rate = 0.0) -> Follower {
-  var writer = Controller.new(slot_count)
+fn follower_of(
+  name: Str,
+  slot_count: Int,
+  records: Int,
+  rate: pace.Rate = 0.0,
+  slot_size: Int = 48,
+) -> Follower {
+  var writer = Controller.new(slot_count, slot_size)
   writer.write(records)
   Fs.files[name] = writer.file
   reading = pace.Reading { rate }
@@ -46,4 +53,25 @@ test "reading waits while the outbox is full, and then carries on" {
   )
 
   expect waiting == [9] and Outbox.take_all().0.keys() == [0]
+}
+
+// A ring whose one record comes out after about this many steps.
+fn long_ring(name: Str, steps: Int, rate: pace.Rate) -> Follower {
+  follower_of(name, steps, 1, rate, slot_size: 33_000)
+}
+
+// So fast that its ring is always the one that's overrun soonest.
+const flood_rate = 1e9
+
+// Gives each ring a pass, with steps that take about 20 ms, and lists them in the order they ended.
+fn finishing_order(take followers: List<Follower>) -> List<Int> {
+  with Clock = FakeClock { step: 5 } { expect read_rings(followers, is_once: true) }
+
+  var order = List<Int>()
+  for call in reverse Outbox.put.calls { order.push_unique(call.args.ring) }
+  order.reversed()
+}
+
+test "a ring that outruns the watcher doesn't hold another to one step a second" {
+  expect finishing_order([long_ring("flood", 400, flood_rate), follower_of("a", 100, 90)]) == [1, 0]
 }
