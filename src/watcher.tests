@@ -75,3 +75,15 @@ fn finishing_order(take followers: List<Follower>) -> List<Int> {
 test "a ring that outruns the watcher doesn't hold another to one step a second" {
   expect finishing_order([long_ring("flood", 400, flood_rate), follower_of("a", 100, 90)]) == [1, 0]
 }
+
+// Each of these needs more steps than the flood lasts seconds.
+test "beside a flood, every other ring still ends its pass, whether it's quiet or full" {
+  (slot_count, records, slot_size) = each((1000, 1000, 48), (10_000, 1, 48), (8, 8, 33_000))
+  (others, rate) = (each(1, 2), each(0.0, 2.0))
+  var followers =
+    List.filled_by(others, i => { follower_of("t{i}", slot_count, records, rate, slot_size) })
+
+  place = each(0, others)
+  followers.insert(place, long_ring("flood", 600, flood_rate))
+  expect finishing_order(followers).last() == place
+}
