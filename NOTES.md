@@ -29,7 +29,8 @@
    every one between a file's first copied record and its last, even of a run that left no record.
 5. A record that's still whole in its file when its turn comes is copied, and not called lost.
 6. Of the files that are waiting to be read, the one that will be overrun soonest goes first, but
-   none is passed over for more than about a second.
+   none is passed over for more than about a second. Files whose reading is a second overdue share
+   a tenth of the watcher's time, however urgent the others are.
 7. Killing the watcher, or cutting its power, breaks none of these, and it never changes a
    controller's file.
 

@@ -25,6 +25,7 @@ pub type Follower {
   phase: Phase = :resting,
   // It's none until the ring has been opened.
   pace: Pace? = none,
+  due_at: MonotonicTime,
   ready_at: MonotonicTime,
   pass_began_at: MonotonicTime,
   full_search_at: MonotonicTime,
@@ -41,6 +42,7 @@ pub fn Follower.new(take path: Path, state: history.State, max_wait: Duration) -
     max_wait,
     reading: state.reading,
     progress: state.progress,
+    due_at: now,
     ready_at: now,
     pass_began_at: now,
     full_search_at: now,
@@ -56,7 +58,7 @@ pub fn Follower.need(self) -> Need {
   }
 
   overrun_at = @pace?.overrun_at(unread) else MonotonicTime.distant_past()
-  Need { ready_at: @ready_at, overrun_at }
+  Need { due_at: @due_at, ready_at: @ready_at, overrun_at }
 }
 
 // Returns the lines to add to the history. A ring that can't be read doesn't stop the others, so
@@ -174,12 +176,13 @@ fn Follower.end_pass(edit self, take trouble: Text?) {
   }
 
   @has_ended_a_pass = true
-  @ready_at = if @file is not none and @pace is some(speed) {
+  @due_at = if @file is not none and @pace is some(speed) {
     speed.next_look_at(@max_wait)
   } else {
     Clock.monotonic() + @max_wait
   }
 
+  @ready_at = @due_at
   @note_trouble(trouble)
 }
 

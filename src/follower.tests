@@ -68,3 +68,16 @@ test "a ring that's formatted again is paced by its new size" {
   _ = reader.run_pass()
   expect reader.need().overrun_at == Clock.monotonic() + 4s
 }
+
+test "a pass is due from when it could have begun, until it ends" {
+  var reader = follower_of(Controller.new(100))
+  due_at = reader.need().due_at
+  _ = tasks.sleep(5s)
+  _ = reader.step()
+  while reader.phase is not :resting {
+    expect reader.need().due_at == due_at
+    _ = reader.step()
+  }
+
+  expect reader.need().due_at == reader.need().ready_at > Clock.monotonic()
+}

@@ -79,11 +79,11 @@ pub fn Pace.next_look_at(self, max_wait: Duration) -> MonotonicTime {
   @looked_at + wait.clamp(min_wait, max_wait)
 }
 
-// When a ring next has something to do, and how urgent that is.
-pub data Need { ready_at: MonotonicTime, overrun_at: MonotonicTime }
+// When a ring's pass is or was due to begin, when it can next take a step, and how urgent that is.
+pub data Need { due_at: MonotonicTime, ready_at: MonotonicTime, overrun_at: MonotonicTime }
 
-// A ring that has been ready for this long gets a step anyway. Otherwise a controller that outruns
-// us could keep us from noticing that a quiet one has sped up.
+// A ring that has been ready for this long gets a step anyway, and a pass that was due this long
+// ago is overdue.
 const max_neglect = 1s
 
 // Returns the ring to read now, or none if none is ready.
@@ -111,4 +111,34 @@ pub fn most_urgent(needs: [Need], now: MonotonicTime) -> Int? {
   }
 
   best
+}
+
+// A ring's estimate is only corrected by a pass, which can take thousands of steps. So overdue
+// passes get one part in this many of the time, whatever is more urgent. Otherwise a controller
+// that outruns us could keep us from noticing that a quiet one has sped up.
+const overdue_share = 10
+
+// Of the rings whose passes are overdue, returns the one that has waited longest for a step.
+pub fn most_overdue(needs: [Need], now: MonotonicTime) -> Int? {
+  claim (result is none) == every need in needs { now - need.due_at < 1s }
+  claim if result is some(chosen) {
+    0 <= chosen < needs.size and now - needs[chosen].due_at >= 1s and every need in needs {
+      now - need.due_at < 1s or needs[chosen].ready_at <= need.ready_at
+    }
+  }
+
+  var best: Int? = none
+  for i, need in needs {
+    if now - need.due_at < max_neglect { continue }
+    if best is some(b) and needs[b].ready_at <= need.ready_at { continue }
+    best = i
+  }
+
+  best
+}
+
+// When an overdue pass may next have a step out of turn, given the last one. That may have seemed
+// long only because the watcher was paused.
+pub fn next_catch_up_at(began_at: MonotonicTime, ended_at: MonotonicTime) -> MonotonicTime {
+  ended_at + min((ended_at - began_at) * (overdue_share - 1), max_neglect)
 }

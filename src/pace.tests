@@ -57,11 +57,17 @@ test "a large, fast ring can be more urgent than a small, slow one, and so can a
 test "the ring that's overrun soonest goes first, unless another has waited a second" {
   now = Clock.monotonic()
   (calm, urgent) = (
-    Need { ready_at: now, overrun_at: now + 1m },
-    Need { ready_at: now + 1ms, overrun_at: now + 1s },
+    Need { due_at: now, ready_at: now, overrun_at: now + 1m },
+    Need { due_at: now + 1ms, ready_at: now + 1ms, overrun_at: now + 1s },
   )
   expect most_urgent([calm, urgent], now - 1ms) is none
   expect most_urgent([calm, urgent], now) == 0
   expect most_urgent([calm, urgent], now + 1ms) == 1
   expect most_urgent([urgent, calm], now + 1s) == 1
+}
+
+test "overdue passes take a tenth of the time, and a pause doesn't put them off for long" {
+  now = Clock.monotonic()
+  expect next_catch_up_at(now, now + 2ms) == now + 20ms
+  expect next_catch_up_at(now, now + 1h) == now + 1h + 1s
 }

@@ -34,6 +34,7 @@ pub fn run(rings: [Ring], options: Options) -> Bool {
 fn read_rings(take followers: List<Follower>, is_once: Bool) -> Bool {
   // The places of the rings that are still being followed.
   var active = List.filled_by(followers.size, i => i)
+  var catch_up_at = Clock.monotonic()
   while not active.is_empty() and tasks.yield_now() {
     if Outbox.is_full() {
       _ = tasks.sleep(pace.min_wait)
@@ -42,7 +43,8 @@ fn read_rings(take followers: List<Follower>, is_once: Bool) -> Bool {
 
     needs = active.map(ring => followers[ring].need())
     now = Clock.monotonic()
-    chosen = pace.most_urgent(needs, now) else {
+    overdue = if now >= catch_up_at { pace.most_overdue(needs, now) } else { none }
+    chosen = (overdue else pace.most_urgent(needs, now)) else {
       next = needs.min_by(need => need.ready_at) else panic("a ring is active")
       _ = tasks.sleep(next.ready_at - now)
       continue
@@ -50,6 +52,7 @@ fn read_rings(take followers: List<Follower>, is_once: Bool) -> Bool {
 
     edit reader = followers[active[chosen]]
     lines = reader.step()
+    if overdue is not none { catch_up_at = pace.next_catch_up_at(now, Clock.monotonic()) }
     if not lines.is_empty() {
       Outbox.put(active[chosen], Batch {
         lines,

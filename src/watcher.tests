@@ -87,3 +87,12 @@ test "beside a flood, every other ring still ends its pass, whether it's quiet o
   followers.insert(place, long_ring("flood", 600, flood_rate))
   expect finishing_order(followers).last() == place
 }
+
+test "overdue passes leave most of the time to the ring that's about to be overrun" {
+  followers: List<Follower> = [
+    long_ring("a", 40, 0.0),
+    long_ring("b", 40, 0.0),
+    long_ring("flood", 300, flood_rate),
+  ]
+  expect finishing_order(followers)[0] == 2
+}
