@@ -649,6 +649,23 @@ test "the report's margin sees past a wiped slot, and isn't given for an older r
   })
 }
 
+test "the margin counts records that reuse the positions of lost writes" with scenarios {
+  on_site(() => {
+    var writer = Controller.new(8)
+    writer.write(2)
+    on_disk = writer
+    writer.write(4)
+    copy_from(writer)
+    writer.lose_writes_since(on_disk)
+    writer.write(8)
+    publish("t1", writer)
+    expect report_lines().last() == "margin now: none; the history is 8 records behind"
+
+    copy_from(writer)
+    expect report_lines().has("margin when last read: none")
+  })
+}
+
 test "the report fails if any one of its rings is in trouble" with scenarios {
   on_site(() => {
     for name in ["t1", "t2"] { publish(name, Controller.new(4)) }
