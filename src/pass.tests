@@ -258,11 +258,19 @@ fn check_mishaps(slot_count: Int, steps: [Mishap]) {
         })
 
         bench.copied.clear()
-        _ = bench.pass(depth)
+        search = bench.search(depth)
+        bench.collect(search)
 
         // A quick pass may stop early, but no pass skips a whole record.
         stamps = bench.copied.map(((record, _)) => record.stamp)
         expect stamps == if depth is :full { uncopied[..] } else { uncopied[..stamps.size] }
+
+        // Writing the whole margin would have overwritten none of those. Nor is it less than the
+        // room that's left by all that has been written since the last pass.
+        if stamps.first() is some(oldest) and stamps.last() is some(newest) {
+          expect newest.position + search.spare_slots() < oldest.position + slot_count
+          expect search.backlog() <= newest.position - settled
+        }
 
         for (record, events) in bench.copied {
           missed = record.stamp.position - settled - 1
