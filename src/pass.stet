@@ -47,6 +47,8 @@ pub type Search {
   // The last record that was copied, where the search starts.
   last: Stamp?,
   is_last_in_place: Bool = false,
+  // The lowest position that's been seen of a record that hasn't been copied.
+  first_uncopied: Position? = none,
   pub readonly newest: Record? = none,
 }
 
@@ -73,6 +75,11 @@ pub fn Search.accept(edit self, take slots: List<Slot>) {
 
   @walk.advance(slots.size)
   for slot in take slots {
+    if slot is :whole(record) and is_after(record.stamp, @last) {
+      position = record.stamp.position
+      @first_uncopied = min(position, @first_uncopied else position)
+    }
+
     match take slot {
       // This may be the record that's being written, or damage with newer records beyond it.
       :broken => {}
@@ -80,12 +87,23 @@ pub fn Search.accept(edit self, take slots: List<Slot>) {
         if record.stamp == @last { @is_last_in_place = true }
         @newest = record
       }
-      :whole(_) | :blank => if @depth is :quick and not @is_behind() {
+      :whole(_) | :blank => if @depth is :quick and @has_seen_enough() {
         @walk.slots_left = 0
         return
       }
     }
   }
+}
+
+// After lost writes, the margin depends on new records that are behind where the search began.
+fn Search.has_seen_enough(self) -> Bool {
+  not @is_behind() and not (@may_have_lost_writes() and @spare_slots() > 0)
+}
+
+// Whether a later run may have begun before the last record that was copied, and not just after it.
+fn Search.may_have_lost_writes(self) -> Bool {
+  (some(last), some(newest)) = (@last, @newest?.stamp) else return false
+  last.run < newest.run and (not @is_last_in_place or newest.position <= last.position)
 }
 
 pub const behind_message = "it has gone backward: its records are older than the last one copied"
@@ -100,10 +118,12 @@ pub fn Search.backlog(self) -> Int {
   newest = @newest?.stamp else return 0
   if not is_after(newest, @last) { return 0 }
 
-  // If the file lost writes, the new run's own count is the better one.
   distance = newest.position - (@last?.position else 0)
-  is_same_run = @last?.run == newest.run
-  if is_same_run or distance > 0 { distance } else { Int(newest.sequence) + 1 }
+  if not @may_have_lost_writes() { return distance }
+
+  // The positions may have been used twice, and then the other two counts are nearer.
+  seen = newest.position - (@first_uncopied else panic("the newest hasn't been copied")) + 1
+  max(distance, max(seen, Int(newest.sequence) + 1))
 }
 
 // How many more records fit before one that hasn't been copied is overwritten.
