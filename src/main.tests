@@ -525,6 +525,19 @@ test "the report says when a loss can't be counted" with scenarios {
   })
 }
 
+test "a run that carries on in a new file doesn't have its copied records called lost"
+    with scenarios {
+  on_site(() => {
+    var first = Controller.new(8), second = Controller.new(8, id: 8)
+    first.write(5)
+    copy_from(first)
+    second.number = first.number
+    second.write(2)
+    copy_from(second)
+    expect report_lines()[1..3] == ["copied: 7 records", "lost: at least 0 records"]
+  })
+}
+
 test "one gap that's only a lower bound makes the total a lower bound" with scenarios {
   on_site(() => {
     var writer = Controller.new(4)
