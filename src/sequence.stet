@@ -191,6 +191,21 @@ pub fn Progress.admit(edit self, file: FileId, stamp: Stamp, survivor: Stamp? = 
     restart.from_run == (old @last_in(file))?.run and restart.to_run == stamp.run
   }
 
+  // A change of file is always reported, since the old one's last records can't be counted.
+  claim if result is some(events) {
+    (events.replacement is not none) == (old @current is some(other) and other != file)
+  }
+
+  // The run may have carried on from the old file. Then all that's sure to be missing is what this
+  // one has had room for.
+  claim if result is some(events)
+      and events.gap is some(gap)
+      and old @current is some(other)
+      and (old self).last_in(other)?.run == stamp.run
+      and (old @last_in(file))?.run != stamp.run {
+    gap.count <= max(stamp.position - ((old @last_in(file))?.position else 0) - 1, 0)
+  }
+
   last = @last_in(file)
   if not is_after(stamp, last) { return none }
 
