@@ -42,8 +42,10 @@
 - Overruns are estimated at twice the measured rate, and at no less than one record a second.
 - A half-written newest record isn't a loss. It's copied once it's whole, or the next run overwrites it.
 - A gap across a restart can be "at least 0", if no record is known to be missing but some may be.
-- A restart is reported once a record of the new run is copied. Run numbers aren't compared between a
-  file and its replacement.
+- A restart is reported once a record of the new run is copied, and a replacement once one of the new
+  file is. No restart is counted between a file and its replacement.
+- If a new file has the same run number as the old one, the run may have carried on in it. So the
+  numbers before its first record aren't counted as lost, beyond what its positions show.
 - A damaged record is a loss, and is reported when the next whole record is copied.
 - A wiped or stale slot can hide newer records until the next full search of a quiet ring. That comes
   after a second, or after 100 times as long as the last one took if that's longer.

@@ -53,7 +53,8 @@ fn may_have_been_lost(last: Stamp, next: Stamp) -> Bool {
 }
 
 // `has_last_survived` says that `last` was seen in the file after `next` had been written.
-fn gap_between(last: Stamp?, next: Stamp, has_last_survived: Bool) -> Gap? {
+// `may_have_moved` says that `next`'s run may have begun in another file.
+fn gap_between(last: Stamp?, next: Stamp, has_last_survived: Bool, may_have_moved: Bool) -> Gap? {
   require is_after(next, last)
 
   // If no gap is reported, no sequence number and no slot was skipped.
@@ -82,9 +83,10 @@ fn gap_between(last: Stamp?, next: Stamp, has_last_survived: Bool) -> Gap? {
     numbers_skipped = Int(next.sequence) - previous.sequence - 1
     count += (numbers_skipped - slots_skipped).floor_mod(counter_span)
   } else if next.sequence > slots_skipped {
-    // The new run has used more numbers than the positions have room for, so it has skipped some or
-    // the file has lost writes. Either way, the old run's end can't be worked out.
-    (count, is_exact) = (Int(next.sequence), false)
+    // The run has used more numbers than the positions have room for. It has skipped some, or the
+    // file has lost writes, or it used them in another file, from which they may have been copied.
+    count = if may_have_moved { max(slots_skipped, 0) } else { Int(next.sequence) }
+    is_exact = false
   } else if last is some(previous) and not has_last_survived {
     is_exact = not may_have_been_lost(previous, next)
   }
@@ -100,6 +102,7 @@ pub proof fn a_gap_in_a_run_is_exact(
   last: Stamp,
   next: Stamp,
   has_last_survived: Bool,
+  may_have_moved: Bool,
   from: Size,
   to: Size,
 ) {
@@ -107,7 +110,7 @@ pub proof fn a_gap_in_a_run_is_exact(
   require last.sequence == from % 65_536 and next.sequence == to % 65_536
   require 0 <= (to - from) - (next.position - last.position) < 65_536
 
-  claim match gap_between(last, next, has_last_survived) {
+  claim match gap_between(last, next, has_last_survived, may_have_moved) {
     some(gap) => gap.is_exact and gap.count == to - from - 1 and gap.count > 0
     none => to == from + 1
   }
@@ -119,6 +122,7 @@ pub proof fn a_gap_across_restarts_is_true(
   last: Stamp?,
   next: Stamp,
   has_last_survived: Bool,
+  may_have_moved: Bool,
   lost: Size,
   earlier: Size,
   number: Size,
@@ -133,7 +137,7 @@ pub proof fn a_gap_across_restarts_is_true(
   require if last is some(previous) and lost > 0 and earlier > 0 { previous.run + 1 < next.run }
 
   // However much was lost, a count is never too high, and is only called exact if it is.
-  claim match gap_between(last, next, has_last_survived) {
+  claim match gap_between(last, next, has_last_survived, may_have_moved) {
     some(gap) => if gap.is_exact {
       gap.count == earlier + number > 0
     } else {
@@ -144,13 +148,13 @@ pub proof fn a_gap_across_restarts_is_true(
 
   // If nothing was lost, the count is right, whatever it's called.
   claim if lost == 0 {
-    (gap_between(last, next, has_last_survived)?.count else 0) == earlier + number
+    (gap_between(last, next, has_last_survived, may_have_moved)?.count else 0) == earlier + number
   }
 
   // And it's called exact if there's no last record, if that survived, or if there was one restart
   // and the file is too new for a counter to have wrapped.
   claim if lost == 0
-      and gap_between(last, next, has_last_survived) is some(gap)
+      and gap_between(last, next, has_last_survived, may_have_moved) is some(gap)
       and not gap.is_exact {
     last is some(previous)
       and not has_last_survived
@@ -168,6 +172,9 @@ pub fn Progress.new() -> Progress { Progress {} }
 
 pub fn Progress.last_in(self, file: FileId) -> Stamp? { @latest.get(file) }
 
+// The run of the last record that was copied, from whichever file.
+fn Progress.current_run(self) -> u32? { @last_in(try @current)?.run }
+
 // Moves on to this record, and returns what has to be reported before it. Returns none if the
 // record isn't new, and so mustn't be copied. `survivor` is a record that was seen in the file
 // after this one had been written.
@@ -179,7 +186,12 @@ pub fn Progress.admit(edit self, file: FileId, stamp: Stamp, survivor: Stamp? = 
   }
 
   claim if result is some(events) {
-    events.gap == gap_between(old @last_in(file), stamp, survivor == old @last_in(file))
+    events.gap == gap_between(
+      old @last_in(file),
+      stamp,
+      survivor == old @last_in(file),
+      old @current_run() == stamp.run,
+    )
   }
 
   // A restart is reported when the run changes, and never because of what the counter did.
@@ -209,7 +221,12 @@ pub fn Progress.admit(edit self, file: FileId, stamp: Stamp, survivor: Stamp? = 
   last = @last_in(file)
   if not is_after(stamp, last) { return none }
 
-  gap = gap_between(last, stamp, has_last_survived: survivor == last)
+  gap = gap_between(
+    last,
+    stamp,
+    has_last_survived: survivor == last,
+    may_have_moved: @current_run() == stamp.run,
+  )
   var events = Events { replacement: none, gap, restart: none }
   if last is some(previous) and previous.run != stamp.run {
     events.restart = Restart { from_run: previous.run, to_run: stamp.run }

@@ -72,3 +72,11 @@ test "a new file starts afresh, and an old one that comes back isn't copied agai
   expect progress.admit(8, at(1, 1, 0)) == Events { ..nothing, replacement }
   expect progress.admit(7, at(1, 1, 0)) is none
 }
+
+test "a new file's first gap leaves out a run's earlier numbers, unless the run is new" {
+  var progress = Progress.new()
+  _ = progress.admit(7, at(500, 1, 499))
+  (run, count) = each((1, 2), (2, 502))
+  gap = progress.admit(8, at(3, u32(run), 502))?.gap
+  expect gap?.count == count and gap?.is_exact == false
+}
