@@ -164,6 +164,21 @@ test "a checkpoint with a wrong digit doesn't repeat or skip records" with scena
   })
 }
 
+test "a history that was cut short carries on once its checkpoint is removed" with scenarios {
+  on_site(() => {
+    var writer = Controller.new(4)
+    writer.write(3)
+    copy_from(writer)
+    lines = read_file("h/t1.jsonl") else panic("it was copied")
+    write_file("h/t1.jsonl", lines[..lines.size - 20])
+    expect run_command(copy_once).stderr.contains("remove its checkpoint to carry on")
+
+    remove_file("h/t1.checkpoint")
+    copy_from(writer)
+    expect history_of("t1") == unbroken(3)
+  })
+}
+
 test "a full disk stops the watcher, and loses nothing that's still in the ring" with scenarios {
   on_site(() => {
     var writer = Controller.new(4)
@@ -722,6 +737,27 @@ test "the report is of one moment, whenever a watcher adds to the history" with 
         "lost: 1 record",
         some("margin now: 3 slots; the history is 1 record behind"),
       )
+  })
+}
+
+test "a report that stalls as the first watcher starts doesn't see damage" with scenarios {
+  on_site(() => {
+    var writer = Controller.new(4)
+    writer.write(2)
+    copy_from(writer)
+    lines = read_file("h/t1.jsonl") else panic("it was copied")
+
+    // The watcher has made the history, and adds its lines while the report is paused.
+    write_file("h/t1.jsonl", "")
+    remove_file("h/t1.checkpoint")
+    (report, _) = sim.pause_at_file_operation(
+      each(1..=20),
+      1m,
+      () => report_lines(),
+      _ => write_file("h/t1.jsonl", lines),
+    )
+
+    expect report[1] is "copied: 0 records" | "copied: 2 records"
   })
 }
 
