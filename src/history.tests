@@ -58,11 +58,35 @@ test "a missing checkpoint is rebuilt" {
   expect last_position() == 9 and line_count() == 5
 }
 
+test "with no checkpoint, a history that's cut anywhere carries on from its last whole record" {
+  var progress = Progress.new(), lines = "", ends: List<Int> = [0]
+  for (file, run, position) in [(7, 1, 1), (7, 2, 5), (8, 1, 1)] {
+    stamp = Stamp { run: u32(run), sequence: 0, position }
+    events = progress.admit(u32(file), stamp) else panic("the record isn't new")
+    entries.add_record(edit lines, u32(file), Record { stamp, payload: [] }, events, Moment.epoch())
+    ends.push(lines.size)
+  }
+
+  cut = each(0..=lines.size)
+  io.save("t1.jsonl", lines[..cut])
+  expect open().state.size == ends.last_where(end => end <= cut)
+}
+
 test "a file that isn't a history is left alone" {
-  contents = each("notes\n", "notes")
+  contents = each("notes\n", "notes", `{"type":"record","name":"a schema"}`)
   io.save("t1.jsonl", contents)
   expect open() fails Unusable { problem: :damaged, .. }
   expect io.read_text("t1.jsonl") == contents
+}
+
+test "with no checkpoint, a damaged line is never cut off" {
+  crash_after_writing()
+  io.remove("t1.checkpoint")
+  var lines = io.read("t1.jsonl")
+  lines[each(50, lines.size / 2, lines.size - 5)] ^= 1
+  io.save("t1.jsonl", lines)
+  expect open() fails Unusable { problem: :damaged, .. }
+  expect io.read("t1.jsonl") == lines
 }
 
 test "a history that doesn't match its checkpoint is refused" {
