@@ -59,6 +59,8 @@
   to be written.
 - SIGINT, SIGTERM and SIGHUP save what has been read, and then end the watcher by that signal.
 - If any history can't be written, or is moved or changed while it's open, the watcher stops.
+- A history that has been cut short, or whose checkpoint is damaged, is refused until the checkpoint is
+  removed. It then carries on from its last whole record, unless it has a damaged line.
 - A history is never trimmed. To start a new one, stop the watcher and move both of its files away.
   The new one begins with whatever the ring still holds.
 - The report's rate is from the last time that records were copied. `--once` doesn't measure one.

@@ -56,6 +56,19 @@ pub fn is_intact_record(line: [u8]) -> Bool {
   line.starts_with(`{"type":"record",`) and is_intact(line)
 }
 
+const openings: List<Text> = [
+  `{"type":"record","file":`,
+  `{"type":"gap","noticed":`,
+  `{"type":"restart","noticed":`,
+  `{"type":"replacement","noticed":`,
+]
+
+// Whether these bytes could be the beginning of a line, without its end.
+pub fn is_cut_short(line: [u8]) -> Bool {
+  not line.ends_with("\n")
+    and openings.any(opening => line.starts_with(opening) or opening.bytes.starts_with(line))
+}
+
 // Returns none if the line, with its newline, is cut short or damaged.
 pub fn decode(line: [u8]) -> Entry? {
   if is_intact(line) { json.try_decode<Entry>(try line.utf8()) } else { none }

@@ -79,18 +79,22 @@ fn Place.recover(self, file: io.File, checkpoint: Checkpoint?) -> State {
     state = saved.state
   }
 
-  var end = state.size
+  var end = state.size, is_damaged = false
   each_line(file, state.size, line => {
-    entry = entries.decode(line) else return false
+    entry = entries.decode(line) else {
+      is_damaged = not entries.is_cut_short(line)
+      return false
+    }
+
     end += line.size
     :record(copied) = entry else return true
-    if state.progress.admit(copied.file, copied.stamp()) is none { return false }
-    state.size = end
-    true
+    is_damaged = state.progress.admit(copied.file, copied.stamp()) is none
+    if not is_damaged { state.size = end }
+    not is_damaged
   })
 
   // A checkpoint is saved before the first line is added, so this isn't the work of a crash.
-  if checkpoint is none and state.size != file.size() { fail @unusable(:damaged) }
+  if checkpoint is none and is_damaged { fail @unusable(:damaged) }
   state
 }
 
