@@ -659,6 +659,22 @@ test "the report notices a missing ring, and damage to the history" with scenari
   })
 }
 
+test "a damaged gap line doesn't make the report say that nothing was lost" with scenarios {
+  on_site(() => {
+    var writer = Controller.new(4)
+    writer.write(10)
+    copy_from(writer)
+    lines = read_file("h/t1.jsonl") else panic("it was copied")
+    write_file("h/t1.jsonl", lines.replace(`"count":6`, `"count":7`))
+    expect report_lines(exit_code: 1)[1..5] == [
+      "copied: at least 4 records",
+      "lost: at least 0 records",
+      "restarts: at least 0",
+      "damaged lines in the history: 1",
+    ]
+  })
+}
+
 test "the report's margin sees past a wiped slot, and isn't given for an older ring"
     with scenarios {
   on_site(() => {
