@@ -63,4 +63,5 @@
   removed. It then carries on from its last whole record, unless it has a damaged line.
 - A history is never trimmed. To start a new one, stop the watcher and move both of its files away.
   The new one begins with whatever the ring still holds.
+- If a history has a damaged line, all of the report's totals are marked "at least".
 - The report's rate is from the last time that records were copied. `--once` doesn't measure one.

@@ -114,12 +114,14 @@ fn Tally.add_restart(edit self, restart: Restart, noticed: Moment) {
 }
 
 fn Tally.describe(self) -> Text {
-  var text = "  copied: {records(@copied)}\n"
-  text.add("  lost: {qualifier(@is_loss_exact)}{records(@lost)}\n")
+  // A damaged line may have added to any of the totals.
+  is_whole = @damaged_lines == 0
+  var text = "  copied: {qualifier(is_whole)}{records(@copied)}\n"
+  text.add("  lost: {qualifier(is_whole and @is_loss_exact)}{records(@lost)}\n")
   for loss in @losses { text.add("    {loss}\n") }
-  text.add("  restarts: {@describe_restarts()}\n")
+  text.add("  restarts: {qualifier(is_whole)}{@describe_restarts()}\n")
   for restart in @restarts { text.add("    {restart}\n") }
-  if @damaged_lines > 0 {
+  if not is_whole {
     text.add("  damaged lines in the history: {@damaged_lines}\n")
   }
 
