@@ -284,7 +284,9 @@ fn check_mishaps(slot_count: Int, steps: [Mishap]) {
 
           restarts = events.restart.map(each => each.to_run - each.from_run) else 0
           expect restarts == record.stamp.run - (last?.run else record.stamp.run)
-          (settled, last) = (record.stamp.position, record.stamp)
+
+          // A record that the controller doesn't know to be whole is about to be written over.
+          (settled, last) = (min(record.stamp.position, bench.writer.position - 1), record.stamp)
         }
       }
     }
@@ -296,6 +298,11 @@ test "whatever happens to the file, whole records are copied and no count mislea
   steps: List<Mishap>,
 ) {
   check_mishaps(slot_count, steps + [:pass(:full)])
+}
+
+test "a damaged record that the next run's first bytes mend is copied, and so is that run's" {
+  mended: List<Mishap> = [:stall(1), :wipe(0), :write(1), :restart, :stall(1), :pass(:quick)]
+  check_mishaps(2, mended + [:write(each(1..=4)), :pass(:full)])
 }
 
 // Generated steps seldom line up like this, so these are all tried.
