@@ -10,11 +10,26 @@
 - **Does a run number always rise by exactly one?** README.md only asks that it rise. The report counts
   a jump from run 1 to run 6 as five restarts, and adds that it may be as few as one. A restart that
   takes no new number can't be counted. The demo's controller does that after a run with no records.
+- **Can a run number be used again, or go down?** README.md rules that out, but a controller that takes
+  its number from the file, as the demo's does, reuses one if a power cut loses a whole run. Its
+  records are then passed over, with no gap, until they're past the last position copied. If a number
+  goes down, nothing is copied, and nothing is said until the last copied record has been overwritten.
+  The alternative is to stop with an error when a file contradicts its history.
+- **Do run numbers carry on from a file to its replacement?** It's assumed that they may not, so run 1
+  in the old file and run 2 in the new one isn't counted as a restart. A "yes" would count it.
 - **Can a controller lose writes in a power cut?** It's assumed that it can, and any number. Once the
   last copied record has been overwritten, a file that lost it can be the same, byte for byte, as one
   that didn't. So a gap across a restart is then marked "at least", unless the positions rule that
   out, which they can only do in a file's first 65,535 records. If no writes were lost, that count is
   in fact exact, so a "no" would remove the mark.
+- **Are wiped or stale slots common?** They're taken to be rare, and rule 5 has two exceptions for them.
+  One can hide newer records for a second, in which a fast controller may overwrite them. And a stale
+  slot's own record is called lost if newer ones come before it in the file. Both are counted as gaps.
+  Copying them would take more full searches, and sorting each lap.
+- **Will anyone edit a history, or restore its checkpoint from an earlier time?** It's assumed not. If
+  whole lines are deleted and the checkpoint is removed, the report doesn't count them as lost. And
+  with an old checkpoint, a damaged line after it is taken for a crash's, so it and all later lines
+  are cut off, and become a gap. The alternative is to refuse both, until someone repairs the file.
 - **Does it matter that some losses leave no trace in the file?** These aren't counted: 65,536 or more
   numbers that a controller skips within one gap, some numbers that it skips in a gap across a
   restart, and writes that it loses unseen without losing any that were copied.
@@ -53,10 +68,11 @@
 - A ring that's missing, malformed or older than its history is logged once and tried again, while
   the others carry on. One whose run number went down isn't copied until that passes the last run
   copied, or the ring is formatted again.
+- A ring that's older than its history is searched in full at every look, which costs CPU time.
 - A ring that's replaced or removed is read to its end first.
 - Records reach the history in about 50 ms, and the disk in about a second. After a crash, those that
-  didn't are read again, or are a gap if the ring no longer has them. Reading stops while 64 MB wait
-  to be written.
+  didn't are read again, or are a gap if the ring no longer has them. The next watcher cuts off the
+  lines since the last checkpoint, and writes them again. Reading stops while 64 MB wait to be written.
 - SIGINT, SIGTERM and SIGHUP save what has been read, and then end the watcher by that signal.
 - If any history can't be written, or is moved or changed while it's open, the watcher stops.
 - A history that has been cut short, or whose checkpoint is damaged, is refused until the checkpoint is
