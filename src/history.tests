@@ -102,6 +102,7 @@ test "a damaged checkpoint is refused" {
 }
 
 test "a checkpoint that's changed anywhere is refused" {
+  run_as_written()  // It already damages every byte.
   crash_after_writing()
   var saved = io.read("t1.checkpoint")
   at = each(0..saved.size)
