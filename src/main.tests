@@ -719,6 +719,25 @@ test "the report fails if any one of its rings is in trouble" with scenarios {
   })
 }
 
+test "a ring that has never been followed doesn't blank the report on another" with scenarios {
+  on_site(() => {
+    var writer = Controller.new(8)
+    publish("south", writer)
+    writer.write(2)
+    publish("north", writer)
+    expect run_command("follow --history h --once north") == CommandResult {}
+    remove_file("h/north.checkpoint")
+    writer.write(3)
+    publish("north", writer)
+    expect run_command("report --history h south north") == CommandResult {
+      exit_code: 3,
+      stdout: "north\n  copied: 2 records\n  lost: 0 records\n  restarts: 0\n"
+        + "  margin now: 5 slots; the history is 3 records behind\n",
+      stderr: "tidewatch: \"h/south.jsonl\": no such file or folder\n",
+    }
+  })
+}
+
 test "the report is of one moment, whenever a watcher adds to the history" with scenarios {
   on_site(() => {
     var writer = Controller.new(4)
