@@ -738,6 +738,47 @@ test "a ring that has never been followed doesn't blank the report on another" w
   })
 }
 
+table Condition      | exit_code: Int {
+  well               | 0
+  missing_ring       | 1
+  missing_history    | 3
+  cut_history        | 3
+  damaged_checkpoint | 3
+}
+
+fn set_up(name: Str, condition: Condition) {
+  var writer = Controller.new(4)
+  writer.write(2)
+  publish(name, writer)
+  expect run_command("follow --history h --once {name}") == CommandResult {}
+  match condition {
+    :well => {}
+    :missing_ring => remove_file(name)
+    :missing_history => remove_file("h/{name}.jsonl")
+    :cut_history => write_file("h/{name}.jsonl", "")
+    :damaged_checkpoint => write_file("h/{name}.checkpoint", "[")
+  }
+}
+
+test "each ring is reported as it is alone, whatever is wrong with the others" with scenarios {
+  on_site(() => {
+    var alone = List<CommandResult>()
+    for name in ["c", "a", "b"] {
+      condition = each(Condition.all)
+      set_up(name, condition)
+      outcome = run_command("report --history h {name}")
+      expect outcome.exit_code == condition.exit_code
+      alone.push(outcome)
+    }
+
+    expect run_command("report --history h c a b") == CommandResult {
+      exit_code: alone.map(one => one.exit_code).max() else panic("there are three"),
+      stdout: alone.map(one => one.stdout).filter(text => text != "").join("\n"),
+      stderr: alone.map(one => one.stderr).join(""),
+    }
+  })
+}
+
 test "the report is of one moment, whenever a watcher adds to the history" with scenarios {
   on_site(() => {
     var writer = Controller.new(4)
