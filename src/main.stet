@@ -60,7 +60,7 @@ fn locate(files: [cli.File], folder: Path) -> List<Ring> {
   })
 }
 
-fn follow(files: [cli.File], options: Follow) -> Bool {
+fn follow(files: [cli.File], options: Follow) -> u8 {
   rings = locate(files, options.history.path())
   io.make_folders(options.history.path())
   (is_all_well, received) = sockets.until_signal([:int, :term, :hup], grace, () => {
@@ -68,17 +68,27 @@ fn follow(files: [cli.File], options: Follow) -> Bool {
   })
 
   if received is some(signal) { Signals.exit_with_signal(signal) }
-  is_all_well
+  if is_all_well { 0 } else { exit_trouble }
 }
 
-fn print_report(files: [cli.File], options: Report) -> Bool {
-  reports =
-    locate(files, options.history.path()).map(ring => report.of_ring(ring.path, ring.history))
-  io.with_stdout(print => print(reports.map(each => each.text).join("\n")))
-  reports.all(each => each.is_all_well)
+// A history that can't be used doesn't keep the others from being reported.
+fn print_report(files: [cli.File], options: Report) -> u8 {
+  var texts = List<Text>(), exit_code: u8 = 0
+  for ring in locate(files, options.history.path()) {
+    found = report.of_ring(ring.path, ring.history) catch e {
+      exit_code = io.report(exit_bad_history, "tidewatch: {e}")
+      continue
+    }
+
+    texts.push(found.text)
+    if not found.is_all_well { exit_code = max(exit_code, exit_trouble) }
+  }
+
+  io.with_stdout(print => print(texts.join("\n")))
+  exit_code
 }
 
-fn run() -> Bool {
+fn run() -> u8 {
   match cli.read<Command>("tidewatch") {
     :follow(files, options) => follow(files, options)
     :report(files, options) => print_report(files, options)
@@ -86,13 +96,11 @@ fn run() -> Bool {
 }
 
 fn main() -> u8 {
-  is_all_well = run() catch e {
-    return match e {
+  run() catch e {
+    match e {
       cli.Error(error) => cli.report(error)
       io.Error(error) => io.report(exit_bad_history, "tidewatch: {error}")
       history.Unusable(error) => io.report(exit_bad_history, "tidewatch: {error}")
     }
   }
-
-  if is_all_well { 0 } else { exit_trouble }
 }
