@@ -71,8 +71,10 @@ pub fn Controller.fast_forward(edit self, records: Int) {
 }
 
 // The new run carries on after the last whole record.
-pub fn Controller.restart(edit self) {
-  @run += 1
+pub fn Controller.restart(edit self) { @restart_as(@run + 1) }
+
+pub fn Controller.restart_as(edit self, run: Int) {
+  @run = run
   @number = 0
   @bytes_done = 0
 }

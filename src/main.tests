@@ -693,6 +693,61 @@ test "the report's margin sees past a wiped slot, and isn't given for an older r
   })
 }
 
+const backward = "it has gone backward: its records are older than the last one copied"
+const gone_backward = CommandResult { exit_code: 1, stderr: "tidewatch: t1: {backward}\n" }
+
+test "a run number that goes down is noticed at once, and its run isn't copied" with scenarios {
+  on_site(() => {
+    var writer = Controller { ..Controller.new(500), run: 5 }
+    writer.write(100)
+    copy_from(writer)
+    copied = history_of("t1")
+    writer.restart_as(1)
+    writer.write(each(1, 499, 500))
+    publish("t1", writer)
+    expect run_command(copy_once) == gone_backward and history_of("t1") == copied
+    expect report_lines(exit_code: 1).last() == "margin now: unknown: {backward}"
+  })
+}
+
+test "the records from before a run number went down are still copied" with scenarios {
+  on_site(() => {
+    var writer = Controller { ..Controller.new(8), run: 5 }
+    writer.write(2)
+    writer.restart_as(1)
+    writer.write(1)
+    publish("t1", writer)
+    expect run_command(copy_once) == gone_backward and history_of("t1") == "5/0 5/1"
+    expect report_lines(exit_code: 1) == [
+      "t1",
+      "copied: 2 records",
+      "lost: 0 records",
+      "restarts: 0",
+      "margin when last read: 6 slots",
+      "margin now: unknown: {backward}",
+    ]
+  })
+}
+
+test "a lowered run is logged once, until a higher run or a new format ends it" with scenarios {
+  on_site(() => {
+    var writer = Controller { ..Controller.new(8), run: 5 }
+    publish("t1", writer)
+    process = start_command(keep_following)
+    write_steadily("t1", edit writer, 2, 1s, 1)
+    writer.restart_as(1)
+    write_steadily("t1", edit writer, 1, 2s, 3)
+    expect process.stderr() == gone_backward.stderr
+
+    is_formatted = each(false, true)
+    if is_formatted { writer = Controller.new(8, id: 8) } else { writer.restart_as(6) }
+    write_steadily("t1", edit writer, 1, 2s, 1)
+    expect process.stderr().lines()[1..] == ["tidewatch: t1: it's being followed again"]
+    expect history_of("t1")
+      == if is_formatted { "5/0 5/1 replacement 1/0" } else { "5/0 5/1 gap:3 restart 6/0" }
+  })
+}
+
 test "the margin counts records that reuse the positions of lost writes" with scenarios {
   on_site(() => {
     var writer = Controller.new(8)
