@@ -1,6 +1,7 @@
 import system { FakeDisk }
 import tasks
 import ./controller { Controller }
+import ./ring { Header, Record }
 
 with Fs, Disk, FileInfo, FileControl = FakeDisk.new()
 
@@ -80,4 +81,51 @@ test "a pass is due from when it could have begun, until it ends" {
   }
 
   expect reader.need().due_at == reader.need().ready_at > Clock.monotonic()
+}
+
+fn whole_records(writer: Controller) -> List<Record> {
+  header = Header.decode(writer.file[..24])
+  List
+    .filled_by(writer.slot_count, i => header.decode_slot(i, writer.slot(i), writer.slot(i)))
+    .filter_map(slot => if slot is :whole(record) { record } else { none })
+}
+
+type Few = Int where 0 <= it <= 12
+type Slots = Int where 2 <= it <= 20
+type Run = Int where 1 <= it <= 4
+type Change = write(Few) | restart_as(Run) | wipe(Few) | look
+
+test "whatever run numbers are taken, a ring is called backward just while it is" (
+  slot_count: Slots,
+  changes: List<Change>,
+) {
+  var writer = Controller { ..Controller.new(slot_count), run: 3 }
+  var reader = follower_of(writer)
+
+  // The run and position of the newest record that the ring has had at any look.
+  var newest = (0, 0)
+  for change in changes + [:look] {
+    match change {
+      :write(records) => writer.write(records)
+      :restart_as(run) => writer.restart_as(run)
+      :wipe(slot) => writer.wipe(slot % slot_count)
+      :look => {
+        held = whole_records(writer).map(each => (Int(each.stamp.run), Int(each.stamp.position)))
+        is_lowered = held.max_by(each => each.1) is some(top) and held.any(each => each.0 > top.0)
+        is_backward = is_lowered or (held.max() else (0, 0)) < newest
+        newest = max(newest, held.max() else (0, 0))
+
+        // A wiped slot may hide it from a quick search, but none of those takes the verdict back.
+        Fs.files["t1"] = writer.file
+        while reader.run_pass() is :quick { expect is_backward or reader.trouble is none }
+
+        for _ in 0..2 {
+          expect reader.trouble == if is_backward { pass.behind_message } else { none }
+          last = reader.progress.last_in(7)
+          expect (Int(last?.run else 0), Int(last?.position else 0)) == newest
+          _ = reader.run_pass()
+        }
+      }
+    }
+  }
 }
