@@ -1,10 +1,9 @@
 # Notes
 
 ## Open questions
-- **Can a run number be used again, or go down?** README.md rules that out, but a controller that takes
+- **Can a run number be used again?** README.md rules that out, but a controller that takes
   its number from the file, as the demo's does, reuses one if a power cut loses a whole run. Its
-  records are then passed over, with no gap, until they're past the last position copied. If a number
-  goes down, nothing is copied, and nothing is said until the last copied record has been overwritten.
+  records are then passed over, with no gap, until they're past the last position copied.
   The alternative is to stop with an error when a file contradicts its history.
 
 ## Rules that must always hold
@@ -50,10 +49,9 @@
   times as long as the last one took if that's longer. And a stale slot's own record is called lost if
   newer ones come before it in the file.
 - A sequence number that a controller repeats reads as a skip of 65,535 numbers.
-- A ring that's missing, malformed or older than its history is logged once and tried again, while
-  the others carry on. One whose run number went down isn't copied until that passes the last run
-  copied, or the ring is formatted again.
-- A ring that's older than its history is searched in full at every look, which costs CPU time.
+- A ring that's missing, malformed or has gone backward is logged once and tried again, while the
+  others carry on.
+- A ring that has gone backward is searched in full at every look, which costs CPU time.
 - A ring that's replaced or removed is read to its end first.
 - Records reach the history in about 50 ms, and the disk in about a second. After a crash, those that
   didn't are read again, or are a gap if the ring no longer has them. The next watcher cuts off the

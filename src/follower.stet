@@ -30,6 +30,8 @@ pub type Follower {
   pass_began_at: MonotonicTime,
   full_search_at: MonotonicTime,
   seems_quiet: Bool = true,
+  // The latest search found that the ring had gone backward. It may still have records to copy.
+  is_behind: Bool = false,
   pub readonly has_ended_a_pass: Bool = false,
   // What was wrong with the ring in the latest pass.
   pub readonly trouble: Text? = none,
@@ -101,7 +103,10 @@ fn Follower.begin_pass(edit self) {
   }
 
   @file = file
-  @begin_search(if @seems_quiet and @pass_began_at >= @full_search_at { :full } else { :quick })
+
+  // A quick search could stop short of what shows that the ring is still behind.
+  is_full = @is_behind or (@seems_quiet and @pass_began_at >= @full_search_at)
+  @begin_search(if is_full { :full } else { :quick })
 }
 
 // A file that has been removed or replaced may still have records that we haven't read.
@@ -131,12 +136,12 @@ fn Follower.search_on(edit self, take search: Search) {
     @full_search_at = now + max(full_search_interval, (now - @pass_began_at) * full_search_share)
   }
 
-  @seems_quiet = search.backlog() == 0
+  (@seems_quiet, @is_behind) = (search.backlog() == 0, search.is_behind())
   if search.collection() is some(collection) {
     @reading = Reading { rate: speed.rate, spare_slots: search.spare_slots() }
     @phase = :collecting(collection)
   } else {
-    @end_pass(if search.is_behind() { pass.behind_message } else { none })
+    @finish_reading()
   }
 }
 
@@ -146,7 +151,7 @@ fn Follower.collect_on(edit self, take collection: Collection) -> Text {
   var lines = ""
   for found in collection.accept(slots) { add_if_new(edit lines, edit @progress, id, found, now) }
 
-  if collection.next_span() is none { @end_pass(none) } else { @phase = :collecting(collection) }
+  if collection.next_span() is none { @finish_reading() } else { @phase = :collecting(collection) }
   lines
 }
 
@@ -167,6 +172,10 @@ fn add_if_new(edit lines: Text, edit progress: Progress, file: FileId, found: Fo
 
   events = progress.admit(file, found.record.stamp, survivor: found.previous) else return
   entries.add_record(edit lines, file, found.record, events, now)
+}
+
+fn Follower.finish_reading(edit self) {
+  @end_pass(if @is_behind { pass.behind_message } else { none })
 }
 
 fn Follower.end_pass(edit self, take trouble: Text?) {

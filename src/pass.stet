@@ -50,6 +50,8 @@ pub type Search {
   // The lowest position that's been seen of a record that hasn't been copied.
   first_uncopied: Position? = none,
   pub readonly newest: Record? = none,
+  // The record with the highest position. It's the newest, unless a run number went down.
+  furthest: Stamp? = none,
 }
 
 pub fn Search.new(header: Header, last: Stamp?, depth: Depth) -> Search {
@@ -73,11 +75,24 @@ pub fn Search.accept(edit self, take slots: List<Slot>) {
     }
   }
 
+  // The same goes for the furthest.
+  claim @furthest == old @furthest
+    or (old slots).any(slot => slot is :whole(record) and record.stamp == @furthest)
+  claim (@furthest?.position else 0) >= ((old @furthest)?.position else 0)
+  claim if @depth is :full {
+    every slot in old slots {
+      if slot is :whole(record) { record.stamp.position <= (@furthest?.position else 0) }
+    }
+  }
+
   @walk.advance(slots.size)
   for slot in take slots {
-    if slot is :whole(record) and is_after(record.stamp, @last) {
+    if slot is :whole(record) {
       position = record.stamp.position
-      @first_uncopied = min(position, @first_uncopied else position)
+      if position > (@furthest?.position else 0) { @furthest = record.stamp }
+      if is_after(record.stamp, @last) {
+        @first_uncopied = min(position, @first_uncopied else position)
+      }
     }
 
     match take slot {
@@ -108,9 +123,12 @@ fn Search.may_have_lost_writes(self) -> Bool {
 
 pub const behind_message = "it has gone backward: its records are older than the last one copied"
 
-// Whether everything found so far is older than the last record that was copied. If that's still so
-// at the end, the file has gone backward.
-pub fn Search.is_behind(self) -> Bool { @last is some(last) and is_after(last, @newest?.stamp) }
+// Whether everything found so far is older than the last record that was copied, or the furthest is
+// of a lower run than another. If that's still so at the end, the file has gone backward.
+pub fn Search.is_behind(self) -> Bool {
+  (@last is some(last) and is_after(last, @newest?.stamp))
+    or (@furthest is some(furthest) and @newest is some(newest) and furthest.run < newest.stamp.run)
+}
 
 // How many records have been written since the last one that was copied, including any that have
 // been overwritten already.
