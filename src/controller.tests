@@ -15,6 +15,8 @@ pub data Controller {
   // How many bytes of the next record are in its slot already.
   bytes_done: Int = 0,
   written: List<Written> = [],
+  // It ends each payload, to tell apart runs that have the same number.
+  mark: Text = "",
 }
 
 pub fn Controller.new(slot_count: Int, slot_size: Int = 48, id: u32 = 7) -> Controller {
@@ -43,9 +45,10 @@ pub fn Controller.encode(self, payload: [u8]) -> List<u8> {
   bytes
 }
 
-// Writes more of the next record, up to its end. Its payload is "RUN/NUMBER" unless one is given.
+// Writes more of the next record, up to its end. Its payload is "RUN/NUMBER" and the mark, unless
+// one is given.
 pub fn Controller.write_part(edit self, size: Int, given: List<u8>? = none) {
-  payload = given else copy "{@run}/{@number}".bytes
+  payload = given else copy "{@run}/{@number}{@mark}".bytes
   bytes = @encode(payload)
   start = 24 + (@position - 1) % @slot_count * @slot_size
   end = min(@bytes_done + size, @slot_size)
@@ -82,6 +85,13 @@ pub fn Controller.restart_as(edit self, run: Int) {
 // A power cut takes the file back to what it was earlier, and then the controller restarts.
 pub fn Controller.lose_writes_since(edit self, earlier: Controller) {
   self = Controller { ..earlier, run: @run }
+  @restart()
+}
+
+// The same, but the run number comes from what's left in the file, and so may have been used
+// before.
+pub fn Controller.forget_since(edit self, earlier: Controller, mark: Str) {
+  self = Controller { ..earlier, mark }
   @restart()
 }
 
