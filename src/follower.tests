@@ -1,6 +1,7 @@
 import system { FakeDisk }
 import tasks
 import ./controller { Controller }
+import ./entries { Entry }
 import ./ring { Header, Record }
 
 with Fs, Disk, FileInfo, FileControl = FakeDisk.new()
@@ -128,4 +129,122 @@ test "whatever run numbers are taken, a ring is called backward just while it is
       }
     }
   }
+}
+
+// Takes steps until the pass ends or there have been this many, and returns what they wrote.
+fn Follower.take_steps(edit self, limit: Int = Int.max_value()) -> List<Entry> {
+  var lines = ""
+  for _ in 0..limit {
+    lines.add(@step())
+    if @phase is :resting { break }
+  }
+
+  lines.lines().map(line => entries.decode("{line}\n") else panic("{line} doesn't read back"))
+}
+
+fn in_brief(entry: Entry) -> Text {
+  match entry {
+    :record(copied) => copied.text else panic("the payload is text")
+    :gap(gap) => "gap:{gap.event.value.count}{if gap.event.value.is_exact { "" } else { "+" }}"
+    :restart(restart) => "{restart.event.value.from_run}>{restart.event.value.to_run}"
+    :replacement(_) => "replacement"
+  }
+}
+
+type Mishap = write(Few) | restart | sync | power_cut | back_up | put_back | wipe(Few) | look
+
+// The controller takes its run number from its file. Every record that it writes is different.
+fn check_reuse(slot_count: Int, mishaps: [Mishap]) {
+  var writer = Controller.new(slot_count)
+  var reader = follower_of(writer), on_disk = writer, backup = writer, is_put_back = false
+  var copied = Set<Text>(), last: entries.Copied? = none
+  for i, mishap in mishaps {
+    match mishap {
+      :write(records) => {
+        writer.mark = "@{i}"
+        writer.write(records)
+      }
+      :restart => writer.restart()
+      :sync => on_disk = writer
+      :power_cut => writer.forget_since(on_disk, "")
+      :back_up => backup = writer
+      :put_back => (writer, is_put_back) = (backup, true)
+      :wipe(slot) => writer.wipe(slot % slot_count)
+      :look => {
+        var differing = copy whole_records(writer)
+          .first_where(each => {
+            each.stamp.run == last?.run
+              and each.stamp.position == last?.position
+              and each.payload[..] != last?.text?.bytes
+          })?.stamp
+
+        Fs.files["t1"] = writer.file
+        var events = List<Text>()
+        for entry in reader.take_steps() {
+          :record(next) = entry else {
+            events.push(in_brief(entry))
+            continue
+          }
+
+          expect copied.add(in_brief(entry))
+          if differing.take() is some(stamp) {
+            count = Int(stamp.sequence) + 1 + max(next.position - stamp.position - 1, 0)
+            var wanted: List<Text> = ["gap:{count}+", "{stamp.run}>{stamp.run}"]
+            if next.run != stamp.run { wanted.push("{stamp.run}>{next.run}") }
+            expect events == wanted
+
+            // That many really were missed. NOTES.md says why an earlier copy is an exception.
+            expect is_put_back
+              or count <= writer.written.count(each => {
+                each.position < next.position and not copied.has(each.payload.utf8_lossy())
+              })
+          } else if next.run == last?.run {
+            expect events.all(event => event.starts_with("gap:") and not event.ends_with("+"))
+          } else {
+            expect events.count(event => event.contains(">")) == if last is none { 0 } else { 1 }
+          }
+
+          (last, events) = (next, [])
+        }
+
+        expect events.is_empty()
+      }
+    }
+  }
+}
+
+test "a reused run is reported just when the ring shows it, and nothing is copied twice" (
+  slot_count: Slots,
+  mishaps: List<Mishap>,
+) {
+  check_reuse(slot_count, mishaps + [:look])
+}
+
+// Generated mishaps seldom line up like this, so these are all tried.
+test "a reused run is reported rightly, whatever is lost and written" {
+  var mishaps: List<Mishap> = [:write(2), :sync, :write(each(0, 1)), :restart, :write(2), :look]
+  mishaps.extend([:write(4), :back_up, :power_cut, :write(each(0..=10))])
+  mishaps.extend([each(:look, :restart, :wipe(3), :wipe(4)), :write(each(0, 1, 3)), :look])
+  check_reuse(6, mishaps + [each(:put_back, :power_cut), :write(each(0, 6)), :look])
+}
+
+test "a run that's lost and used again at any step of a pass is reported once" {
+  var writer = Controller.new(80)
+  writer.write(1)
+  on_disk = writer
+  writer.restart()
+  writer.write(3)
+  var reader = follower_of(writer)
+  _ = reader.take_steps()
+  writer.write(30)
+  Fs.files["t1"] = writer.file
+  steps = each(0..=9)
+  taken = 3 + reader.take_steps(steps).size
+  if steps == 9 { expect taken == 33 }  // So no step was left out.
+
+  writer.forget_since(on_disk, "b")
+  writer.write(50)
+  Fs.files["t1"] = writer.file
+  expect (reader.take_steps() + reader.take_steps()).map(entry => in_brief(entry))
+    == ["gap:{taken}+", "2>2"] + List.filled_by(50 - taken, i => "2/{taken + i}b")
 }
