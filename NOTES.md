@@ -1,26 +1,33 @@
 # Notes
 
 ## Open questions
-- **Can a run number be used again?** README.md rules that out, but a controller that takes
-  its number from the file, as the demo's does, reuses one if a power cut loses a whole run. Its
-  records are then passed over, with no gap, until they're past the last position copied.
-  The alternative is to stop with an error when a file contradicts its history.
+- **Should a reused run's gap leave out records that were copied earlier?** Its count takes all of the
+  differing record's run to be missing, up to that record. That's too high, and a restart is counted
+  that never happened, if a copy of a ring from before a reuse is put back, and it goes further than
+  the history. The same can happen if a run is lost and begun again in the middle of the pass that first
+  finds it. The ring looks just as it does after a real second reuse, so both are reported as one.
+  Telling them apart would take comparing the ring with more of the history than its last record.
 
 ## Rules that must always hold
-1. No record is in the history twice, and a run's records are in the order they were written.
+1. No record is in the history twice, even if an earlier copy of a ring is put back, and a run's records
+   are in the order they were written.
 2. Every sequence number that the history skips is in a reported gap, and the gap's count is right:
    it's never too high, and it's marked as a lower bound unless it's exact. (The losses that leave no
-   trace are under Other rules.)
+   trace are under Other rules. The open question has the counts that can be too high.)
 3. A record that was half written, or overwritten while it was being read, never reaches the history.
 4. A counter that wraps is never called a restart, and a restart is never missed: the report counts
    every one between a file's first copied record and its last, even of a run that left no record.
-5. A record that's still whole in its file when its turn comes is copied, and not called lost. (Wiped
-   and stale slots make two exceptions, under Other rules.)
+   (For this rule and rule 2, a reused run number counts only if it can be seen, as README.md says.)
+5. A record that's still whole in its file when its turn comes is copied, and not called lost, unless
+   its run number went down, or was reused for a position up to the last one copied. (Wiped and stale
+   slots make two more exceptions, under Other rules.)
 6. Of the files that are waiting to be read, the one that will be overrun soonest goes first, but
    none is passed over for more than about a second. Files whose reading is a second overdue share
    a tenth of the watcher's time, however urgent the others are.
 7. Killing the watcher, or cutting its power, breaks none of these, and it never changes a
    controller's file.
+8. The checks for a reused or lowered run number change nothing in the history of a controller that does
+   neither, whatever writes it loses.
 
 ## Other rules
 - A history is named after its ring's file, without the folder. Two rings of one name are refused, and

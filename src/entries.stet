@@ -28,8 +28,10 @@ pub type Entry =
 
 Entry is Json { tag = :member("type") }
 
-pub fn Copied.stamp(self) -> Stamp {
-  Stamp { run: @run, sequence: @sequence, position: @position }
+// Returns none if the line has no payload.
+pub fn Copied.record(self) -> Record? {
+  payload = if @text is some(text) { copy text.bytes } else { try codec.from_hex(try @hex) }
+  Record { stamp: Stamp { run: @run, sequence: @sequence, position: @position }, payload }
 }
 
 // Adds the lines for a record. The record's own line comes last, so its events only count once that
@@ -37,6 +39,7 @@ pub fn Copied.stamp(self) -> Stamp {
 pub fn add_record(edit lines: Text, file: FileId, record: Record, events: Events, now: Moment) {
   if events.replacement is some(event) { add(edit lines, :replacement(noticed(event, now))) }
   if events.gap is some(event) { add(edit lines, :gap(noticed(event, now))) }
+  if events.reuse is some(event) { add(edit lines, :restart(noticed(event, now))) }
   if events.restart is some(event) { add(edit lines, :restart(noticed(event, now))) }
 
   Stamp { run, sequence, position } = record.stamp

@@ -29,7 +29,7 @@ test "any payload takes one line, and reads back" (payload: List<u8>) {
   line = lines_for(payload)
   expect line.count("\n") == 1
   some(:record(copied)) = decode(line) else panic("the line wasn't a record")
-  expect copied.stamp() == stamp
+  expect copied.record() == Record { stamp, payload }
   expect if copied.hex is some(digits) {
     codec.from_hex(digits) == payload
   } else {

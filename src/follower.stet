@@ -1,10 +1,10 @@
-// Follows one ring, a step at a time. No step reads more than one span.
+// Follows one ring, a step at a time. No step reads more than one span and one more slot.
 import system
 import ./entries
 import ./history
 import ./pace { Need, Pace, Reading }
 import ./pass { Collection, Depth, Found, Search }
-import ./ring { FileId }
+import ./ring { FileId, Record, Span }
 import ./ring_file { RingFile, Unreadable }
 import ./sequence { Progress }
 
@@ -23,6 +23,8 @@ pub type Follower {
   // The open file has lost its name, and this pass is its last.
   is_draining: Bool = false,
   phase: Phase = :resting,
+  // A record that this pass found in the place of the last one copied, under the same run number.
+  rival: Record? = none,
   // It's none until the ring has been opened.
   pace: Pace? = none,
   due_at: MonotonicTime,
@@ -89,7 +91,7 @@ fn Follower.advance(edit self) -> Text {
 
 // Each pass opens the ring by its name, to notice a new file or a new header.
 fn Follower.begin_pass(edit self) {
-  @pass_began_at = Clock.monotonic()
+  (@pass_began_at, @rival) = (Clock.monotonic(), none)
   file = RingFile.open(@path) catch e {
     if @file is none { fail e }
     return @begin_draining()
@@ -147,15 +149,40 @@ fn Follower.search_on(edit self, take search: Search) {
 
 fn Follower.collect_on(edit self, take collection: Collection) -> Text {
   slots = @open_file().read(collection.next_span() else panic("the collection hasn't ended"))
+
+  // This is read after the span, so that a reused run's records can't be taken for the old run's.
+  // What the pass has read so far may be from before the restart, so it begins again.
+  if @read_rival() is some(rival) and rival != @rival {
+    @rival = rival
+    @begin_search(:full)
+    return ""
+  }
+
   (id, now) = (@open_file().header.id, Clock.now())
   var lines = ""
-  for found in collection.accept(slots) { add_if_new(edit lines, edit @progress, id, found, now) }
+  for found in collection.accept(slots) {
+    add_if_new(edit lines, edit @progress, id, found, @rival, now)
+  }
 
   if collection.next_span() is none { @finish_reading() } else { @phase = :collecting(collection) }
   lines
 }
 
-fn add_if_new(edit lines: Text, edit progress: Progress, file: FileId, found: Found, now: Moment) {
+fn Follower.read_rival(self) -> Record? {
+  header = @open_file().header
+  last = try @progress.last_in(header.id)
+  slots = @open_file().read(Span { first_slot: header.slot_of(last.position), count: 1 })
+  if slots[0] is :whole(record) and @progress.is_rival(header.id, record) { record } else { none }
+}
+
+fn add_if_new(
+  edit lines: Text,
+  edit progress: Progress,
+  file: FileId,
+  found: Found,
+  rival: Record?,
+  now: Moment,
+) {
   // A record is added once if it's new, and otherwise not at all.
   claim entries.add_record.calls.size <= 1
   claim (entries.add_record called)
@@ -170,7 +197,7 @@ fn add_if_new(edit lines: Text, edit progress: Progress, file: FileId, found: Fo
       and given == added_events
   }
 
-  events = progress.admit(file, found.record.stamp, survivor: found.previous) else return
+  events = progress.admit(file, found.record, survivor: found.previous, rival: rival) else return
   entries.add_record(edit lines, file, found.record, events, now)
 }
 

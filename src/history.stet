@@ -88,7 +88,9 @@ fn Place.recover(self, file: io.File, checkpoint: Checkpoint?) -> State {
 
     end += line.size
     :record(copied) = entry else return true
-    is_damaged = state.progress.admit(copied.file, copied.stamp()) is none
+    is_new =
+      copied.record() is some(record) and state.progress.admit(copied.file, record) is not none
+    is_damaged = not is_new
     if not is_damaged { state.size = end }
     not is_damaged
   })

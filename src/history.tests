@@ -8,8 +8,9 @@ fn open() -> History { History.open(Place { folder: ".", name: "t1" }) }
 fn History.add_record(edit self, position: Position) {
   var progress = @state.progress, lines = ""
   stamp = Stamp { run: 1, sequence: u16(position - 1), position }
-  events = progress.admit(7, stamp) else panic("the record isn't new")
-  entries.add_record(edit lines, 7, Record { stamp, payload: [] }, events, Moment.epoch())
+  record = Record { stamp, payload: [] }
+  events = progress.admit(7, record) else panic("the record isn't new")
+  entries.add_record(edit lines, 7, record, events, Moment.epoch())
   @add(lines, progress, Reading {})
 }
 
@@ -62,8 +63,9 @@ test "with no checkpoint, a history that's cut anywhere carries on from its last
   var progress = Progress.new(), lines = "", ends: List<Int> = [0]
   for (file, run, position) in [(7, 1, 1), (7, 2, 5), (8, 1, 1)] {
     stamp = Stamp { run: u32(run), sequence: 0, position }
-    events = progress.admit(u32(file), stamp) else panic("the record isn't new")
-    entries.add_record(edit lines, u32(file), Record { stamp, payload: [] }, events, Moment.epoch())
+    record = Record { stamp, payload: [] }
+    events = progress.admit(u32(file), record) else panic("the record isn't new")
+    entries.add_record(edit lines, u32(file), record, events, Moment.epoch())
     ends.push(lines.size)
   }
 

@@ -48,7 +48,7 @@ fn Bench.collect(edit self, search: Search) {
   while collection.next_span() is some(span) {
     for Found { record, previous } in collection.accept(@read(span)) {
       first_unread = (@progress.last_in(7)?.position else 0) + 1
-      events = @progress.admit(7, record.stamp, survivor: previous) else continue
+      events = @progress.admit(7, record, survivor: previous) else continue
       for position in first_unread..record.stamp.position { @lost_at[position] = @writer.position }
       @copied.push((record, events))
     }

@@ -1,8 +1,9 @@
-import ./ring { Position, Stamp }
+import ./ring { Position, Record, Stamp }
 
 fn batch(lines: Str, position: Position, spare_slots: Size) -> Batch {
   var progress = Progress.new()
-  _ = progress.admit(7, Stamp { run: 1, sequence: u16(position - 1), position })
+  stamp = Stamp { run: 1, sequence: u16(position - 1), position }
+  _ = progress.admit(7, Record { stamp, payload: [] })
   Batch { lines, progress, reading: Reading { spare_slots } }
 }
 

@@ -106,10 +106,13 @@ fn Tally.add_loss(edit self, gap: Gap) {
 
 fn Tally.add_restart(edit self, restart: Restart, noticed: Moment) {
   // Each run after the old one began with a restart, whether or not any of its records was copied.
-  claim @restart_count == old @restart_count + restart.to_run - restart.from_run
+  // So did a run that used the old one's number again.
+  claim @restart_count
+    == old @restart_count
+      + if restart.from_run == restart.to_run { 1 } else { restart.to_run - restart.from_run }
   claim @restarts.size == (old @restarts).size + 1
 
-  @restart_count += restart.to_run - restart.from_run
+  @restart_count += max(restart.to_run - restart.from_run, 1)
   @restarts.push("{noticed}  from run {restart.from_run} to run {restart.to_run}")
 }
 
@@ -138,7 +141,8 @@ fn Tally.describe_restarts(self) -> Text {
 fn describe_gap(gap: Gap) -> Text {
   range = match gap.after {
     none => "before {name_of(gap.before)}"
-    some(after) if after.run != gap.before.run => {
+    // A gap between two records of one run is exact, so one that isn't is across a reused number.
+    some(after) if after.run != gap.before.run or not gap.is_exact => {
       "between {name_of(after)} and {name_of(gap.before)}"
     }
     some(after) if gap.count == 1 => "run {after.run} #{after.sequence +% 1}"

@@ -22,8 +22,9 @@ test "wherever a history is damaged, each total is right or says that it's a low
     Stamp { run: 1, sequence: 2, position: 3 },
     Stamp { run: 2, sequence: 0, position: 4 },
   ] {
-    events = progress.admit(7, stamp) else panic("the record isn't new")
-    entries.add_record(edit text, 7, Record { stamp, payload: [] }, events, Moment.epoch())
+    record = Record { stamp, payload: [] }
+    events = progress.admit(7, record) else panic("the record isn't new")
+    entries.add_record(edit text, 7, record, events, Moment.epoch())
   }
 
   var lines = text.into_bytes()

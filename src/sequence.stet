@@ -1,6 +1,6 @@
 // Decides which records are new, and what was missed between one record and the next.
 import json { Json }
-import ./ring { FileId, Stamp }
+import ./ring { FileId, Record, Stamp }
 
 // How many sequence numbers there are before the counter wraps.
 const counter_span = 65_536
@@ -12,15 +12,17 @@ pub data Label is Json { run: u32, sequence: u16 }
 // start of the file. If the count isn't exact, it's a lower bound.
 pub data Gap is Json { after: Label?, before: Label, count: Int, is_exact: Bool }
 
-// It stands for every restart between the two runs. The runs in between left no record to copy.
-pub data Restart is Json { from_run: u32, to_run: u32 } where from_run < to_run
+// It stands for every restart between the two runs. The runs in between left no record to copy. If
+// the two are the same, it's one restart that used the run number again.
+pub data Restart is Json { from_run: u32, to_run: u32 } where from_run <= to_run
 
 // Another file has taken the name, or the file was formatted again. Nothing is left to say how many
 // more records the old one had.
 pub data Replacement is Json { after: Label, old_file: FileId, new_file: FileId }
 
-// What happened between a record and the one that was copied before it.
-pub data Events { replacement: Replacement?, gap: Gap?, restart: Restart? }
+// What happened between a record and the one that was copied before it. `reuse` is a restart
+// that kept the run number, and `restart` is one that changed it.
+pub data Events { replacement: Replacement?, gap: Gap?, reuse: Restart? = none, restart: Restart? }
 
 // The run comes first because a controller that loses power may lose its last writes, after we've
 // seen them. Its next run then uses their positions again.
@@ -162,9 +164,22 @@ pub proof fn a_gap_across_restarts_is_true(
   }
 }
 
+// `rival` has the run and position of `last`, so their run number has been used again. The rival's
+// run is missing up to and including it. There's no telling how much more `last`'s had.
+fn gap_across_reuse(last: Stamp, rival: Stamp, next: Stamp) -> Gap {
+  slots_skipped = max(next.position - rival.position - 1, 0)
+  count = Int(rival.sequence) + 1 + slots_skipped
+  Gap { after: label(last), before: label(next), count, is_exact: false }
+}
+
 // How far a history has got. It remembers every file that has had the ring's name, so that nothing
 // is copied twice if an old one is put back.
-pub type Progress { pub readonly latest: Map<FileId, Stamp> = Map(), current: FileId? = none }
+pub type Progress {
+  pub readonly latest: Map<FileId, Stamp> = Map(),
+  // The payloads of those records. The first checkpoints were saved without them.
+  payloads: Map<FileId, List<u8>> = Map(),
+  current: FileId? = none,
+}
 
 pub Progress is Json
 
@@ -175,32 +190,74 @@ pub fn Progress.last_in(self, file: FileId) -> Stamp? { @latest.get(file) }
 // The run of the last record that was copied, from whichever file.
 fn Progress.current_run(self) -> u32? { @last_in(try @current)?.run }
 
+// Whether this record has the run and position of the last one copied, but is a different record.
+pub fn Progress.is_rival(self, file: FileId, record: Record) -> Bool {
+  last = @last_in(file) else return false
+  record.stamp.run == last.run
+    and record.stamp.position == last.position
+    and (record.stamp.sequence != last.sequence
+      or (@payloads.get(file) is some(payload) and payload != record.payload))
+}
+
 // Moves on to this record, and returns what has to be reported before it. Returns none if the
 // record isn't new, and so mustn't be copied. `survivor` is a record that was seen in the file
-// after this one had been written.
-pub fn Progress.admit(edit self, file: FileId, stamp: Stamp, survivor: Stamp? = none) -> Events? {
-  claim (result is not none) == is_after(stamp, old @last_in(file))
-  claim if result is none { identical(self, old self) } else { @last_in(file) == stamp }
-  claim every other: FileId {
-    if other != file { @last_in(other) == (old self).last_in(other) }
+// after this one had been written. `rival` only counts if it's a rival of the last one copied.
+pub fn Progress.admit(
+  edit self,
+  file: FileId,
+  record: Record,
+  survivor: Stamp? = none,
+  rival: Record? = none,
+) -> Events? {
+  claim (result is not none) == is_after(record.stamp, old @last_in(file))
+  claim if result is none {
+    identical(self, old self)
+  } else {
+    @last_in(file) == record.stamp and @payloads.get(file) == record.payload
   }
 
+  claim every other: FileId {
+    if other != file {
+      @last_in(other) == (old self).last_in(other)
+        and @payloads.get(other) == (old self).payloads.get(other)
+    }
+  }
+
+  // A run number is said to be reused just when there's a rival.
   claim if result is some(events) {
+    (events.reuse is not none) == (rival is some(other) and (old self).is_rival(file, other))
+  }
+
+  // Then there's a restart from that run to itself, and a gap that's never called exact.
+  claim if result is some(events) and events.reuse is some(reuse) {
+    old @last_in(file) is some(last)
+      and reuse == Restart { from_run: last.run, to_run: last.run }
+      and rival is some(other)
+      and events.gap == Gap {
+        after: Label { run: last.run, sequence: last.sequence },
+        before: Label { run: record.stamp.run, sequence: record.stamp.sequence },
+        count: Int(other.stamp.sequence) + 1 + max(record.stamp.position - last.position - 1, 0),
+        is_exact: false,
+      }
+  }
+
+  claim if result is some(events) and events.reuse is none {
     events.gap == gap_between(
       old @last_in(file),
-      stamp,
+      record.stamp,
       survivor == old @last_in(file),
-      old @current_run() == stamp.run,
+      old @current_run() == record.stamp.run,
     )
   }
 
   // A restart is reported when the run changes, and never because of what the counter did.
   claim if result is some(events) {
-    (events.restart is not none) == (old @last_in(file) is some(last) and last.run != stamp.run)
+    (events.restart is not none)
+      == (old @last_in(file) is some(last) and last.run != record.stamp.run)
   }
 
   claim if result?.restart is some(restart) {
-    restart.from_run == (old @last_in(file))?.run and restart.to_run == stamp.run
+    restart.from_run == (old @last_in(file))?.run and restart.to_run == record.stamp.run
   }
 
   // A change of file is always reported, since the old one's last records can't be counted.
@@ -211,14 +268,15 @@ pub fn Progress.admit(edit self, file: FileId, stamp: Stamp, survivor: Stamp? = 
   // The run may have carried on from the old file. Then all that's sure to be missing is what this
   // one has had room for.
   claim if result is some(events)
+      and events.reuse is none
       and events.gap is some(gap)
       and old @current is some(other)
-      and (old self).last_in(other)?.run == stamp.run
-      and (old @last_in(file))?.run != stamp.run {
-    gap.count <= max(stamp.position - ((old @last_in(file))?.position else 0) - 1, 0)
+      and (old self).last_in(other)?.run == record.stamp.run
+      and (old @last_in(file))?.run != record.stamp.run {
+    gap.count <= max(record.stamp.position - ((old @last_in(file))?.position else 0) - 1, 0)
   }
 
-  last = @last_in(file)
+  (stamp, last) = (record.stamp, @last_in(file))
   if not is_after(stamp, last) { return none }
 
   gap = gap_between(
@@ -228,6 +286,11 @@ pub fn Progress.admit(edit self, file: FileId, stamp: Stamp, survivor: Stamp? = 
     may_have_moved: @current_run() == stamp.run,
   )
   var events = Events { replacement: none, gap, restart: none }
+  if last is some(previous) and rival is some(other) and @is_rival(file, other) {
+    events.gap = gap_across_reuse(previous, other.stamp, stamp)
+    events.reuse = Restart { from_run: previous.run, to_run: previous.run }
+  }
+
   if last is some(previous) and previous.run != stamp.run {
     events.restart = Restart { from_run: previous.run, to_run: stamp.run }
   }
@@ -238,6 +301,7 @@ pub fn Progress.admit(edit self, file: FileId, stamp: Stamp, survivor: Stamp? = 
   }
 
   @latest[file] = stamp
+  @payloads[file] = record.payload
   @current = file
   events
 }

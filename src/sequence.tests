@@ -2,15 +2,17 @@ import ./ring { Position }
 
 const nothing = Events { replacement: none, gap: none, restart: none }
 
-fn at(position: Position, run: u32, sequence: u16) -> Stamp { Stamp { run, sequence, position } }
-
-fn events_between(last: Stamp, next: Stamp, survivor: Stamp? = none) -> Events? {
-  var progress = Progress.new()
-  _ = progress.admit(7, last)
-  progress.admit(7, next, survivor)
+fn at(position: Position, run: u32, sequence: u16, payload: [u8] = []) -> Record {
+  Record { stamp: Stamp { run, sequence, position }, payload }
 }
 
-fn missed(last: Stamp, next: Stamp, survivor: Stamp? = none) -> (Int, Bool)? {
+fn events_between(last: Record, next: Record, survivor: Record? = none) -> Events? {
+  var progress = Progress.new()
+  _ = progress.admit(7, last)
+  progress.admit(7, next, survivor?.stamp)
+}
+
+fn missed(last: Record, next: Record, survivor: Record? = none) -> (Int, Bool)? {
   gap = try events_between(last, next, survivor)?.gap
   (gap.count, gap.is_exact)
 }
@@ -78,5 +80,21 @@ test "a new file's first gap leaves out a run's earlier numbers, unless the run 
   _ = progress.admit(7, at(500, 1, 499))
   (run, count) = each((1, 2), (2, 502))
   gap = progress.admit(8, at(3, u32(run), 502))?.gap
+  expect gap?.count == count and gap?.is_exact == false
+}
+
+test "a rival has the last record's run and position, and another sequence number or payload" {
+  var progress = Progress.new()
+  _ = progress.admit(7, at(9, 2, 3, "a"))
+  _ = progress.admit(8, at(9, 2, 3, "b"))
+  expect progress.is_rival(7, each(at(9, 2, 4, "a"), at(9, 2, 3, "b"), at(9, 2, 3, "")))
+  expect not progress.is_rival(7, each(at(9, 2, 3, "a"), at(9, 3, 3, "b"), at(17, 2, 3, "b")))
+}
+
+test "a reuse is counted from the rival's number, even if a later run begins behind it" {
+  var progress = Progress.new()
+  _ = progress.admit(7, at(9, 2, 3))
+  (next, count) = each((at(10, 2, 0), 65_536), (at(14, 2, 4), 65_540), (at(5, 3, 0), 65_536))
+  gap = progress.admit(7, next, rival: at(9, 2, 65_535))?.gap
   expect gap?.count == count and gap?.is_exact == false
 }
