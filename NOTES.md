@@ -67,6 +67,8 @@
 - If any history can't be written, or is moved or changed while it's open, the watcher stops.
 - A history that has been cut short, or whose checkpoint is damaged, is refused until the checkpoint is
   removed. It then carries on from its last whole record, unless it has a damaged line.
+- A checkpoint holds each file's last payload. If it's from before they did, the watcher finds them in
+  the history as it starts. That takes one reading of all of it if the ring was ever replaced.
 - Nobody edits a history, or restores it with an earlier checkpoint. Deleted lines wouldn't be counted
   as lost once the checkpoint was removed. A damaged line after an earlier checkpoint would be taken for
   a crash's, and be cut off with all the later lines, as a gap.

@@ -59,6 +59,11 @@ pub fn is_intact_record(line: [u8]) -> Bool {
   line.starts_with(`{"type":"record",`) and is_intact(line)
 }
 
+pub fn is_replacement(line: [u8]) -> Bool { line.starts_with(`{"type":"replacement",`) }
+
+// No line is this long, even if each byte of the largest payload takes six to escape.
+pub const max_line_size = 7 * 65_536
+
 const openings: List<Text> = [
   `{"type":"record","file":`,
   `{"type":"gap","noticed":`,

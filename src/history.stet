@@ -100,6 +100,26 @@ fn Place.recover(self, file: io.File, checkpoint: Checkpoint?) -> State {
   state
 }
 
+// Finds the payloads that an old checkpoint doesn't have. A file's last record is either the
+// history's last line or just before a replacement, so with one file only the end has to be read.
+fn State.recall_payloads(edit self, file: io.File) {
+  start = if @progress.latest.size == 1 { max(@size - entries.max_line_size, 0) } else { 0 }
+  var previous = List<u8>()
+  each_line(file, start, line => {
+    if entries.is_replacement(line) { @recall(previous) }
+    previous = line
+    true
+  })
+
+  @recall(previous)
+}
+
+fn State.recall(edit self, line: [u8]) {
+  if entries.decode(line) is some(:record(copied)) and copied.record() is some(record) {
+    @progress.recall(copied.file, record)
+  }
+}
+
 // A history as it was at one moment. A watcher may be adding to it.
 pub type Snapshot { file: io.File, pub readonly state: State }
 
@@ -130,7 +150,7 @@ pub fn History.open(take place: Place) -> History {
   }
 
   checkpoint = place.read_checkpoint()
-  state = place.recover(log.file, checkpoint)
+  var state = place.recover(log.file, checkpoint)
 
   // Lines whose sync failed still read back, but no later sync will save them. So those that the
   // checkpoint doesn't vouch for are cut off and added again.
@@ -138,6 +158,7 @@ pub fn History.open(take place: Place) -> History {
   rest = log.file.read_exact(vouched, state.size - vouched) else fail place.unusable(:changed)
   log.cut_to(vouched)
   log.add(rest)
+  if state.progress.lacks_payloads() { state.recall_payloads(log.file) }
   var history = History { place, log, state }
   history.sync()
   history

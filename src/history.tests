@@ -121,6 +121,48 @@ test "a checkpoint from before they had a checksum is still used" {
   expect last_position() == 9 and line_count() == 5
 }
 
+// Takes the payloads out of the checkpoint, which is then as the first watchers saved it.
+fn make_checkpoint_old() {
+  saved = io.read_text("t1.checkpoint")
+  (start, some(rest)) = saved.cut_text(`,"payloads":`) else panic("it has payloads")
+  (_, some(end)) = rest.cut_text("]]") else panic("they're a list of pairs")
+  io.save("t1.checkpoint", start + end.cut_text(`,"check"`).0 + "}\n")
+}
+
+test "each file's last payload is known at the next start, from any checkpoint or none" {
+  // The last of these makes the longest line that there can be.
+  ending = each(List<u8>(), copy "é\n".bytes, List.filled(3, u8(0xff)), List.filled(65_507, u8(1)))
+  files: List<u32> = each([7, 7, 7], [7, 7, 8], [7, 8, 7, 9])
+  var progress = Progress.new(), lines = ""
+  for i, file in files {
+    stamp = Stamp { run: 1, sequence: u16(i), position: i + 1 }
+    record = Record { stamp, payload: concat(["{i}", ending]) }
+    events = progress.admit(file, record) else panic("the record isn't new")
+    entries.add_record(edit lines, file, record, events, Moment.epoch())
+  }
+
+  io.save("t1.jsonl", lines)
+  for is_old in [false, false, true, false] {
+    if is_old { make_checkpoint_old() }
+    expect open().state.progress == progress
+  }
+}
+
+test "an old checkpoint's payload isn't taken from a damaged line, or from the one before" {
+  crash_after_writing()
+  _ = open()
+  make_checkpoint_old()
+
+  // This is too far from the end for the checkpoint's fingerprint to notice.
+  var lines = io.read("t1.jsonl")
+  lines[lines.size - 70] ^= 1
+  io.save("t1.jsonl", lines)
+  history = open()
+  progress = history.state.progress
+  record = Record { stamp: Stamp { run: 1, sequence: 8, position: 9 }, payload: [1] }
+  expect progress.lacks_payloads() and not progress.is_rival(7, record)
+}
+
 test "only one watcher can have a history open" {
   _first = open()
   expect open() fails Unusable { problem: :in_use, .. }

@@ -187,6 +187,15 @@ pub fn Progress.new() -> Progress { Progress {} }
 
 pub fn Progress.last_in(self, file: FileId) -> Stamp? { @latest.get(file) }
 
+pub fn Progress.lacks_payloads(self) -> Bool { @latest.any((file, _) => not @payloads.has(file)) }
+
+// Takes the payload of a record in the history, if that's the last one from its file.
+pub fn Progress.recall(edit self, file: FileId, record: Record) {
+  claim identical(@latest, old @latest) and @current == old @current
+
+  if @last_in(file) == record.stamp { @payloads[file] = record.payload }
+}
+
 // The run of the last record that was copied, from whichever file.
 fn Progress.current_run(self) -> u32? { @last_in(try @current)?.run }
 
