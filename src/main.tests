@@ -740,6 +740,39 @@ test "a reused run's gap takes in skipped slots, and a later run has its own res
   })
 }
 
+test "a run may be lost and reused between any two of the watcher's file operations"
+    with scenarios {
+  on_site(() => {
+    var writer = Controller.new(8)
+    writer.write(1)
+    on_disk = writer
+    writer.restart()
+    writer.write(3)
+    copy_from(writer)
+    writer.write(2)
+    publish("t1", writer)
+    writer.forget_since(on_disk, "b")
+    writer.write(6)
+
+    operation = each(1..=80)
+    (outcome, power_cut) = sim.pause_at_file_operation(
+      operation,
+      1m,
+      () => run_command(copy_once),
+      _ => publish("t1", writer),
+    )
+
+    if operation == 80 { expect power_cut is none }  // So no operation was left out.
+
+    // If it comes between the search's two reads, only run 1 is whole, and so nothing is copied.
+    expect outcome
+      == if history_of("t1") == before_reuse { gone_backward } else { CommandResult {} }
+    copy_from(writer)
+    expect history_of("t1").strip_prefix("{before_reuse} ")
+      is some("gap:3 restart 2/3b 2/4b 2/5b" | "2/3 2/4 gap:5 restart 2/5b")
+  })
+}
+
 // Writes this many records, of which only the last lap really has to be written.
 fn write_many(edit writer: Controller, records: Int) {
   writer.fast_forward(records - writer.slot_count)

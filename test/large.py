@@ -1,5 +1,6 @@
 #!/usr/bin/env python3
-"""Copies a ring of a million slots, and one of the largest slots, and reports on them."""
+"""Copies a ring of a million slots, and one of the largest slots, and reports on them. Then each
+controller loses its run and takes the same number again."""
 import json
 import os
 import subprocess
@@ -22,6 +23,16 @@ def check(name, slot_count, slot_size, lost, payload):
     with open(f"h/{name}.jsonl") as lines:
         assert json.loads(next(lines))["count"] == lost
         assert json.loads(next(lines))["hex"] == payload.hex()
+
+    controller.position = controller.number = 0
+    for _ in range(slot_count + lost + 1):
+        controller.write(payload[:-1] + b"\xfe")
+
+    subprocess.run([os.environ["PROGRAM"], "follow", "--once", "--history", "h", name], check=True)
+    report = subprocess.check_output([os.environ["PROGRAM"], "report", "--history", "h", name], text=True)
+    reused = (slot_count + lost - 1) % 65_536 + 1
+    assert f"copied: {slot_count + 1:,} records\n  lost: at least {lost + reused:,} records\n" in report, report
+    assert "restarts: 1\n" in report, report
 
 
 check("many", 1_000_000, 32, 1234, b"\xff" * 4)
