@@ -232,6 +232,16 @@ pub fn Progress.admit(
     }
   }
 
+  // From now on, every other record with this one's run and position is a rival, and no more are.
+  claim if result is not none {
+    every other: Record {
+      @is_rival(file, other)
+        == (other != record
+          and other.stamp.run == record.stamp.run
+          and other.stamp.position == record.stamp.position)
+    }
+  }
+
   // A run number is said to be reused just when there's a rival.
   claim if result is some(events) {
     (events.reuse is not none) == (rival is some(other) and (old self).is_rival(file, other))
