@@ -5,8 +5,8 @@
   differing record's run to be missing, up to that record. That's too high, and a restart is counted
   that never happened, if a copy of a ring from before a reuse is put back, and it goes further than
   the history. The same can happen if a run is lost and begun again in the middle of the pass that first
-  finds it. The ring looks just as it does after a real second reuse, so both are reported as one.
-  Telling them apart would take comparing the ring with more of the history than its last record.
+  finds it. The last copied record's slot then looks just as it does after a real reuse, so they're
+  reported as one. Comparing the ring with more of the history could tell some of them apart.
 
 ## Rules that must always hold
 1. No record is in the history twice, even if an earlier copy of a ring is put back, and a run's records
