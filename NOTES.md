@@ -1,19 +1,14 @@
 # Notes
 
 ## Open questions
-- **Should a reused run's gap leave out records that were copied earlier?** Its count takes all of the
-  differing record's run to be missing, up to that record. That's too high, and a restart is counted
-  that never happened, if a copy of a ring from before a reuse is put back, and it goes further than
-  the history. The same can happen if a run is lost and begun again in the middle of the pass that first
-  finds it. The last copied record's slot then looks just as it does after a real reuse, so they're
-  reported as one. Comparing the ring with more of the history could tell some of them apart.
+None.
 
 ## Rules that must always hold
 1. No record is in the history twice, even if an earlier copy of a ring is put back, and a run's records
    are in the order they were written.
 2. Every sequence number that the history skips is in a reported gap, and the gap's count is right:
    it's never too high, and it's marked as a lower bound unless it's exact. (The losses that leave no
-   trace are under Other rules. The open question has the counts that can be too high.)
+   trace are under Other rules. README.md has the one kind of count that can be too high.)
 3. A record that was half written, or overwritten while it was being read, never reaches the history.
 4. A counter that wraps is never called a restart, and a restart is never missed: the report counts
    every one between a file's first copied record and its last, even of a run that left no record.
@@ -28,6 +23,14 @@
    controller's file.
 8. The checks for a reused or lowered run number change nothing in the history of a controller that does
    neither, whatever writes it loses.
+9. Closing or removing parts never gets a record copied twice or called lost, hides a restart, or changes
+   a total in the report. That holds with no checkpoint too, and for a report that's running meanwhile.
+10. A closed part is whole and never changes, and no other part gets its number, even if the watcher is
+    killed or loses power at any moment. It's on the disk before it appears in `closed`.
+11. Apart from the lines that carry things over, a history's parts and NAME.jsonl, joined in order, are
+    the history that would be written without parts.
+12. `--keep` deletes nothing but the lowest-numbered parts of the rings that are being followed.
+13. Closing doesn't hold up reading.
 
 ## Other rules
 - A history is named after its ring's file, without the folder. Two rings of one name are refused, and
@@ -72,7 +75,9 @@
 - Nobody edits a history, or restores it with an earlier checkpoint. Deleted lines wouldn't be counted
   as lost once the checkpoint was removed. A damaged line after an earlier checkpoint would be taken for
   a crash's, and be cut off with all the later lines, as a gap.
-- A history is never trimmed. To start a new one, stop the watcher and move both of its files away.
-  The new one begins with whatever the ring still holds.
-- If a history has a damaged line, all of the report's totals are marked "at least".
+- A file in `closed` is only a part if it's named just as the watcher would name one. So
+  `north.1.jsonl` and `north.000000.jsonl` are never read, counted or deleted.
+- If NAME.jsonl has a damaged line, all of the report's totals are marked "at least". They stay so after
+  it's closed, even once that part has gone. Damage to a part after it was closed is reported, but marks
+  no total, since the part had been counted by then.
 - The report's rate is from the last time that records were copied. `--once` doesn't measure one.
