@@ -1,11 +1,12 @@
 // Reports a ring's losses and restarts from its history, and its margin from the ring as it is now.
 // It only reads, so it can run beside a watcher.
-import ./entries
+import ./entries { Entry }
 import ./history { Place }
 import ./pace { Rate }
 import ./pass { Search }
 import ./ring_file { RingFile, Unreadable }
-import ./sequence { Gap, Label, Restart }
+import ./sequence { Gap, Label }
+import ./totals { Totals }
 
 pub data Report { text: Text, is_all_well: Bool }
 
@@ -55,76 +56,48 @@ fn describe_margin(spare_slots: Int, rate: Rate) -> Text {
 }
 
 type Tally {
-  copied: Int = 0,
-  lost: Int = 0,
-  is_loss_exact: Bool = true,
+  totals: Totals = Totals {},
   losses: List<Text> = [],
-  restart_count: Int = 0,
-  // One line can stand for several restarts.
   restarts: List<Text> = [],
   damaged_lines: Int = 0,
 }
 
 fn Tally.add(edit self, line: [u8]) {
   if entries.is_intact_record(line) {
-    @copied += 1
+    @totals.copied += 1
     return
   }
 
-  match entries.decode(line) {
-    some(:record(_)) => @copied += 1
-    some(:gap(entry)) => {
-      gap = entry.event.value
-      @add_loss(gap)
-      @losses.push("{entry.noticed}  {describe_gap(gap)}")
-    }
+  entry = entries.decode(line)
+  @totals.add(entry)
+  @list(entry)
+}
+
+// `found` is none for a damaged line.
+fn Tally.list(edit self, found: Entry?) {
+  match found {
+    some(:record(_)) => {}
+    some(:gap(entry)) => @losses.push("{entry.noticed}  {describe_gap(entry.event.value)}")
     some(:replacement(entry)) => {
-      @is_loss_exact = false
       after = name_of(entry.event.value.after)
       @losses.push("{entry.noticed}  any after {after}, when the file was replaced")
     }
-    some(:restart(entry)) => @add_restart(entry.event.value, entry.noticed)
+    some(:restart(entry)) => {
+      restart = entry.event.value
+      @restarts.push("{entry.noticed}  from run {restart.from_run} to run {restart.to_run}")
+    }
     none => @damaged_lines += 1
   }
 }
 
-// A ring with absurd positions can give a total that doesn't fit. What fits is still a lower bound.
-fn Tally.add_loss(edit self, gap: Gap) {
-  // The total is only called exact if every gap is exact, and none has been left out.
-  claim @is_loss_exact == (old @is_loss_exact and gap.is_exact and @lost == old @lost + gap.count)
-  claim @lost
-    == if Int.min_value() <= old @lost + gap.count <= Int.max_value() {
-      old @lost + gap.count
-    } else {
-      old @lost
-    }
-
-  total = @lost.checked_add(gap.count)
-  if total is none or not gap.is_exact { @is_loss_exact = false }
-  if total is some(sum) { @lost = sum }
-}
-
-fn Tally.add_restart(edit self, restart: Restart, noticed: Moment) {
-  // Each run after the old one began with a restart, whether or not any of its records was copied.
-  // So did a run that used the old one's number again.
-  claim @restart_count
-    == old @restart_count
-      + if restart.from_run == restart.to_run { 1 } else { restart.to_run - restart.from_run }
-  claim @restarts.size == (old @restarts).size + 1
-
-  @restart_count += max(restart.to_run - restart.from_run, 1)
-  @restarts.push("{noticed}  from run {restart.from_run} to run {restart.to_run}")
-}
-
 fn Tally.describe(self) -> Text {
-  // A damaged line may have added to any of the totals.
-  is_whole = @damaged_lines == 0
-  var text = "  copied: {qualifier(is_whole)}{records(@copied)}\n"
-  text.add("  lost: {qualifier(is_whole and @is_loss_exact)}{records(@lost)}\n")
+  is_whole = not @totals.has_damage
+  var text = "  copied: {qualifier(is_whole)}{records(@totals.copied)}\n"
+  text.add("  lost: {qualifier(is_whole and @totals.is_loss_exact)}{records(@totals.lost)}\n")
   for loss in @losses { text.add("    {loss}\n") }
-  text.add("  restarts: {qualifier(is_whole)}{@describe_restarts()}\n")
+  text.add("  restarts: {qualifier(is_whole)}{describe_restarts(@totals)}\n")
   for restart in @restarts { text.add("    {restart}\n") }
-  if not is_whole {
+  if @damaged_lines > 0 {
     text.add("  damaged lines in the history: {@damaged_lines}\n")
   }
 
@@ -132,10 +105,10 @@ fn Tally.describe(self) -> Text {
 }
 
 // A run number only has to rise, so a jump in it may be fewer restarts than it seems.
-fn Tally.describe_restarts(self) -> Text {
-  count = @restart_count.with_commas()
-  if @restart_count == @restarts.size { return count }
-  "{count}, or as few as {@restarts.size.with_commas()} if the controller skips run numbers"
+fn describe_restarts(sums: Totals) -> Text {
+  count = sums.restarts.with_commas()
+  if sums.restarts == sums.restart_lines { return count }
+  "{count}, or as few as {sums.restart_lines.with_commas()} if the controller skips run numbers"
 }
 
 fn describe_gap(gap: Gap) -> Text {

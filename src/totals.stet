@@ -1,0 +1,54 @@
+// What a history's lines add up to.
+import json { Json }
+import ./entries { Entry }
+import ./sequence { Gap, Restart }
+
+pub data Totals is Json {
+  copied: Int = 0,
+  lost: Int = 0,
+  is_loss_exact: Bool = true,
+  restarts: Int = 0,
+  // One line can stand for several restarts.
+  restart_lines: Int = 0,
+  // A damaged line may have added to any of the totals.
+  has_damage: Bool = false,
+}
+
+// `entry` is none for a damaged line.
+pub fn Totals.add(edit self, entry: Entry?) {
+  match entry {
+    some(:record(_)) => @copied += 1
+    some(:gap(gap)) => @add_loss(gap.event.value)
+    some(:replacement(_)) => @is_loss_exact = false
+    some(:restart(restart)) => @add_restart(restart.event.value)
+    none => @has_damage = true
+  }
+}
+
+// A ring with absurd positions can give a total that doesn't fit. What fits is still a lower bound.
+pub fn Totals.add_loss(edit self, gap: Gap) {
+  // The total is only called exact if every gap is exact, and none has been left out.
+  claim @is_loss_exact == (old @is_loss_exact and gap.is_exact and @lost == old @lost + gap.count)
+  claim @lost
+    == if Int.min_value() <= old @lost + gap.count <= Int.max_value() {
+      old @lost + gap.count
+    } else {
+      old @lost
+    }
+
+  total = @lost.checked_add(gap.count)
+  if total is none or not gap.is_exact { @is_loss_exact = false }
+  if total is some(sum) { @lost = sum }
+}
+
+fn Totals.add_restart(edit self, restart: Restart) {
+  // Each run after the old one began with a restart, whether or not any of its records was copied.
+  // So did a run that used the old one's number again.
+  claim @restarts
+    == old @restarts
+      + if restart.from_run == restart.to_run { 1 } else { restart.to_run - restart.from_run }
+  claim @restart_lines == old @restart_lines + 1
+
+  @restarts += max(restart.to_run - restart.from_run, 1)
+  @restart_lines += 1
+}
