@@ -10,6 +10,7 @@ import system
 import ./checked_line
 import ./entries
 import ./pace { Reading }
+import ./parts
 import ./sequence { Progress }
 
 pub data Place { folder: Path, name: Text }
@@ -23,6 +24,7 @@ pub table Problem | message: Str {
   bad_checkpoint  | "has a damaged checkpoint; remove that to have it rebuilt"
   changed         | "has been cut or replaced; remove its checkpoint to carry on from what's there"
   damaged         | "has no checkpoint, and is damaged or isn't a history"
+  not_reached     | "has a number that its history hasn't reached; move it away"
 }
 
 pub data Unusable { path: Text, problem: Problem }
@@ -151,6 +153,9 @@ pub fn History.open(take place: Place) -> History {
 
   checkpoint = place.read_checkpoint()
   var state = place.recover(log.file, checkpoint)
+  if parts.list(place).first() is some(number) {
+    fail Unusable { path: parts.path(place, number).display(), problem: :not_reached }
+  }
 
   // Lines whose sync failed still read back, but no later sync will save them. So those that the
   // checkpoint doesn't vouch for are cut off and added again.

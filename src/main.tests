@@ -1096,3 +1096,20 @@ test "the controller may write between any two of the watcher's file operations"
     expect history_of("t1") is "gap:2 1/2 1/3 1/4" | "1/0 1/1 1/2 1/3 1/4"
   })
 }
+
+test "a part that the history hasn't reached keeps the watcher from starting" with scenarios {
+  on_site(() => {
+    var writer = Controller.new(8)
+    writer.write(7)
+    publish("t1", writer)
+    write_file("h/closed/t1.000001.jsonl", "another history's\n")
+    expect run_command(copy_once) == CommandResult {
+      exit_code: 3,
+      stderr: `tidewatch: "h/closed/t1.000001.jsonl" has a number that its history hasn't reached; `
+        + "move it away\n",
+    }
+
+    expect read_file("h/t1.jsonl") == "" and read_file("h/t1.checkpoint") is none
+    expect read_file("h/closed/t1.000001.jsonl") == "another history's\n"
+  })
+}

@@ -1,0 +1,32 @@
+import system { FakeDisk }
+
+with Fs, Disk, FileInfo, FileControl = FakeDisk.new()
+
+const north = Place { folder: "h", name: "north" }
+
+test "a part is known by its name" (ring: Text, number: Number) {
+  expect number_in(file_name(ring, number), ring) == number
+}
+
+test "only the ring's own parts are listed, in the order of their numbers" {
+  expect list(north).is_empty()
+  for name in [
+    "north.1000000.jsonl",
+    "north.999999.jsonl",
+    "north.000002.jsonl",
+    "north.000001.jsonl.gz",
+    "north.000001.000003.jsonl",
+    "north.000000.jsonl",
+    "north.0000004.jsonl",
+    "north.5.jsonl",
+    "north.+00006.jsonl",
+    "north.jsonl",
+    "northeast.000007.jsonl",
+    "south.000008.jsonl",
+  ] {
+    Fs.files["h/closed/{name}"] = []
+  }
+
+  expect list(north) == [2, 999_999, 1_000_000]
+  expect list(Place { folder: "h", name: "north.000001" }) == [3]
+}
