@@ -5,7 +5,8 @@ import format
 import json { Json }
 import ./checked_line { is_intact }
 import ./ring { FileId, Position, Record, Stamp }
-import ./sequence { Events, Gap, Replacement, Restart }
+import ./sequence { Events, Gap, Progress, Replacement, Restart }
+import ./totals { Totals }
 
 // The payload is in `text` if it's UTF-8, and otherwise in `hex`.
 pub data Copied {
@@ -20,11 +21,15 @@ pub data Copied {
 // `noticed` is the watcher's time, and not the controller's.
 pub data Noticed<T> { noticed: Moment, event: format.Flat<T> }
 
+// All that's needed of the parts that have been closed. It's the first line of each later one.
+pub data Carried { parts: Size, totals: Totals, progress: Progress }
+
 pub type Entry =
   | record(Copied)
   | gap(Noticed<Gap>)
   | restart(Noticed<Restart>)
   | replacement(Noticed<Replacement>)
+  | carried(Carried)
 
 Entry is Json { tag = :member("type") }
 
@@ -48,6 +53,12 @@ pub fn add_record(edit lines: Text, file: FileId, record: Record, events: Events
   add(edit lines, :record(copied))
 }
 
+pub fn Carried.line(self) -> Text {
+  var line = ""
+  add(edit line, :carried(self))
+  line
+}
+
 fn noticed<T>(take event: T, now: Moment) -> Noticed<T> {
   Noticed { noticed: now, event: format.Flat(event) }
 }
@@ -61,9 +72,10 @@ pub fn is_intact_record(line: [u8]) -> Bool {
 
 pub fn is_replacement(line: [u8]) -> Bool { line.starts_with(`{"type":"replacement",`) }
 
-// No line is this long, even if each byte of the largest payload takes six to escape.
+// No record's line is this long, even if each byte of the largest payload takes six to escape.
 pub const max_line_size = 7 * 65_536
 
+// A carried line isn't among these, since it's on the disk before its file has a name.
 const openings: List<Text> = [
   `{"type":"record","file":`,
   `{"type":"gap","noticed":`,

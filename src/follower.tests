@@ -148,6 +148,7 @@ fn in_brief(entry: Entry) -> Text {
     :gap(gap) => "gap:{gap.event.value.count}{if gap.event.value.is_exact { "" } else { "+" }}"
     :restart(restart) => "{restart.event.value.from_run}>{restart.event.value.to_run}"
     :replacement(_) => "replacement"
+    :carried(_) => panic("a follower carries nothing over")
   }
 }
 

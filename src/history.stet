@@ -3,15 +3,18 @@
 // The history is the only authority on what has been copied, so a crash can't make two files
 // disagree. The checkpoint says how much of it is known to be on the disk. A watcher that starts
 // reads only what comes after that, and never cuts anything before it.
+//
+// Once a part has been closed, NAME.jsonl begins with a line that stands for all the closed parts.
 import crc
 import io
 import json { Json }
 import system
 import ./checked_line
-import ./entries
+import ./entries { Carried }
 import ./pace { Reading }
 import ./parts
 import ./sequence { Progress }
+import ./totals { Totals }
 
 pub data Place { folder: Path, name: Text }
 
@@ -37,8 +40,21 @@ fn Place.unusable(self, problem: Problem) -> Unusable {
   Unusable { path: @lines().display(), problem }
 }
 
+// What the closed parts come to, and the size of the line that says so.
+pub data Closed is Json { parts: Size = 0, totals: Totals = Totals {}, line_size: Size = 0 }
+
 // What a history's first `size` bytes come to, and what was measured as they were added.
-pub data State is Json { size: Size, progress: Progress, reading: Reading }
+pub data State is Json {
+  size: Size,
+  progress: Progress,
+  reading: Reading,
+  closed: Closed = Closed {},
+}
+
+fn State.after(carried: Carried, line_size: Size) -> State {
+  closed = Closed { parts: carried.parts, totals: carried.totals, line_size }
+  State { size: line_size, progress: carried.progress, reading: Reading {}, closed }
+}
 
 // `check` is added as the line is written. The first checkpoints were saved without it.
 data Checkpoint { state: State, fingerprint: u32?, check: Text? = none }
@@ -73,14 +89,27 @@ fn each_line<E>(file: io.File, start: Size, visit: fn([u8]) -> Bool fails E) {
   }
 }
 
-// Returns the state after the last record that has only whole lines before it.
-fn Place.recover(self, file: io.File, checkpoint: Checkpoint?) -> State {
-  var state = State { size: 0, progress: Progress.new(), reading: Reading {} }
-  if checkpoint is some(saved) {
-    if fingerprint_at(file, saved.state.size) != saved.fingerprint { fail @unusable(:changed) }
-    state = saved.state
+// Returns the state as far as the checkpoint or the carried line shows it to be on the disk.
+fn Place.vouched_state(self, file: io.File, checkpoint: Checkpoint?) -> State {
+  var start = State { size: 0, progress: Progress.new(), reading: Reading {} }
+  each_line(file, 0, line => {
+    if entries.decode(line) is some(:carried(carried)) { start = State.after(carried, line.size) }
+    false
+  })
+
+  saved = checkpoint else return start
+
+  // This checkpoint is of a part that has been closed since.
+  if saved.state.closed.parts < start.closed.parts {
+    return State { ..start, reading: saved.state.reading }
   }
 
+  if fingerprint_at(file, saved.state.size) != saved.fingerprint { fail @unusable(:changed) }
+  saved.state
+}
+
+// Returns the state after the last record that has only whole lines before it.
+fn Place.recover(self, file: io.File, take state: State, has_checkpoint: Bool) -> State {
   var end = state.size, is_damaged = false
   each_line(file, state.size, line => {
     entry = entries.decode(line) else {
@@ -98,7 +127,7 @@ fn Place.recover(self, file: io.File, checkpoint: Checkpoint?) -> State {
   })
 
   // A checkpoint is saved before the first line is added, so this isn't the work of a crash.
-  if checkpoint is none and is_damaged { fail @unusable(:damaged) }
+  if is_damaged and not has_checkpoint { fail @unusable(:damaged) }
   state
 }
 
@@ -126,8 +155,10 @@ fn State.recall(edit self, line: [u8]) {
 pub type Snapshot { file: io.File, pub readonly state: State }
 
 pub fn Place.snapshot(self) -> Snapshot {
+  // The checkpoint comes first, or it might be of a later part than the file.
+  checkpoint = @read_checkpoint()
   file = io.open(@lines())
-  state = @recover(file, @read_checkpoint())
+  state = @recover(file, @vouched_state(file, checkpoint), has_checkpoint: checkpoint is not none)
   Snapshot { file, state }
 }
 
@@ -152,14 +183,15 @@ pub fn History.open(take place: Place) -> History {
   }
 
   checkpoint = place.read_checkpoint()
-  var state = place.recover(log.file, checkpoint)
-  if parts.list(place).first() is some(number) {
+  start = place.vouched_state(log.file, checkpoint)
+  var state = place.recover(log.file, start, has_checkpoint: checkpoint is not none)
+  if parts.list(place).first_where(number => number > state.closed.parts) is some(number) {
     fail Unusable { path: parts.path(place, number).display(), problem: :not_reached }
   }
 
   // Lines whose sync failed still read back, but no later sync will save them. So those that the
   // checkpoint doesn't vouch for are cut off and added again.
-  vouched = checkpoint?.state.size else state.size
+  vouched = if checkpoint is none { state.size } else { start.size }
   rest = log.file.read_exact(vouched, state.size - vouched) else fail place.unusable(:changed)
   log.cut_to(vouched)
   log.add(rest)
@@ -173,7 +205,7 @@ pub fn History.open(take place: Place) -> History {
 // cut after `sync`.
 pub fn History.add(edit self, lines: Str, take progress: Progress, reading: Reading) {
   @log.add(lines)
-  @state = State { size: @log.size, progress, reading }
+  @state = State { size: @log.size, progress, reading, closed: @state.closed }
 }
 
 pub fn History.has_unsynced_lines(self) -> Bool { @log.size > @log.synced_size }

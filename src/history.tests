@@ -177,6 +177,60 @@ test "a snapshot gives only whole lines, even if the last ones are cut off meanw
   expect count == 4
 }
 
+// Puts a new file in place of the history, as if that had been closed as part 3.
+fn carry_over() -> Text {
+  progress = copy open().state.progress
+  line = Carried { parts: 3, totals: Totals { copied: 4, lost: 5 }, progress }.line()
+  io.save("t1.jsonl", line)
+  line
+}
+
+test "a history carries on from its carried line, with an earlier checkpoint or none" {
+  crash_after_writing()
+  progress = copy open().state.progress
+  line = carry_over()
+  if each(true, false) { io.remove("t1.checkpoint") }
+  closed = Closed { parts: 3, totals: Totals { copied: 4, lost: 5 }, line_size: line.size }
+  for _ in 0..2 {
+    expect open().state == State { size: line.size, progress, reading: Reading {}, closed }
+  }
+}
+
+test "what a crash leaves after a carried line is cut off, though the checkpoint is earlier" {
+  crash_after_writing()
+  line = carry_over()
+  io.save("t1.jsonl", concat([line, [0, 0, 0, '\n']]))
+  expect last_position() == 9 and io.read_text("t1.jsonl") == line
+}
+
+test "a carried line that's damaged or cut short is never cut off" {
+  crash_after_writing()
+  line = carry_over()
+  damaged = each(line.replace(`"parts":3`, `"parts":2`), copy line[..line.size - 1])
+  io.save("t1.jsonl", damaged)
+  expect open() fails Unusable { problem: :changed, .. }
+  io.remove("t1.checkpoint")
+  expect open() fails Unusable { problem: :damaged, .. }
+  expect io.read_text("t1.jsonl") == damaged
+}
+
+test "an earlier part isn't taken for the history" {
+  crash_after_writing()
+  earlier = io.read("t1.jsonl")
+  _ = carry_over()
+  _ = open()
+  io.save("t1.jsonl", earlier)
+  expect open() fails Unusable { problem: :changed, .. }
+}
+
+test "only a part past the last one closed is refused" {
+  _ = carry_over()
+  Fs.files["closed/t1.000003.jsonl"] = []
+  _ = open()
+  Fs.files["closed/t1.000004.jsonl"] = []
+  expect open() fails Unusable { problem: :not_reached, .. }
+}
+
 type Mishap = add | sync | fail_to_sync | kill | power_cut(u8)
 
 // Has a new watcher take these steps, and returns the ones that are left when it dies.

@@ -22,7 +22,7 @@ pub fn of_ring(path: Path, place: Place) -> Report {
     "unknown: {e.reason}"
   }
 
-  var tally = Tally {}
+  var tally = Tally { totals: snapshot.state.closed.totals }
   snapshot.each_line(line => tally.add(line))
   var text = "{place.name}\n{tally.describe()}"
   reading = snapshot.state.reading
@@ -76,7 +76,7 @@ fn Tally.add(edit self, line: [u8]) {
 // `found` is none for a damaged line.
 fn Tally.list(edit self, found: Entry?) {
   match found {
-    some(:record(_)) => {}
+    some(:record(_) | :carried(_)) => {}
     some(:gap(entry)) => @losses.push("{entry.noticed}  {describe_gap(entry.event.value)}")
     some(:replacement(entry)) => {
       after = name_of(entry.event.value.after)

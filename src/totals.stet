@@ -21,6 +21,7 @@ pub fn Totals.add(edit self, entry: Entry?) {
     some(:gap(gap)) => @add_loss(gap.event.value)
     some(:replacement(_)) => @is_loss_exact = false
     some(:restart(restart)) => @add_restart(restart.event.value)
+    some(:carried(_)) => {}
     none => @has_damage = true
   }
 }
