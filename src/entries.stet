@@ -65,10 +65,10 @@ fn noticed<T>(take event: T, now: Moment) -> Noticed<T> {
 
 fn add(edit lines: Text, entry: Entry) { checked_line.add(edit lines, entry) }
 
+pub fn is_record(line: [u8]) -> Bool { line.starts_with(`{"type":"record",`) }
+
 // This is much quicker than `decode`, for counting the records of a long history.
-pub fn is_intact_record(line: [u8]) -> Bool {
-  line.starts_with(`{"type":"record",`) and is_intact(line)
-}
+pub fn is_intact_record(line: [u8]) -> Bool { is_record(line) and is_intact(line) }
 
 pub fn is_replacement(line: [u8]) -> Bool { line.starts_with(`{"type":"replacement",`) }
 

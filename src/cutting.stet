@@ -1,0 +1,30 @@
+// Decides where a history's lines are cut into parts.
+import ./entries
+
+pub type PartSize = Int where it >= 1
+
+// Returns the lines of each part that these fill, and then those that are left over. The first part
+// has `filled` bytes already.
+pub fn cut(lines: [u8], filled: Size, size: PartSize) -> (List<[u8]>, [u8]) {
+  var full = List<[u8]>(), rest = lines, room = size - filled
+  while end_of_part(rest, room) is some(end) {
+    full.push(rest[..end])
+    (rest, room) = (rest[end..], size)
+  }
+
+  (full, rest)
+}
+
+// A part ends with a record, which keeps that record's events in the same part.
+fn end_of_part(lines: [u8], room: Int) -> Size? {
+  if lines.size < room { return none }
+
+  var start = 0
+  while lines[start..].find('\n') is some(length) {
+    end = start + length + 1
+    if end >= room and entries.is_record(lines[start..end]) { return end }
+    start = end
+  }
+
+  none
+}
