@@ -5,14 +5,19 @@
 // reads only what comes after that, and never cuts anything before it.
 //
 // Once a part has been closed, NAME.jsonl begins with a line that stands for all the closed parts.
+part closing
+
 import crc
+import file_details
 import io
 import json { Json }
 import system
+import tasks
 import ./checked_line
+import ./cutting { PartSize }
 import ./entries { Carried }
 import ./pace { Reading }
-import ./parts
+import ./parts { Number }
 import ./sequence { Progress }
 import ./totals { Totals }
 
@@ -174,10 +179,13 @@ pub fn Snapshot.each_line(self, visit: fn([u8])) {
   })
 }
 
-// A history that's open for adding to. No other watcher can open it until this is dropped.
-pub type History { place: Place, log: io.Appender, pub readonly state: State }
+// With no `part_size`, nothing is closed.
+pub data Policy { part_size: PartSize? = none }
 
-pub fn History.open(take place: Place) -> History {
+// A history that's open for adding to. No other watcher can open it until this is dropped.
+pub type History { place: Place, policy: Policy, log: io.Appender, pub readonly state: State }
+
+pub fn History.open(take place: Place, policy: Policy = Policy {}) -> History {
   var log = io.open_appender(place.lines(), wait: 0s) catch io.Error { reason: :busy, .. } {
     fail place.unusable(:in_use)
   }
@@ -185,8 +193,8 @@ pub fn History.open(take place: Place) -> History {
   checkpoint = place.read_checkpoint()
   start = place.vouched_state(log.file, checkpoint)
   var state = place.recover(log.file, start, has_checkpoint: checkpoint is not none)
-  if parts.list(place).first_where(number => number > state.closed.parts) is some(number) {
-    fail Unusable { path: parts.path(place, number).display(), problem: :not_reached }
+  if parts.list(place, :closed).first_where(number => number > state.closed.parts) is some(number) {
+    fail Unusable { path: parts.path(place, :closed, number).display(), problem: :not_reached }
   }
 
   // Lines whose sync failed still read back, but no later sync will save them. So those that the
@@ -196,16 +204,34 @@ pub fn History.open(take place: Place) -> History {
   log.cut_to(vouched)
   log.add(rest)
   if state.progress.lacks_payloads() { state.recall_payloads(log.file) }
-  var history = History { place, log, state }
+  var history = History { place, policy, log, state }
   history.sync()
   history
 }
 
-// Adds lines, which bring the history up to `progress`. They survive a kill at once, and a power
-// cut after `sync`.
+// The size that counts toward a part's.
+fn State.filled(self) -> Size { @size - @closed.line_size }
+
+// Closes a history that was large enough before it was opened.
+pub fn History.close_if_full(edit self) {
+  if @policy.part_size is some(size) and @state.filled() >= size {
+    @close([], [])
+    @sync()
+  }
+}
+
+// Adds lines, which bring the history up to `progress`. They survive a kill once this returns, and
+// a power cut after `sync`.
 pub fn History.add(edit self, lines: Str, take progress: Progress, reading: Reading) {
-  @log.add(lines)
+  (full, rest) = match @policy.part_size {
+    some(size) => cutting.cut(lines.bytes, @state.filled(), size)
+    none => ([], lines.bytes)
+  }
+
+  if not full.is_empty() { @close(full[0], full[1..]) }
+  @log.add(rest)
   @state = State { size: @log.size, progress, reading, closed: @state.closed }
+  if not full.is_empty() { @sync() }
 }
 
 pub fn History.has_unsynced_lines(self) -> Bool { @log.size > @log.synced_size }

@@ -269,3 +269,103 @@ test "however earlier watchers ended, what a new one carries on from is on the d
   expect io.read("t1.jsonl") == lines and last_position() == position
   expect line_count() == (position else 0)
 }
+
+fn open_in_parts(part_size: PartSize) -> History {
+  var history = History.open(Place { folder: ".", name: "t1" }, Policy { part_size })
+  history.close_if_full()
+  history
+}
+
+// A record from one of three files, or the end of a batch, or a new watcher with or without a
+// checkpoint.
+type Step = record(file: Few, runs: Few, slots: Few) | flush | reopen(has_checkpoint: Bool)
+type Few = Int where 0 <= it <= 2
+
+// Returns the lines for the record, after any that came before it.
+fn lines_of_step(edit progress: Progress, file: u32, runs: Few, slots: Few) -> Text {
+  last = progress.last_in(file) else Stamp { run: 1, sequence: 0, position: 1 }
+  stamp = Stamp {
+    run: last.run + u32(runs),
+    sequence: if runs > 0 { 0 } else { last.sequence + u16(slots) + 1 },
+    position: last.position + slots + 1,
+  }
+
+  record = Record { stamp, payload: [u8(slots)] }
+  events = progress.admit(file, record) else panic("the record isn't new")
+  var lines = ""
+  entries.add_record(edit lines, file, record, events, Moment.epoch())
+  lines
+}
+
+fn totals_of(lines: Str) -> Totals {
+  var sums = Totals {}
+  for line in lines.lines() { sums.add_line("{line}\n") }
+  sums
+}
+
+test "the parts are the whole history, and each next file carries over just what came before" (
+  steps: List<Step>,
+  size: u8,
+) {
+  part_size: PartSize = Int(size) * 4 + 1
+
+  // This model closes a part after each record that fills it.
+  var expected: List<Text> = [""], all = "", filled = 0, progress = Progress.new()
+  var history: History? = open_in_parts(part_size), batch = ""
+  for step in steps + [:flush] {
+    if step is :record(file, runs, slots) {
+      lines = lines_of_step(edit progress, u32(file), runs, slots)
+      batch.add(lines)
+      all.add(lines)
+      expected[expected.size - 1].add(lines)
+      filled += lines.size
+      if filled >= part_size {
+        expected.push(Carried { parts: expected.size, totals: totals_of(all), progress }.line())
+        filled = 0
+      }
+
+      continue
+    }
+
+    if edit history is some(open) { open.add(replace(edit batch, ""), progress, Reading {}) }
+    if step is :reopen(has_checkpoint) {
+      history = none
+      if not has_checkpoint { io.remove("t1.checkpoint") }
+      history = open_in_parts(part_size)
+    }
+
+    expect history?.state.progress == progress
+  }
+
+  names = List.filled_by(expected.size - 1, i => "closed/t1.{(i + 1).zero_pad(6)}.jsonl")
+  expect (names + ["t1.jsonl"]).map(name => Fs.files[name].utf8_lossy()) == expected
+  expect Fs.files.size == names.size + 2
+}
+
+test "a history that's already large enough is closed whole, and only once" {
+  crash_after_writing()
+  lines = io.read("t1.jsonl")
+  _ = open_in_parts(lines.size + 1)
+  expect not io.exists("closed")
+
+  part_size: PartSize = each(1, lines.size)
+  for _ in 0..2 { _ = open_in_parts(part_size) }
+  expect io.list_names("closed") == ["t1.000001.jsonl"]
+  expect io.read("closed/t1.000001.jsonl") == lines and line_count() == 1 and last_position() == 9
+}
+
+test "a part never replaces a file that has turned up in its place" {
+  var history = open_in_parts(1)
+  Fs.files["closed/t1.000001.jsonl"] = [1]
+  expect history.add_record(1) fails io.Error { reason: :exists, .. }
+  expect io.read("closed/t1.000001.jsonl") == [1]
+}
+
+test "a history that's a symbolic link isn't closed, since its lines would be lost" {
+  crash_after_writing()
+  lines = io.read("t1.jsonl")
+  io.rename("t1.jsonl", "elsewhere")
+  file_details.make_symlink("elsewhere", "t1.jsonl")
+  expect open_in_parts(1) fails io.Error { reason: :link, .. }
+  expect io.read("elsewhere") == lines
+}

@@ -1,32 +1,76 @@
-// The files of a history's closed parts. Whoever runs the watcher may take any of them away at any
-// moment.
+// The files of a history's parts. A part is put together beside its history, as
+// NAME.000001.closing, and then moves to closed/NAME.000001.jsonl. From there it may be taken away
+// at any moment.
 import io
 import ./history { Place }
 
 pub type Number = Int where it >= 1
 
-fn folder(place: Place) -> Path { "{place.folder}/closed" }
+pub table Stage | extension: Str {
+  closing       | "closing"
+  closed        | "jsonl"
+}
 
-fn file_name(ring: Str, number: Number) -> Text { "{ring}.{number.zero_pad(6)}.jsonl" }
+fn Stage.folder(self, place: Place) -> Path {
+  match self {
+    :closing => place.folder
+    :closed => "{place.folder}/closed"
+  }
+}
 
-pub fn path(place: Place, number: Number) -> Path {
-  "{folder(place)}/{file_name(place.name, number)}"
+fn Stage.file_name(self, ring: Str, number: Number) -> Text {
+  "{ring}.{number.zero_pad(6)}.{@extension}"
+}
+
+pub fn path(place: Place, stage: Stage, number: Number) -> Path {
+  "{stage.folder(place)}/{stage.file_name(place.name, number)}"
 }
 
 // Returns none unless this is the name of one of the ring's parts.
-fn number_in(name: Str, ring: Str) -> Number? {
-  claim if result is some(number) { name == file_name(ring, number) }
+fn Stage.number_in(self, name: Str, ring: Str) -> Number? {
+  claim if result is some(number) { name == @file_name(ring, number) }
 
   digits = (try (try name.strip_prefix(ring)).strip_prefix(".")).cut('.').0
   number = try Number.of(try digits.parse_digits(10))
-  if name == file_name(ring, number) { number } else { none }
+  if name == @file_name(ring, number) { number } else { none }
 }
 
 // The numbers of the parts that are there now, from the lowest.
-pub fn list(place: Place) -> List<Number> {
-  names = io.list_names(folder(place)) catch io.Error { reason: :missing | :not_folder, .. } {
+pub fn list(place: Place, stage: Stage) -> List<Number> {
+  names = io.list_names(stage.folder(place)) catch io.Error { reason: :missing | :not_folder, .. } {
     return []
   }
 
-  names.filter_map(name => number_in(name, place.name)).sorted()
+  names.filter_map(name => stage.number_in(name, place.name)).sorted()
+}
+
+// Moves whole parts into `closed`. They must be on the disk, and their history must have gone past
+// them.
+pub fn publish(place: Place, numbers: [Number]) {
+  if numbers.is_empty() { return }
+
+  for number in numbers { move_to_closed(place, number) }
+
+  // In the other order, a power cut could leave a part with neither name.
+  io.sync(Stage.closed.folder(place))
+  io.sync(Stage.closing.folder(place))
+}
+
+fn move_to_closed(place: Place, number: Number) {
+  (from, to) = (path(place, :closing, number), path(place, :closed, number))
+  loop {
+    io.rename_new(from, to, durable: false) catch e {
+      // The whole folder may be taken away, even just after it has been made.
+      if e.reason is :missing and io.exists(from) {
+        io.make_folders(Stage.closed.folder(place))
+        continue
+      }
+
+      // A crash in the middle of the move can leave both names.
+      if e.reason is not :exists or not io.is_same_file(from, to) { fail e }
+      io.remove(from, durable: false)
+    }
+
+    return
+  }
 }

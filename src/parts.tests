@@ -4,12 +4,12 @@ with Fs, Disk, FileInfo, FileControl = FakeDisk.new()
 
 const north = Place { folder: "h", name: "north" }
 
-test "a part is known by its name" (ring: Text, number: Number) {
-  expect number_in(file_name(ring, number), ring) == number
+test "a part is known by its name" (ring: Text, stage: Stage, number: Number) {
+  expect stage.number_in(stage.file_name(ring, number), ring) == number
 }
 
 test "only the ring's own parts are listed, in the order of their numbers" {
-  expect list(north).is_empty()
+  expect list(north, :closed).is_empty()
   for name in [
     "north.1000000.jsonl",
     "north.999999.jsonl",
@@ -27,6 +27,6 @@ test "only the ring's own parts are listed, in the order of their numbers" {
     Fs.files["h/closed/{name}"] = []
   }
 
-  expect list(north) == [2, 999_999, 1_000_000]
-  expect list(Place { folder: "h", name: "north.000001" }) == [3]
+  expect list(north, :closed) == [2, 999_999, 1_000_000]
+  expect list(Place { folder: "h", name: "north.000001" }, :closed) == [3]
 }

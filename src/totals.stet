@@ -14,6 +14,10 @@ pub data Totals is Json {
   has_damage: Bool = false,
 }
 
+pub fn Totals.add_line(edit self, line: [u8]) {
+  if entries.is_intact_record(line) { @copied += 1 } else { @add(entries.decode(line)) }
+}
+
 // `entry` is none for a damaged line.
 pub fn Totals.add(edit self, entry: Entry?) {
   match entry {
