@@ -1,6 +1,6 @@
-// Closing parts. The one step that counts is the save that replaces NAME.jsonl with a carried line.
-// Before it, the parts are only drafts beside the history. After it, their numbers are used up and
-// nothing in them is needed again, and only then do they move to `closed`.
+// Closing parts. The one step that counts is the rename that replaces NAME.jsonl with a carried
+// line. Before it, the parts are only drafts beside the history. After it, their numbers are used
+// up and nothing in them is needed again, and only then do they move to `closed`.
 part of history
 
 // Each file that's being synced takes a descriptor.
@@ -22,23 +22,66 @@ fn History.close(edit self, ending: [u8], more: [[u8]]) {
   @log.sync()
   @place.link_as_part(first)
 
+  var drafts = List<Path>()
   for lines in more {
-    path = parts.path(@place, :closing, carried.parts + 1)
-    draft = io.create_new(path, replacing: @place.lines())
-    draft.add(concat([carried.line(), lines]))
-    add_part(edit carried, io.open(path), lines)
+    draft = @place.write_draft(carried, lines)
+    add_part(edit carried, io.open(draft), lines)
+    drafts.push(draft)
   }
 
-  numbers: List<Number> = List.filled_by(more.size + 1, i => first + i)
-  drafts = numbers[1..].map(number => parts.path(@place, :closing, number))
-  _ = tasks.map(drafts + [@place.folder], max_syncs_at_once, path => io.sync(path))
+  next = @place.write_draft(carried, [])
+  _ = tasks.map(drafts + [next, @place.folder], max_syncs_at_once, path => io.sync(path))
+  io.rename(next, @place.lines(), durable: false)
+  io.sync(@place.folder)
 
-  line = carried.line()
-  io.save(@place.lines(), line)
+  // The old lock is held until we have the new one. A second watcher may get that first, but it
+  // gives up when it finds the old one on the draft.
   @log = io.open_appender(@place.lines())
-  if @log.size != line.size { fail @place.unusable(:changed) }
-  @state = State { ..State.after(carried, line.size), reading: @state.reading }
-  parts.publish(@place, numbers)
+  line_size = carried.line().size
+  if @log.size != line_size { fail @place.unusable(:changed) }
+  @state = State { ..State.after(carried, line_size), reading: @state.reading }
+  parts.publish(@place, List.filled_by(more.size + 1, i => first + i))
+}
+
+// Writes the file that comes after the parts that are carried over.
+fn Place.write_draft(self, carried: Carried, lines: [u8]) -> Path {
+  path = parts.path(self, :closing, carried.parts + 1)
+  file = io.create_new(path, replacing: @lines())
+  file.add(concat([carried.line(), lines]))
+  file.close()
+  path
+}
+
+// Checks the parts that a starting watcher finds, and undoes any closing that hadn't taken effect.
+// Returns the drafts of one that had, which still have to move to `closed`.
+fn Place.sort_out_parts(self, state: State) -> List<Number> {
+  reached = state.closed.parts
+  drafts = parts.list(self, :closing)
+  unpublished = drafts.filter(number => number <= reached)
+  for number in unpublished {
+    _lock = io.lock(parts.path(self, :closing, number), 0s) catch io.Error { reason: :busy, .. } {
+      fail @unusable(:in_use)
+    }
+  }
+
+  if parts.list(self, :closed).first_where(number => number > reached) is some(number) {
+    fail @not_reached(:closed, number)
+  }
+
+  abandoned = drafts.filter(number => number > reached)
+  for number in abandoned {
+    // An empty history can't have begun a closing, so this may be all that's left of another's
+    // part.
+    if state.size == 0 { fail @not_reached(:closing, number) }
+    io.remove(parts.path(self, :closing, number), durable: false)
+  }
+
+  if not abandoned.is_empty() { io.sync(@folder) }
+  unpublished
+}
+
+fn Place.not_reached(self, stage: parts.Stage, number: Number) -> Unusable {
+  Unusable { path: parts.path(self, stage, number).display(), problem: :not_reached }
 }
 
 // With a second name in place of a move, there's a NAME.jsonl at every moment.

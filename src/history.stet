@@ -193,9 +193,7 @@ pub fn History.open(take place: Place, policy: Policy = Policy {}) -> History {
   checkpoint = place.read_checkpoint()
   start = place.vouched_state(log.file, checkpoint)
   var state = place.recover(log.file, start, has_checkpoint: checkpoint is not none)
-  if parts.list(place, :closed).first_where(number => number > state.closed.parts) is some(number) {
-    fail Unusable { path: parts.path(place, :closed, number).display(), problem: :not_reached }
-  }
+  unpublished = place.sort_out_parts(state)
 
   // Lines whose sync failed still read back, but no later sync will save them. So those that the
   // checkpoint doesn't vouch for are cut off and added again.
@@ -206,6 +204,7 @@ pub fn History.open(take place: Place, policy: Policy = Policy {}) -> History {
   if state.progress.lacks_payloads() { state.recall_payloads(log.file) }
   var history = History { place, policy, log, state }
   history.sync()
+  parts.publish(history.place, unpublished)
   history
 }
 

@@ -369,3 +369,66 @@ test "a history that's a symbolic link isn't closed, since its lines would be lo
   expect open_in_parts(1) fails io.Error { reason: :link, .. }
   expect io.read("elsewhere") == lines
 }
+
+// Adds records up to this position in one batch. Each fills a part.
+fn History.add_up_to(edit self, position: Int) {
+  var progress = @state.progress, lines = ""
+  while (progress.last_in(7)?.position else 1) < position {
+    lines.add(lines_of_step(edit progress, 7, 0, 0))
+  }
+
+  @add(lines, progress, Reading {})
+}
+
+// Takes every part out of `closed`. One that has been there before has to be just the same.
+fn take_parts(edit ashore: Map<Text, List<u8>>) {
+  if not io.exists("closed") { return }
+  for name in io.list_names("closed") {
+    lines = io.read("closed/{name}")
+    expect ashore.get_or_insert(name, lines) == lines
+  }
+
+  io.remove_tree("closed")
+}
+
+test "whenever the power is cut, a closing is finished or undone, and needs no part again" {
+  run_as_written()  // It already tries every moment.
+  open_in_parts(1).add_up_to(2)
+  var ashore = Map<Text, List<u8>>()
+  take_parts(edit ashore)
+
+  changes = each(0..=40)
+  Disk.power_loss_after = changes
+  is_done = {
+    open_in_parts(1).add_up_to(4)
+    true
+  } catch _ {
+    false
+  }
+
+  if changes == 40 { expect is_done }  // So no change was left out.
+  Disk.restart(each(0..12))
+  take_parts(edit ashore)
+
+  // Lines that weren't synced may be damaged, and then the checkpoint is needed as it always was.
+  if each(true, false) and io.read("t1.jsonl").split('\n').count() == 2 {
+    if io.read("t1.jsonl").ends_with("\n") { io.remove("t1.checkpoint") }
+  }
+
+  open_in_parts(1).add_up_to(5)
+  take_parts(edit ashore)
+  expect io.list_names(".").filter(name => not name.starts_with("."))
+    == ["t1.checkpoint", "t1.jsonl"]
+  expect ashore.size == 4
+  for number in 1..=4 {
+    lines = ashore["t1.00000{number}.jsonl"].utf8_lossy()
+    expect lines.count(`"type":"record"`) == 1
+    expect lines.lines().last() is some(line) and line.contains("\"position\":{number + 1},")
+  }
+}
+
+test "a new history doesn't remove a part that the old one left on its way to closed" {
+  Fs.files["t1.000004.closing"] = [1]
+  expect open() fails Unusable { problem: :not_reached, .. }
+  expect io.read("t1.000004.closing") == [1]
+}

@@ -46,8 +46,8 @@ const exit_bad_history = 3
 // There's one way for a record to get into a history.
 claim never uses entries.add_record except [follower.add_if_new]
 
-// And one way each for a checkpoint and a new NAME.jsonl to be saved. Both sync the history first.
-claim never uses io.save except [history.History.sync, history.History.close]
+// And one way for a checkpoint to be saved, which syncs its history first.
+claim never uses io.save except [history.History.sync]
 
 // A history is named after its ring's file, so no two of those can have the same name.
 fn locate(files: [cli.File], folder: Path) -> List<Ring> {
