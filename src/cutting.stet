@@ -3,6 +3,19 @@ import ./entries
 
 pub type PartSize = Int where it >= 1
 
+// Reads a number of bytes, such as 4096, or 64M for that many times 1,024 squared.
+pub fn parse_size(text: Str) -> PartSize? {
+  unit = match try text.bytes.last() {
+    'K' => 1 << 10
+    'M' => 1 << 20
+    'G' => 1 << 30
+    else => 1
+  }
+
+  digits = if unit == 1 { text.bytes } else { text.bytes[..text.size - 1] }
+  PartSize.of(try (try digits.parse_digits(10)).checked_mul(unit))
+}
+
 // Returns the lines of each part that these fill, and then those that are left over. The first part
 // has `filled` bytes already.
 pub fn cut(lines: [u8], filled: Size, size: PartSize) -> (List<[u8]>, [u8]) {

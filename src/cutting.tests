@@ -1,3 +1,6 @@
+expect ["1", "297", "2K", "3M", "4G"].filter_map(text => parse_size(text))
+  == [1, 297, 2048, 3_145_728, 4_294_967_296]
+
 type Line { is_record: Bool, padding: u8 }
 
 fn Line.text(self) -> Text {

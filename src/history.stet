@@ -84,7 +84,7 @@ fn Place.read_checkpoint(self) -> Checkpoint? {
 }
 
 // Calls `visit` with each line from `start` on, newline included, until it returns false.
-fn each_line<E>(file: io.File, start: Size, visit: fn([u8]) -> Bool fails E) {
+pub fn each_line<E>(file: io.File, start: Size, visit: fn([u8]) -> Bool fails E) {
   var reader = file.reader(start), at = start
   while reader.read_until('\n') is some(found) {
     var line = found

@@ -1,9 +1,10 @@
-// tidewatch follow --history FOLDER [--once] [--max-wait DURATION] RING...
+// tidewatch follow --history FOLDER [--once] [--max-wait DURATION] [--part-size SIZE] RING...
 // tidewatch report --history FOLDER RING...
 import cli
 import io
 import sockets
 import system
+import ./cutting { PartSize }
 import ./entries
 import ./follower
 import ./history { Place }
@@ -20,6 +21,7 @@ data Follow {
   history: cli.File,       // where the histories are kept
   once: Bool,              // copy what's there now, and exit
   max_wait: Wait = 250ms,  // the longest time between two looks at a ring
+  part_size: SizeOption?,  // close a history at this size, such as 64M, into FOLDER/closed
 }
 
 data Report {
@@ -32,6 +34,18 @@ Report is cli.Cli { history as "--history FOLDER" }
 Follow is cli.Cli {
   history as "--history FOLDER"
   max_wait as "--max-wait DURATION"
+  part_size as "--part-size SIZE"
+}
+
+data SizeOption { bytes: PartSize }
+
+SizeOption is Shown {
+  fn text(self) -> Text { "{@bytes}" }
+}
+
+SizeOption is FromText {
+  misfit = "has to be a whole number from 1, which may end in K, M or G"
+  fn read(text: Str) -> SizeOption? { SizeOption { bytes: try cutting.parse_size(text) } }
 }
 
 type RingFiles = List<cli.File> where it.size > 0
@@ -62,9 +76,14 @@ fn locate(files: [cli.File], folder: Path) -> List<Ring> {
 
 fn follow(files: [cli.File], options: Follow) -> u8 {
   rings = locate(files, options.history.path())
+  policy = history.Policy { part_size: options.part_size?.bytes }
   io.make_folders(options.history.path())
   (is_all_well, received) = sockets.until_signal([:int, :term, :hup], grace, () => {
-    watcher.run(rings, watcher.Options { is_once: options.once, max_wait: options.max_wait })
+    watcher.run(rings, watcher.Options {
+      is_once: options.once,
+      max_wait: options.max_wait,
+      policy,
+    })
   })
 
   if received is some(signal) { Signals.exit_with_signal(signal) }

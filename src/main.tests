@@ -7,7 +7,7 @@ import server/scenarios {
   read_file, remove_file, set_disk_fault, start_command, wait,
 }
 import ./controller { Controller }
-import ./site { history_of, publish, unbroken, write_steadily }
+import ./site { briefly, history_of, publish, unbroken, write_steadily }
 
 const copy_once = "follow --history h --once t1"
 const keep_following = "follow --history h t1"
@@ -1103,7 +1103,7 @@ test "a part that the history hasn't reached keeps the watcher from starting" wi
     writer.write(7)
     publish("t1", writer)
     write_file("h/closed/t1.000001.jsonl", "another history's\n")
-    expect run_command(copy_once) == CommandResult {
+    expect run_command(copy_once + each("", " --part-size 1M")) == CommandResult {
       exit_code: 3,
       stderr: `tidewatch: "h/closed/t1.000001.jsonl" has a number that its history hasn't reached; `
         + "move it away\n",
@@ -1111,5 +1111,88 @@ test "a part that the history hasn't reached keeps the watcher from starting" wi
 
     expect read_file("h/t1.jsonl") == "" and read_file("h/t1.checkpoint") is none
     expect read_file("h/closed/t1.000001.jsonl") == "another history's\n"
+  })
+}
+
+fn copy_in_parts(writer: Controller, options: Str) {
+  write_file("t1", writer.file)
+  expect run_command("{copy_once} --part-size {options}") == CommandResult {}
+}
+
+fn closed_names() -> List<Text> {
+  main_host()
+    .run_function(() => io.list_names("h/closed") catch io.Error { reason: :missing, .. } { [] })
+}
+
+// Each part that's there in brief, and then NAME.jsonl.
+fn files_of(name: Str) -> List<Text> {
+  closed_names().map(part => history_of("closed/{part.trim_suffix(".jsonl")}")) + [history_of(name)]
+}
+
+test "a history is closed by the record that brings it to --part-size" with scenarios {
+  on_site(() => {
+    var writer = Controller.new(8, 40, id: 24)
+    write_speeds(edit writer, ["7.04", "7.84", "7.05", "7.81", "7.00", "7.80", "7.01"])
+    copy_in_parts(writer, "297")
+    expect closed_names() == ["t1.000001.jsonl", "t1.000002.jsonl"]
+    expect files_of("t1")
+      == ["rpm=7.04 rpm=7.84 rpm=7.05", "carried rpm=7.81 rpm=7.00 rpm=7.80", "carried rpm=7.01"]
+
+    expect run_command("report --history h t1") == CommandResult {
+      stdout: "t1\n  copied: 7 records\n  lost: 0 records\n  restarts: 0\n"
+        + "  closed parts: 2 (2 still here)\n  margin when last read: 1 slot\n"
+        + "  margin now: 8 slots; the history is 0 records behind\n",
+    }
+  })
+}
+
+const history_with_losses = """
+  \{"type":"record","file":24,"run":1,"sequence":0,"position":1,"text":"rpm=7.04","check":"15fcec38"}
+  \{"type":"record","file":24,"run":1,"sequence":1,"position":2,"text":"rpm=7.84","check":"49633e83"}
+  \{"type":"gap","noticed":"2027-01-07T09:00:00.250001Z","after":\{"run":1,"sequence":1},"before":\{"run":1,"sequence":5},"count":3,"is_exact":true,"check":"89710cf1"}
+  \{"type":"record","file":24,"run":1,"sequence":5,"position":6,"text":"rpm=7.80","check":"b5edec4f"}
+  \{"type":"gap","noticed":"2027-01-07T09:01:30.500001Z","after":\{"run":1,"sequence":5},"before":\{"run":4,"sequence":2},"count":10,"is_exact":false,"check":"fb0072d5"}
+  \{"type":"restart","noticed":"2027-01-07T09:01:30.500001Z","from_run":1,"to_run":4,"check":"85357631"}
+  \{"type":"record","file":24,"run":4,"sequence":2,"position":17,"text":"rpm=7.07","check":"26b59f7e"}
+
+  """
+
+// Has `history_with_losses` closed as part 1, and one more record copied.
+fn close_history_with_losses() -> Controller {
+  write_file("h/t1.jsonl", history_with_losses)
+  var writer = Controller { ..Controller.new(8, 40, id: 24), run: 4, number: 2, position: 17 }
+  write_speeds(edit writer, ["7.07", "7.49"])
+  copy_in_parts(writer, "250")
+  writer
+}
+
+test "an old history is closed whole, and the report lists what's in its part" with scenarios {
+  on_site(() => {
+    _ = close_history_with_losses()
+    expect read_file("h/closed/t1.000001.jsonl") == history_with_losses
+    expect history_of("t1") == "carried rpm=7.49"
+    expect run_command("report --history h t1") == CommandResult {
+      stdout: """
+        t1
+          copied: 5 records
+          lost: at least 13 records
+            2027-01-07T09:00:00.250001Z  3 records: run 1 #2 to #4
+            2027-01-07T09:01:30.500001Z  at least 10 records: between run 1 #5 and run 4 #2
+          restarts: 3, or as few as 1 if the controller skips run numbers
+            2027-01-07T09:01:30.500001Z  from run 1 to run 4
+          closed parts: 1 (1 still here)
+          margin when last read: 7 slots
+          margin now: 8 slots; the history is 0 records behind
+
+        """,
+    }
+  })
+}
+
+test "a part size is a whole number from 1, in bytes or with K, M or G" with scenarios {
+  on_site(() => {
+    size = each("0", "0K", "-1", "+1", "1.5M", "K", "1k", "1KB", "1T", "1MM", "9999999999G", "é")
+    outcome = run_command("{copy_once} --part-size={size}")
+    expect outcome.exit_code == 2 and outcome.stderr.contains("--part-size")
   })
 }

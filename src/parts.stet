@@ -44,6 +44,28 @@ pub fn list(place: Place, stage: Stage) -> List<Number> {
   names.filter_map(name => stage.number_in(name, place.name)).sorted()
 }
 
+// Calls `visit` with each of the first `count` parts that's still there, in order, and returns how
+// many that was. A draft may move to `closed` meanwhile, so that's always the second place to look.
+pub fn each_up_to<E>(place: Place, count: Size, visit: fn(io.File) fails E) -> Size {
+  if count == 0 { return 0 }
+
+  var numbers = list(place, :closing), found = 0
+  numbers.append(list(place, :closed))
+  numbers.sort()
+  numbers.dedup()
+  for number in numbers.filter(number => number <= count) {
+    file = (open(place, :closing, number) else open(place, :closed, number)) else continue
+    visit(file)
+    found += 1
+  }
+
+  found
+}
+
+fn open(place: Place, stage: Stage, number: Number) -> io.File? {
+  io.open(path(place, stage, number)) catch io.Error { reason: :missing, .. } { none }
+}
+
 // Moves whole parts into `closed`. They must be on the disk, and their history must have gone past
 // them.
 pub fn publish(place: Place, numbers: [Number]) {

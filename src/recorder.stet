@@ -47,13 +47,15 @@ fn Pending.take_all(edit self) -> (Map<Int, Batch>, Bool) {
 // it, since the rings may no longer have those records.
 pub fn run(edit histories: List<History>) {
   tasks.uncanceled(forever, () => {
+    // Closing waits for the disk, so the histories don't wait for each other too.
+    tasks.each(edit histories, (_, edit each) => each.close_if_full())
     var synced_at = Clock.monotonic()
     loop {
       _ = tasks.sleep(write_interval)
       (batches, are_last) = Outbox.take_all()
-      for ring, batch in batches {
-        histories[ring].add(batch.lines, batch.progress, batch.reading)
-      }
+      tasks.each(edit histories, (ring, edit each) => {
+        if batches.get(ring) is some(batch) { each.add(batch.lines, batch.progress, batch.reading) }
+      })
 
       if are_last or Clock.monotonic() - synced_at >= sync_interval {
         synced_at = Clock.monotonic()

@@ -3,6 +3,7 @@
 import ./entries { Entry }
 import ./history { Place }
 import ./pace { Rate }
+import ./parts
 import ./pass { Search }
 import ./ring_file { RingFile, Unreadable }
 import ./sequence { Gap, Label }
@@ -22,9 +23,22 @@ pub fn of_ring(path: Path, place: Place) -> Report {
     "unknown: {e.reason}"
   }
 
-  var tally = Tally { totals: snapshot.state.closed.totals }
+  // The closed parts are in the totals already, so those that are still here are only listed.
+  closed = snapshot.state.closed
+  var tally = Tally { totals: closed.totals }
+  still_here = parts.each_up_to(place, closed.parts, file => history.each_line(file, 0, line => {
+    if not entries.is_intact_record(line) { tally.list(entries.decode(line)) }
+    true
+  }))
+
   snapshot.each_line(line => tally.add(line))
   var text = "{place.name}\n{tally.describe()}"
+  if closed.parts > 0 {
+    text.add(
+      "  closed parts: {closed.parts.with_commas()} ({still_here.with_commas()} still here)\n"
+    )
+  }
+
   reading = snapshot.state.reading
   if reading.spare_slots is some(slots) {
     text.add("  margin when last read: {describe_margin(slots, reading.rate)}\n")

@@ -9,8 +9,9 @@ pub fn publish(name: Str, writer: Controller) {
 }
 
 // Returns a ring's history in brief, as in "1/0 gap:3 restart 2/1".
-pub fn history_of(name: Str) -> Text {
-  lines = read_file("h/{name}.jsonl") else ""
+pub fn history_of(name: Str) -> Text { briefly(read_file("h/{name}.jsonl") else "") }
+
+pub fn briefly(lines: Str) -> Text {
   lines.lines().map(line => in_brief(line) catch e { panic("{line}: {e}") }).join(" ")
 }
 

@@ -1,19 +1,20 @@
 // Shares the reading time among the rings, and passes what's read to the recorder.
 import tasks
 import ./follower { Follower }
-import ./history { History, Place }
+import ./history { History, Place, Policy }
 import ./pace
 import ./recorder { Batch, Outbox, Pending }
 
 pub data Ring { path: Path, history: Place }
 
-pub data Options { is_once: Bool, max_wait: Duration }
+pub data Options { is_once: Bool, max_wait: Duration, policy: Policy }
 
 // Runs until the task is canceled, or with `is_once` until each ring has had a pass. Returns
 // whether every ring could be read in its latest pass.
 pub fn run(rings: [Ring], options: Options) -> Bool {
   // Opening a history writes to it, so a signal waits for that as it does for the recorder.
-  var histories = tasks.uncanceled(forever, () => rings.map(each => History.open(each.history)))
+  var histories =
+    tasks.uncanceled(forever, () => rings.map(each => History.open(each.history, options.policy)))
   states = histories.map(each => each.state)
   with Outbox = Pending.new() {
     (_, is_all_well) = tasks.all(
