@@ -179,8 +179,8 @@ pub fn Snapshot.each_line(self, visit: fn([u8])) {
   })
 }
 
-// With no `part_size`, nothing is closed.
-pub data Policy { part_size: PartSize? = none }
+// With no `part_size`, nothing is closed, and with no `keep`, nothing is deleted.
+pub data Policy { part_size: PartSize? = none, keep: parts.Keep? = none }
 
 // A history that's open for adding to. No other watcher can open it until this is dropped.
 pub type History { place: Place, policy: Policy, log: io.Appender, pub readonly state: State }
@@ -211,8 +211,10 @@ pub fn History.open(take place: Place, policy: Policy = Policy {}) -> History {
 // The size that counts toward a part's.
 fn State.filled(self) -> Size { @size - @closed.line_size }
 
-// Closes a history that was large enough before it was opened.
-pub fn History.close_if_full(edit self) {
+// Deletes and closes what was due before the history was opened. That can take a while, so it's
+// done beside the reading.
+pub fn History.apply_policy(edit self) {
+  parts.prune(@place, @policy.keep)
   if @policy.part_size is some(size) and @state.filled() >= size {
     @close([], [])
     @sync()

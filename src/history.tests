@@ -272,7 +272,7 @@ test "however earlier watchers ended, what a new one carries on from is on the d
 
 fn open_in_parts(part_size: PartSize) -> History {
   var history = History.open(Place { folder: ".", name: "t1" }, Policy { part_size })
-  history.close_if_full()
+  history.apply_policy()
   history
 }
 

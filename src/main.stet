@@ -1,4 +1,5 @@
-// tidewatch follow --history FOLDER [--once] [--max-wait DURATION] [--part-size SIZE] RING...
+// tidewatch follow --history FOLDER [--once] [--max-wait DURATION] [--part-size SIZE [--keep N]]
+//   RING...
 // tidewatch report --history FOLDER RING...
 import cli
 import io
@@ -9,6 +10,7 @@ import ./entries
 import ./follower
 import ./history { Place }
 import ./pace
+import ./parts { Keep }
 import ./report
 import ./watcher { Ring }
 
@@ -22,6 +24,7 @@ data Follow {
   once: Bool,              // copy what's there now, and exit
   max_wait: Wait = 250ms,  // the longest time between two looks at a ring
   part_size: SizeOption?,  // close a history at this size, such as 64M, into FOLDER/closed
+  keep: Keep?,             // delete all but this many of a ring's parts, oldest first
 }
 
 data Report {
@@ -35,6 +38,7 @@ Follow is cli.Cli {
   history as "--history FOLDER"
   max_wait as "--max-wait DURATION"
   part_size as "--part-size SIZE"
+  keep as "--keep N"
 }
 
 data SizeOption { bytes: PartSize }
@@ -75,8 +79,12 @@ fn locate(files: [cli.File], folder: Path) -> List<Ring> {
 }
 
 fn follow(files: [cli.File], options: Follow) -> u8 {
+  if options.keep is not none and options.part_size is none {
+    fail cli.invalid("tidewatch", "--keep needs --part-size")
+  }
+
   rings = locate(files, options.history.path())
-  policy = history.Policy { part_size: options.part_size?.bytes }
+  policy = history.Policy { part_size: options.part_size?.bytes, keep: options.keep }
   io.make_folders(options.history.path())
   (is_all_well, received) = sockets.until_signal([:int, :term, :hup], grace, () => {
     watcher.run(rings, watcher.Options {

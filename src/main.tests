@@ -1196,3 +1196,65 @@ test "a part size is a whole number from 1, in bytes or with K, M or G" with sce
     expect outcome.exit_code == 2 and outcome.stderr.contains("--part-size")
   })
 }
+
+fn deleted(numbers: [Int]) -> CommandResult {
+  lines = numbers.map(number => "tidewatch: deleted h/closed/t1.{number.zero_pad(6)}.jsonl\n")
+  CommandResult { stderr: lines.join("") }
+}
+
+test "--keep deletes the oldest parts, and the report keeps its totals" with scenarios {
+  on_site(() => {
+    var writer = close_history_with_losses()
+    write_speeds(edit writer, ["7.06", "7.08", "7.03", "7.09", "7.03"])
+    write_file("t1", writer.file)
+    write_file("h/closed/t1.000001.jsonl.gz", "not a part\n")
+    expect run_command("{copy_once} --part-size 250 --keep 1") == deleted([1, 2])
+    expect closed_names() == ["t1.000001.jsonl.gz", "t1.000003.jsonl"]
+    expect run_command("report --history h t1") == CommandResult {
+      stdout: """
+        t1
+          copied: 10 records
+          lost: at least 13 records
+          restarts: 3, or as few as 1 if the controller skips run numbers
+          closed parts: 3 (1 still here)
+          margin when last read: 3 slots
+          margin now: 8 slots; the history is 0 records behind
+
+        """,
+    }
+  })
+}
+
+test "--keep counts the parts that are there, as it starts, and only its own ring's"
+    with scenarios {
+  on_site(() => {
+    var writer = Controller.new(8)
+    writer.write(6)
+    copy_in_parts(writer, "1")
+    for number in [2, 5] { remove_file("h/closed/t1.00000{number}.jsonl") }
+    write_file("h/closed/t2.000001.jsonl", "")
+    expect run_command("{copy_once} --part-size 1M --keep 4") == deleted([])
+    expect run_command("{copy_once} --part-size 1M --keep 2") == deleted([1, 3])
+    expect closed_names() == ["t1.000004.jsonl", "t1.000006.jsonl", "t2.000001.jsonl"]
+  })
+}
+
+test "a watcher that refuses to start deletes and closes nothing, for any ring" with scenarios {
+  on_site(() => {
+    var writer = Controller.new(8)
+    writer.write(5)
+    copy_in_parts(writer, "150")
+    write_file("h/closed/t2.000001.jsonl", "")
+    expect run_command("{copy_once} t2 --part-size 1 --keep 1").exit_code == 3
+    expect files_of("t1") == ["1/0 1/1", "carried 1/2 1/3", "", "carried 1/4"]
+  })
+}
+
+test "--keep is a whole number from 1, and needs --part-size" with scenarios {
+  on_site(() => {
+    outcome = run_command("{copy_once} --keep 2")
+    expect outcome.exit_code == 2 and outcome.stderr.contains("--part-size")
+    bad = run_command("{copy_once} --part-size 1M --keep={each("0", "-1", "1.5", "1K", "all")}")
+    expect bad.exit_code == 2 and bad.stderr.contains("--keep")
+  })
+}

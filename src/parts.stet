@@ -2,9 +2,11 @@
 // NAME.000001.closing, and then moves to closed/NAME.000001.jsonl. From there it may be taken away
 // at any moment.
 import io
+import tasks
 import ./history { Place }
 
 pub type Number = Int where it >= 1
+pub type Keep = Int where it >= 1, "has to be at least 1"
 
 pub table Stage | extension: Str {
   closing       | "closing"
@@ -68,10 +70,14 @@ fn open(place: Place, stage: Stage, number: Number) -> io.File? {
 
 // Moves whole parts into `closed`. They must be on the disk, and their history must have gone past
 // them.
-pub fn publish(place: Place, numbers: [Number]) {
+pub fn publish(place: Place, numbers: [Number], keep: Keep? = none) {
   if numbers.is_empty() { return }
 
-  for number in numbers { move_to_closed(place, number) }
+  for number in numbers {
+    move_to_closed(place, number)
+    prune(place, keep)
+    _ = tasks.sleep(0s)  // There may be thousands of small parts.
+  }
 
   // In the other order, a power cut could leave a part with neither name.
   io.sync(Stage.closed.folder(place))
@@ -94,5 +100,18 @@ fn move_to_closed(place: Place, number: Number) {
     }
 
     return
+  }
+}
+
+// Deletes the lowest-numbered parts until at most `keep` are there. If a power cut brings one back,
+// the next watcher deletes it again.
+pub fn prune(place: Place, keep: Keep?) {
+  limit = keep else return
+  numbers = list(place, :closed)
+  for number in numbers.first_items(max(numbers.size - limit, 0)) {
+    part = path(place, :closed, number)
+    io.remove(part, durable: false)
+    Log.line("tidewatch: deleted {part.display()}")
+    _ = tasks.sleep(0s)
   }
 }

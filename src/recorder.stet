@@ -48,7 +48,7 @@ fn Pending.take_all(edit self) -> (Map<Int, Batch>, Bool) {
 pub fn run(edit histories: List<History>) {
   tasks.uncanceled(forever, () => {
     // Closing waits for the disk, so the histories don't wait for each other too.
-    tasks.each(edit histories, (_, edit each) => each.close_if_full())
+    tasks.each(edit histories, (_, edit each) => each.apply_policy())
     var synced_at = Clock.monotonic()
     loop {
       _ = tasks.sleep(write_interval)
