@@ -1258,3 +1258,177 @@ test "--keep is a whole number from 1, and needs --part-size" with scenarios {
     expect bad.exit_code == 2 and bad.stderr.contains("--keep")
   })
 }
+
+// Takes every part ashore, and the folder too. A part that turns up again has to be the same.
+fn take_parts(edit ashore: Map<Text, Text>) {
+  for name in closed_names() {
+    lines = read_file("h/closed/{name}") else panic("it was listed")
+    expect ashore.get_or_insert(name, lines) == lines
+  }
+
+  main_host().run_function(() => io.remove_tree("h/closed"))
+}
+
+// The parts that were taken ashore in brief, and then NAME.jsonl.
+fn joined(ashore: Map<Text, Text>) -> List<Text> {
+  names = List.filled_by(ashore.size, i => "t1.{(i + 1).zero_pad(6)}.jsonl")
+  names.map(name => briefly(ashore[name])) + [history_of("t1")]
+}
+
+// Has part 1 closed, and leaves records in the ring that fill `later_files`.
+fn fall_behind() -> Controller {
+  var writer = Controller.new(4)
+  writer.write(3)
+  copy_in_parts(writer, "150")
+  writer.write(2)
+  writer.restart()
+  writer.write(3)
+  write_file("t1", writer.file)
+  writer
+}
+
+const close_once = "{copy_once} --part-size 150"
+
+const caught_up: List<Text> = [
+  "1/0 1/1",
+  "carried 1/2 gap:1 1/4",
+  "carried restart 2/0",
+  "carried 2/1 2/2",
+  "carried",
+]
+
+fn report_totals(exit_code: Int = 0) -> List<Text> {
+  report_lines(exit_code).filter(line => line.cut(':').0 is "copied" | "lost" | "restarts")
+}
+
+test "whatever fails as parts are closed, the next run needs none of them" with scenarios {
+  on_site(() => {
+    var ashore = Map<Text, Text>()
+    _ = fall_behind()
+    take_parts(edit ashore)
+    simulate(() => { _ = run_command(close_once) })
+    take_parts(edit ashore)
+    expect run_command(close_once) == CommandResult {}
+    power_loss()
+    take_parts(edit ashore)
+    expect joined(ashore) == caught_up
+    expect report_totals() == ["copied: 7 records", "lost: 1 record", "restarts: 1"]
+  })
+}
+
+// Pauses the process before one of its file operations, and returns its exit code.
+fn interrupt(command: Str, meddle: concurrent fn(scenarios.HostProcess)) -> CommandResult {
+  process = start_command(command)
+  operation = each(1..=most_operations)
+  (exit_code, meddled) = sim.pause_at_file_operation(
+    operation,
+    1m,
+    () => process.wait_for_exit(1m),
+    _ => meddle(process),
+  )
+  if operation == most_operations { expect meddled is none }  // So no operation was left out.
+  CommandResult {
+    exit_code: exit_code else panic("it ended"),
+    stdout: process.stdout(),
+    stderr: process.stderr(),
+  }
+}
+
+const most_operations = 250
+
+test "a watcher that's killed at any file operation needs no part and no checkpoint"
+    with scenarios {
+  on_site(() => {
+    var ashore = Map<Text, Text>()
+    _ = fall_behind()
+    _ = interrupt(close_once, process => process.signal(:kill))
+    totals = report_totals()
+    take_parts(edit ashore)
+    remove_file("h/t1.checkpoint")
+    expect report_totals() == totals
+
+    // Without the option, a closing is still finished or undone.
+    if each(true, false) {
+      expect run_command(close_once) == CommandResult {}
+      take_parts(edit ashore)
+      expect joined(ashore) == caught_up
+    } else {
+      expect run_command(copy_once) == CommandResult {}
+      take_parts(edit ashore)
+      expect joined(ashore).join(" ").replace(" carried", "")
+        == "1/0 1/1 1/2 gap:1 1/4 restart 2/0 2/1 2/2"
+    }
+
+    expect not main_host()
+      .run_function(() => io.list_names("h"))
+      .any(name => name.ends_with(".closing"))
+  })
+}
+
+test "the parts and their folder may be removed between any two file operations" with scenarios {
+  on_site(() => {
+    _ = fall_behind()
+    outcome = interrupt("{close_once} --keep 2", _ => main_host().edit_disk(disk => {
+      disk.files.retain((name, _) => not name.starts_with("h/closed/"))
+      disk.folders.retain((name, _) => name != "h/closed")
+    }))
+
+    expect outcome.exit_code == 0 and closed_names().size <= 2
+    expect report_totals() == ["copied: 7 records", "lost: 1 record", "restarts: 1"]
+  })
+}
+
+test "damage to a closed part is reported while it's there, and changes no total" with scenarios {
+  on_site(() => {
+    _ = fall_behind()
+    expect run_command(close_once) == CommandResult {}
+    totals = report_totals()
+    lines = read_file("h/closed/t1.000002.jsonl") else panic("it was closed")
+    write_file(
+      "h/closed/t1.000002.jsonl",
+      each(
+        lines.replace(`"parts":1`, `"parts":2`),
+        lines.replace(`"count":1`, `"count":2`),
+        lines.replace("1/4", "1/9"),
+        copy lines[..lines.size - 1],
+      ),
+    )
+
+    expect report_lines(exit_code: 1).has("damaged lines in the history: 1")
+    expect report_totals(exit_code: 1) == totals
+    remove_file("h/closed/t1.000002.jsonl")
+    expect report_totals() == totals and report_lines().has("closed parts: 4 (3 still here)")
+  })
+}
+
+test "a damaged history has the same totals once it's closed, and once it's gone" with scenarios {
+  on_site(() => {
+    var writer = Controller.new(4)
+    writer.write(10)
+    copy_from(writer)
+    lines = read_file("h/t1.jsonl") else panic("it was copied")
+    write_file("h/t1.jsonl", lines.replace(`"count":6`, `"count":7`))
+    totals = report_totals(exit_code: 1)
+    expect totals[1] == "lost: at least 0 records"
+
+    copy_in_parts(writer, "1")
+    expect report_totals(exit_code: 1) == totals
+    remove_file("h/closed/t1.000001.jsonl")
+    expect report_totals() == totals
+  })
+}
+
+test "a reused run and an old file are still known once their parts have gone" with scenarios {
+  on_site(() => {
+    var writer = lose_copied_run(), other = Controller.new(4, id: 8), ashore = Map<Text, Text>()
+    other.write(1)
+    copy_in_parts(other, "1")
+    take_parts(edit ashore)
+    remove_file("h/t1.checkpoint")
+    writer.write(4)
+    copy_from(writer)
+    expect joined(ashore)
+      == [before_reuse, "carried replacement 1/0", "carried replacement gap:3 restart 2/3b"]
+    expect report_totals() == ["copied: 6 records", "lost: at least 3 records", "restarts: 2"]
+  })
+}
