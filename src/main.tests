@@ -1432,3 +1432,114 @@ test "a reused run and an old file are still known once their parts have gone" w
     expect report_totals() == ["copied: 6 records", "lost: at least 3 records", "restarts: 2"]
   })
 }
+
+const t1_history = Place { folder: "h", name: "t1" }
+
+test "two watchers at once don't both close a part" with scenarios {
+  on_site(() => {
+    var writer = Controller.new(4)
+    writer.write(3)
+    write_file("t1", writer.file)
+    check_concurrent(close_once, close_once, busy: ["is in use by another watcher"])
+  })
+}
+
+test "a second watcher is refused between any two file operations of a closing" with scenarios {
+  on_site(() => {
+    _ = fall_behind()
+    outcome = interrupt(close_once, _ => {
+      // The first watcher has the history open by the time that it adds to it.
+      if history_of("t1") != "carried 1/2" {
+        main_host().run_function(() => {
+          expect history.History.open(t1_history) fails history.Unusable { problem: :in_use, .. }
+        })
+      }
+    })
+
+    expect outcome == CommandResult {} and files_of("t1") == caught_up
+  })
+}
+
+// A report's totals and lists, which have to be those of one moment as `fall_behind` is caught up.
+fn check_one_moment(text: Str) {
+  lines = text.lines().map(line => copy (line.cut_text("Z  ").1 else line.trim()))
+  (copied, closed) = match lines[1] {
+    "copied: 3 records" => (3, 1)
+    "copied: 4 records" => (4, 1)
+    else => (7, 4)
+  }
+
+  var expected: List<Text> = ["t1", "copied: {copied} records"]
+  expected.append(
+    if copied == 3 { ["lost: 0 records"] } else { ["lost: 1 record", "1 record: run 1 #3"] }
+  )
+  expected.append(
+    if closed == 1 { ["restarts: 0"] } else { ["restarts: 1", "from run 1 to run 2"] }
+  )
+  expected.push("closed parts: {closed} ({closed} still here)")
+  expect lines.filter(line => not line.starts_with("margin")) == expected
+}
+
+test "a report counts and lists everything once, however far a closing has got" with scenarios {
+  on_site(() => {
+    _ = fall_behind()
+    _ = interrupt(close_once, _ => {
+      found = main_host().run_function(() => report.of_ring("t1", t1_history))
+      expect found.is_all_well
+      check_one_moment(found.text)
+    })
+  })
+}
+
+test "parts may be closed between any two of a report's file operations" with scenarios {
+  on_site(() => {
+    _ = fall_behind()
+    outcome = interrupt("report --history h t1", _ => main_host().run_function(() => {
+      policy = history.Policy { part_size: 150 }
+      _ = watcher.run([Ring { path: "t1", history: t1_history }], watcher.Options {
+        is_once: true,
+        max_wait: 1s,
+        policy,
+      })
+    }))
+
+    expect outcome.exit_code == 0 and outcome.stderr == ""
+    check_one_moment(outcome.stdout)
+  })
+}
+
+test "parts may move or be removed between any two of a report's file operations" with scenarios {
+  on_site(() => {
+    _ = fall_behind()
+    expect run_command(close_once) == CommandResult {}
+    (draft, part): (Path, Path) = ("h/t1.000003.closing", "h/closed/t1.000003.jsonl")
+    main_host().run_function(() => io.rename(part, draft))
+    is_removed = each(false, true)
+    outcome = interrupt("report --history h t1", _ => main_host().run_function(() => {
+      io.rename(draft, part)
+      if is_removed { io.remove_tree("h/closed") }
+    }))
+
+    expect outcome.exit_code == 0 and outcome.stderr == ""
+    if not is_removed { check_one_moment(outcome.stdout) }
+    for total in report_totals() { expect outcome.stdout.contains("  {total}\n") }
+  })
+}
+
+test "nothing is lost as the tide rises, while parts are closed on a slow disk" with scenarios {
+  on_site(() => {
+    var writer = Controller.new(40)
+    publish("t1", writer)
+    process = start_command("{keep_following} --part-size 1K")
+    wait(1s)
+    set_disk_fault(:slow(500ms))
+
+    // That's about 150 parts, and there's only time for 60 syncs in a row after the signal.
+    for per_tick in 1..=10 { write_steadily("t1", edit writer, per_tick, 10ms, 30) }
+    process.signal(:term)
+    expect process.wait_for_exit(1m) == 143 and process.stderr() == ""
+    set_disk_fault(:ok)
+    power_loss()
+    expect files_of("t1").join(" ").replace(" carried", "") == unbroken(writer.number)
+  })
+}
