@@ -3,6 +3,7 @@
 // at any moment.
 import io
 import tasks
+import unix { FileInfo }
 import ./history { Place }
 
 pub type Number = Int where it >= 1
@@ -39,11 +40,31 @@ fn Stage.number_in(self, name: Str, ring: Str) -> Number? {
 
 // The numbers of the parts that are there now, from the lowest.
 pub fn list(place: Place, stage: Stage) -> List<Number> {
-  names = io.list_names(stage.folder(place)) catch io.Error { reason: :missing | :not_folder, .. } {
+  var numbers = List<Number>()
+  each_name(stage.folder(place), name => {
+    if stage.number_in(name, place.name) is some(number) { numbers.push(number) }
+  }) catch io.Error { reason: :missing | :not_folder, .. } {
     return []
   }
 
-  names.filter_map(name => stage.number_in(name, place.name)).sorted()
+  numbers.sorted()
+}
+
+// Compressed parts may pile up, and `io.list_names` would keep the rings waiting for all of them.
+fn each_name(path: Path, visit: fn(Str)) {
+  folder = io.Folder.open_to_read(path)
+  var is_first = true
+  loop {
+    batch = match FileInfo.read_names(folder.handle, is_first) {
+      :ok(entries) => entries
+      :failed(reason) => fail io.error(path, reason)
+    }
+
+    if batch.is_empty() { return }
+    for entry in batch { visit(entry.text()) }
+    is_first = false
+    _ = tasks.sleep(0s)
+  }
 }
 
 // Calls `visit` with each of the first `count` parts that's still there, in order, and returns how
