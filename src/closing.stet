@@ -4,7 +4,7 @@
 part of history
 
 // Each file that's being synced takes a descriptor.
-const max_syncs_at_once = 32
+const max_syncs_at_once = 16
 
 // Closes NAME.jsonl with these last lines, and then makes a part of each of `more`. They all share
 // one round of syncs, so that a slow disk makes the rounds larger, and doesn't fall ever further

@@ -12,6 +12,9 @@ const sync_interval = 1s
 // reported like any other gap.
 const max_pending_bytes = 64 << 20
 
+// A closing mostly waits for the disk, so several go on at once. Each has some files open.
+const max_closings_at_once = 8
+
 // Lines for one history, and the progress that they bring it to.
 pub data Batch { lines: Text, progress: Progress, reading: Reading }
 
@@ -47,13 +50,12 @@ fn Pending.take_all(edit self) -> (Map<Int, Batch>, Bool) {
 // it, since the rings may no longer have those records.
 pub fn run(edit histories: List<History>) {
   tasks.uncanceled(forever, () => {
-    // Closing waits for the disk, so the histories don't wait for each other too.
-    tasks.each(edit histories, (_, edit each) => each.apply_policy())
+    tasks.each(edit histories, max_closings_at_once, (_, edit each) => each.apply_policy())
     var synced_at = Clock.monotonic()
     loop {
       _ = tasks.sleep(write_interval)
       (batches, are_last) = Outbox.take_all()
-      tasks.each(edit histories, (ring, edit each) => {
+      tasks.each(edit histories, max_closings_at_once, (ring, edit each) => {
         if batches.get(ring) is some(batch) { each.add(batch.lines, batch.progress, batch.reading) }
       })
 
