@@ -124,7 +124,7 @@ fn move_on(edit progress: Progress, line: [u8]) {
   _ = progress.admit(copied.file, record) else panic("the record is new")
 }
 
-const bytes_per_turn = 16 << 10
+const bytes_per_turn = 128 << 10
 
 // Gives the rings a turn now and then. `yield_now` would keep them waiting for a millisecond for
 // each history that's being closed.
