@@ -10,6 +10,14 @@ const max_syncs_at_once = 16
 // one round of syncs, so that a slow disk makes the rounds larger, and doesn't fall ever further
 // behind.
 fn History.close(edit self, ending: [u8], more: [[u8]]) {
+  // NAME.jsonl is only replaced once its lines are on the disk, and have another name.
+  claim before io.rename(_, _, _) {
+    io.Appender.sync returned _ and file_details.make_hard_link returned _
+  }
+
+  // No part moves to `closed` before NAME.jsonl has been replaced.
+  claim before io.rename_new(_, _, _) { io.rename returned _ }
+
   first: Number = @state.closed.parts + 1
   var carried = Carried {
     parts: @state.closed.parts,

@@ -30,14 +30,37 @@ pub fn cut(lines: [u8], filled: Size, size: PartSize) -> (List<[u8]>, [u8]) {
 
 // A part ends with a record, which keeps that record's events in the same part.
 fn end_of_part(lines: [u8], room: Int) -> Size? {
+  // The part has reached its size, and its last line is a record's.
+  claim if result is some(end) {
+    room <= end <= lines.size and any start in 0..end { is_record_line(lines, start, end) }
+  }
+
+  // No earlier record had brought it there.
+  claim every start: Size, end: Size {
+    if is_record_line(lines, start, end) and end >= room { result is some(found) and found <= end }
+  }
+
   if lines.size < room { return none }
 
   var start = 0
   while lines[start..].find('\n') is some(length) {
+    invariant start == 0 or lines[start - 1] == '\n'
+    invariant every from: Size, to: Size {
+      if is_record_line(lines, from, to) and to >= room { from >= start }
+    }
+
     end = start + length + 1
     if end >= room and entries.is_record(lines[start..end]) { return end }
     start = end
   }
 
   none
+}
+
+spec fn is_record_line(lines: [u8], start: Int, end: Int) -> Bool {
+  0 <= start < end <= lines.size
+    and (start == 0 or lines[start - 1] == '\n')
+    and lines[end - 1] == '\n'
+    and (every i in start..end - 1 { lines[i] != '\n' })
+    and entries.is_record(lines[start..end])
 }

@@ -127,12 +127,20 @@ fn move_to_closed(place: Place, number: Number) {
 // Deletes the lowest-numbered parts until at most `keep` are there. If a power cut brings one back,
 // the next watcher deletes it again.
 pub fn prune(place: Place, keep: Keep?) {
+  claim if keep is none { io.remove never called }
+
   limit = keep else return
   numbers = list(place, :closed)
-  for number in numbers.first_items(max(numbers.size - limit, 0)) {
+  for number in excess(numbers, limit) {
     part = path(place, :closed, number)
     io.remove(part, durable: false)
     Log.line("tidewatch: deleted {part.display()}")
     _ = tasks.sleep(0s)
   }
+}
+
+fn excess(numbers: [Number], keep: Keep) -> [Number] {
+  claim result == numbers[..result.size] and numbers.size - result.size == min(numbers.size, keep)
+
+  numbers[..max(numbers.size - keep, 0)]
 }
