@@ -1,6 +1,7 @@
 #!/usr/bin/env python3
 """Copies a ring of a million slots, and one of the largest slots, and reports on them. Then each
-controller loses its run and takes the same number again."""
+controller loses its run and takes the same number again. Last, the history is closed whole, and the ring
+is copied afresh into parts."""
 import json
 import os
 import subprocess
@@ -33,6 +34,21 @@ def check(name, slot_count, slot_size, lost, payload):
     reused = (slot_count + lost - 1) % 65_536 + 1
     assert f"copied: {slot_count + 1:,} records\n  lost: at least {lost + reused:,} records\n" in report, report
     assert "restarts: 1\n" in report, report
+
+    totals = [line for line in report.splitlines() if line.startswith(("  copied", "  lost", "  restarts"))]
+    size = os.path.getsize(f"h/{name}.jsonl")
+    for folder in "h", "fresh":
+        follow = [os.environ["PROGRAM"], "follow", "--once", "--history", folder, "--part-size", "1M", name]
+        subprocess.run(follow, check=True)
+    assert os.path.getsize(f"h/closed/{name}.000001.jsonl") == size
+    os.remove(f"h/closed/{name}.000001.jsonl")
+    report = subprocess.check_output([os.environ["PROGRAM"], "report", "--history", "h", name], text=True)
+    assert report.splitlines()[1:5] == [*totals, "  closed parts: 1 (0 still here)"], report
+
+    report = subprocess.check_output([os.environ["PROGRAM"], "report", "--history", "fresh", name], text=True)
+    count = sum(part.startswith(name) for part in os.listdir("fresh/closed"))
+    assert f"copied: {slot_count:,} records\n" in report, report
+    assert count > 60 and f"closed parts: {count} ({count} still here)" in report, report
 
 
 check("many", 1_000_000, 32, 1234, b"\xff" * 4)

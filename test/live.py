@@ -41,9 +41,9 @@ def label(position):
     return {"run": run, "sequence": sequence}
 
 
-def check_history(name):
+def check_history(name, lines):
     last, events, copied, qualifier = 0, [], 0, ""
-    for line in open(f"h/{name}.jsonl"):
+    for line in lines:
         entry = json.loads(line)
         if entry["type"] != "record":
             del entry["noticed"], entry["check"]
@@ -103,7 +103,7 @@ def main():
 
     subprocess.run([*follow, "--once"], check=True)
     for name in RINGS:
-        check_history(name)
+        check_history(name, open(f"h/{name}.jsonl"))
 
 
 if __name__ == "__main__":
