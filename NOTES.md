@@ -1,7 +1,9 @@
 # Notes
 
 ## Open questions
-None.
+- **Should damage to a closed part mark the totals "at least"?** It doesn't, if it came after the closing.
+  The part had been counted by then, and removing it would take the mark off again, against rule 9. The
+  damage is still reported, with exit code 1.
 
 ## Rules that must always hold
 1. No record is in the history twice, even if an earlier copy of a ring is put back, and a run's records
@@ -30,7 +32,7 @@ None.
 11. Apart from the lines that carry things over, a history's parts and NAME.jsonl, joined in order, are
     the history that would be written without parts.
 12. `--keep` deletes nothing but the lowest-numbered parts of the rings that are being followed.
-13. Closing doesn't hold up reading.
+13. Closing doesn't hold up reading, within the limits that README.md gives.
 
 ## Other rules
 - A history is named after its ring's file, without the folder. Two rings of one name are refused, and
@@ -66,8 +68,14 @@ None.
 - Records reach the history in about 50 ms, and the disk in about a second. After a crash, those that
   didn't are read again, or are a gap if the ring no longer has them. The next watcher cuts off the
   lines since the last checkpoint, and writes them again. Reading stops while 64 MB wait to be written.
-- SIGINT, SIGTERM and SIGHUP save what has been read, and then end the watcher by that signal.
-- If any history can't be written, or is moved or changed while it's open, the watcher stops.
+  Every ring's records also wait while any history is being closed.
+- SIGINT, SIGTERM and SIGHUP save what has been read, and then end the watcher by that signal. They
+  allow 30 seconds for that, including any closing.
+- If any history can't be written, or is moved or changed while it's open, the watcher stops. So it does if
+  a part can't be closed or deleted, or a file has taken its name in `closed`.
+- The folder `closed` may be taken away too, and is made again.
+- On a file system whose moves aren't atomic, a part that was taken away just before a power cut may
+  appear in `closed` again, with the same number and contents.
 - A history that has been cut short, or whose checkpoint is damaged, is refused until the checkpoint is
   removed. It then carries on from its last whole record, unless it has a damaged line.
 - A checkpoint holds each file's last payload. If it's from before they did, the watcher finds them in
@@ -78,6 +86,5 @@ None.
 - A file in `closed` is only a part if it's named just as the watcher would name one. So
   `north.1.jsonl` and `north.000000.jsonl` are never read, counted or deleted.
 - If NAME.jsonl has a damaged line, all of the report's totals are marked "at least". They stay so after
-  it's closed, even once that part has gone. Damage to a part after it was closed is reported, but marks
-  no total, since the part had been counted by then.
+  it's closed, even once that part has gone. A part that has lost whole lines isn't noticed.
 - The report's rate is from the last time that records were copied. `--once` doesn't measure one.
