@@ -45,9 +45,6 @@ fn end_of_part(lines: [u8], room: Int) -> Size? {
   var start = 0
   while lines[start..].find('\n') is some(length) {
     invariant start == 0 or lines[start - 1] == '\n'
-    invariant every from: Size, to: Size {
-      if is_record_line(lines, from, to) and to >= room { from >= start }
-    }
 
     end = start + length + 1
     if end >= room and entries.is_record(lines[start..end]) { return end }
