@@ -273,7 +273,14 @@ fn check_mishaps(slot_count: Int, steps: [Mishap]) {
         }
 
         for (record, events) in bench.copied {
-          missed = record.stamp.position - settled - 1
+          // A run never writes over its own record with another, so it carries on from the last.
+          from = if last is some(stamp) and stamp.run == record.stamp.run {
+            stamp.position
+          } else {
+            settled
+          }
+
+          missed = record.stamp.position - from - 1
           count = events.gap?.count else 0
           is_exact = events.gap?.is_exact else true
           expect if is_exact or settled == (last?.position else 0) {
@@ -303,6 +310,11 @@ test "whatever happens to the file, whole records are copied and no count mislea
 test "a damaged record that the next run's first bytes mend is copied, and so is that run's" {
   mended: List<Mishap> = [:stall(1), :wipe(0), :write(1), :restart, :stall(1), :pass(:quick)]
   check_mishaps(2, mended + [:write(each(1..=4)), :pass(:full)])
+}
+
+test "a record that's copied before its controller knows it to be whole leaves no gap" {
+  mended: List<Mishap> = [:stall(14), :stall(3), :damage(0), :write(1), :damage(0), :pass(:quick)]
+  check_mishaps(2, mended + [:write(2), :pass(:full)])
 }
 
 // Generated steps seldom line up like this, so these are all tried.
