@@ -76,9 +76,8 @@ fn fingerprint_at(file: io.File, size: Size) -> u32? {
 fn Place.read_checkpoint(self) -> Checkpoint? {
   saved = io.read(@checkpoint()) catch io.Error { reason: :missing, .. } { return none }
   checkpoint = json.decode_saved<Checkpoint>(saved) catch _ { fail @unusable(:bad_checkpoint) }
-  if checkpoint.check is not none and not checked_line.is_intact(saved) {
-    fail @unusable(:bad_checkpoint)
-  }
+  is_intact = checkpoint.check is none or checked_line.is_intact(saved)
+  if not is_intact or not checkpoint.state.progress.is_sound() { fail @unusable(:bad_checkpoint) }
 
   checkpoint
 }

@@ -121,6 +121,13 @@ test "a checkpoint from before they had a checksum is still used" {
   expect last_position() == 9 and line_count() == 5
 }
 
+test "a checkpoint with no checksum is refused if its current file has no record" {
+  crash_after_writing()
+  body = copy io.read_text("t1.checkpoint").cut_text(`,"check"`).0
+  io.save("t1.checkpoint", body.replace(`"current":7`, `"current":2`) + "}\n")
+  expect open() fails Unusable { problem: :bad_checkpoint, .. }
+}
+
 // Takes the payloads out of the checkpoint, which is then as the first watchers saved it.
 fn make_checkpoint_old() {
   saved = io.read_text("t1.checkpoint")

@@ -189,6 +189,9 @@ pub fn Progress.last_in(self, file: FileId) -> Stamp? { @latest.get(file) }
 
 pub fn Progress.lacks_payloads(self) -> Bool { @latest.any((file, _) => not @payloads.has(file)) }
 
+// One that was read from a damaged file may have no last record for its current file.
+pub fn Progress.is_sound(self) -> Bool { @current is none or @current_run() is not none }
+
 // Takes the payload of a record in the history, if that's the last one from its file.
 pub fn Progress.recall(edit self, file: FileId, record: Record) {
   claim identical(@latest, old @latest) and @current == old @current
