@@ -1,9 +1,11 @@
 # Notes
 
 ## Open questions
-- **Should damage to a closed part mark the totals "at least"?** It doesn't, if it came after the closing.
-  The part had been counted by then, and removing it would take the mark off again, against rule 9. The
-  damage is still reported, with exit code 1.
+- **Is "at least" enough for a total since TIME, once a part that it needs has gone?** Rule 9 wants the total
+  unchanged, but each line's time goes with its part, and counting the whole part could break rule 14. So the
+  total counts the lines that are there, and is marked "at least" if the others may have added to it. It's
+  never given as a different exact number. To keep it exact, every loss and restart would have to be kept
+  outside the parts for good, and that couldn't be done for the parts that have already gone.
 
 ## Rules that must always hold
 1. No record is in the history twice, even if an earlier copy of a ring is put back, and a run's records
@@ -27,12 +29,16 @@
    neither, whatever writes it loses.
 9. Closing or removing parts never gets a record copied twice or called lost, hides a restart, or changes
    a total in the report. That holds with no checkpoint too, and for a report that's running meanwhile.
+   (For a total since TIME, see the open question.)
 10. A closed part is whole and never changes, and no other part gets its number, even if the watcher is
     killed or loses power at any moment. It's on the disk before it appears in `closed`.
 11. Apart from the lines that carry things over, a history's parts and NAME.jsonl, joined in order, are
     the history that would be written without parts.
 12. `--keep` deletes nothing but the lowest-numbered parts of the rings that are being followed.
 13. Closing doesn't hold up reading, within the limits that README.md gives.
+14. With `--since TIME`, nothing that was noticed before TIME is listed, or counted in a total since TIME.
+15. Without `--since`, nothing in the report depends on when a loss or a restart was noticed, but the time
+    that's printed beside it.
 
 ## Other rules
 - A history is named after its ring's file, without the folder. Two rings of one name are refused, and
@@ -86,5 +92,11 @@
 - A file in `closed` is only a part if it's named just as the watcher would name one. So
   `north.1.jsonl` and `north.000000.jsonl` are never read, counted or deleted.
 - If NAME.jsonl has a damaged line, all of the report's totals are marked "at least". They stay so after
-  it's closed, even once that part has gone. A part that has lost whole lines isn't noticed.
+  it's closed, even once that part has gone. A part that has lost whole lines isn't called damaged.
+- Damage to a part after it was closed gives exit code 1, but doesn't mark the whole history's totals, which
+  had been counted by then.
+- A damaged line's time can't be trusted. So wherever it stands, it marks both totals since TIME "at least".
+- A missing part only marks a total since TIME if it may have added to that total, and doesn't change the exit
+  code.
+- `--since` takes only a capital T and Z, and no leap second, which the watcher's clock never shows.
 - The report's rate is from the last time that records were copied. `--once` doesn't measure one.
