@@ -33,6 +33,16 @@ pub type Entry =
 
 Entry is Json { tag = :member("type") }
 
+// Returns none for the lines that have no time.
+pub fn Entry.noticed(self) -> Moment? {
+  match self {
+    :gap(entry) => entry.noticed
+    :restart(entry) => entry.noticed
+    :replacement(entry) => entry.noticed
+    :record(_) | :carried(_) => none
+  }
+}
+
 // Returns none if the line has no payload.
 pub fn Copied.record(self) -> Record? {
   payload = if @text is some(text) { copy text.bytes } else { try codec.from_hex(try @hex) }

@@ -1,6 +1,6 @@
 // tidewatch follow --history FOLDER [--once] [--max-wait DURATION] [--part-size SIZE [--keep N]]
 //   RING...
-// tidewatch report --history FOLDER RING...
+// tidewatch report --history FOLDER [--since TIME] RING...
 import cli
 import io
 import sockets
@@ -12,6 +12,7 @@ import ./history { Place }
 import ./pace
 import ./parts { Keep }
 import ./report
+import ./since { Since }
 import ./watcher { Ring }
 
 // Follows circular logs, copies their records into histories, and counts what it missed.
@@ -29,10 +30,11 @@ data Follow {
 
 data Report {
   history: cli.File,  // where the histories are kept
+  since: Since?,      // only losses and restarts from this time on, such as 2027-01-07T09:00:00Z
 }
 
 Command is cli.Cli
-Report is cli.Cli { history as "--history FOLDER" }
+Report is cli.Cli { history as "--history FOLDER", since as "--since TIME" }
 
 Follow is cli.Cli {
   history as "--history FOLDER"
@@ -102,7 +104,7 @@ fn follow(files: [cli.File], options: Follow) -> u8 {
 fn print_report(files: [cli.File], options: Report) -> u8 {
   var texts = List<Text>(), exit_code: u8 = 0
   for ring in locate(files, options.history.path()) {
-    found = report.of_ring(ring.path, ring.history) catch e {
+    found = report.of_ring(ring.path, ring.history, options.since) catch e {
       exit_code = io.report(exit_bad_history, "tidewatch: {e}")
       continue
     }

@@ -1543,3 +1543,134 @@ test "nothing is lost as the tide rises, while parts are closed on a slow disk" 
     expect files_of("t1").join(" ").replace(" carried", "") == unbroken(writer.number)
   })
 }
+
+const two_nights = """
+  \{"type":"record","file":24,"run":1,"sequence":0,"position":1,"text":"rpm=7.04","check":"15fcec38"}
+  \{"type":"record","file":24,"run":1,"sequence":1,"position":2,"text":"rpm=7.84","check":"49633e83"}
+  \{"type":"gap","noticed":"2027-01-05T03:10:00.750001Z","after":\{"run":1,"sequence":1},"before":\{"run":4,"sequence":2},"count":9,"is_exact":false,"check":"4f18fd7e"}
+  \{"type":"restart","noticed":"2027-01-05T03:10:00.750001Z","from_run":1,"to_run":4,"check":"7f8faa93"}
+  \{"type":"record","file":24,"run":4,"sequence":2,"position":12,"text":"rpm=7.02","check":"6548e681"}
+  \{"type":"gap","noticed":"2027-01-07T09:00:00.250001Z","after":\{"run":4,"sequence":2},"before":\{"run":4,"sequence":6},"count":3,"is_exact":true,"check":"6f1e6015"}
+  \{"type":"record","file":24,"run":4,"sequence":6,"position":16,"text":"rpm=7.05","check":"18ab3e68"}
+  \{"type":"restart","noticed":"2027-01-07T09:01:30.500001Z","from_run":4,"to_run":5,"check":"6a9131b7"}
+  \{"type":"record","file":24,"run":5,"sequence":0,"position":17,"text":"rpm=7.07","check":"3499250b"}
+
+  """
+
+const clock_set_back = """
+  \{"type":"record","file":24,"run":1,"sequence":0,"position":1,"text":"rpm=7.04","check":"15fcec38"}
+  \{"type":"record","file":24,"run":1,"sequence":1,"position":2,"text":"rpm=7.84","check":"49633e83"}
+  \{"type":"gap","noticed":"2027-01-07T09:00:00.250001Z","after":\{"run":1,"sequence":1},"before":\{"run":4,"sequence":2},"count":9,"is_exact":false,"check":"daa589c0"}
+  \{"type":"restart","noticed":"2027-01-07T09:00:00.250001Z","from_run":1,"to_run":4,"check":"03fb0637"}
+  \{"type":"record","file":24,"run":4,"sequence":2,"position":12,"text":"rpm=7.02","check":"6548e681"}
+  \{"type":"gap","noticed":"2027-01-05T03:10:00.750001Z","after":\{"run":4,"sequence":2},"before":\{"run":4,"sequence":6},"count":3,"is_exact":true,"check":"6d205cdd"}
+  \{"type":"record","file":24,"run":4,"sequence":6,"position":16,"text":"rpm=7.05","check":"18ab3e68"}
+  \{"type":"restart","noticed":"2027-01-07T09:01:30.500001Z","from_run":4,"to_run":5,"check":"6a9131b7"}
+  \{"type":"record","file":24,"run":5,"sequence":0,"position":17,"text":"rpm=7.07","check":"3499250b"}
+
+  """
+
+// Gives north one of those histories, and a ring that ends with the same record.
+fn set_up_north(lines: Str) {
+  var writer = Controller { ..Controller.new(8, 40, id: 24), run: 5, position: 17 }
+  write_speeds(edit writer, ["7.07"])
+  write_file("north", writer.file)
+  write_file("h/north.jsonl", lines)
+}
+
+const midnight = "2027-01-07T00:00:00Z"
+
+fn report_since(time: Str) -> CommandResult {
+  run_command("report --history h --since {time} north")
+}
+
+fn close_north() {
+  expect run_command("follow --once --history h --part-size 250 north") == CommandResult {}
+}
+
+test "--since reports what was noticed then or later, even in a closed part" with scenarios {
+  on_site(() => {
+    set_up_north(two_nights)
+    is_closed = each(false, true)
+    if is_closed { close_north() }
+    gap = "3 records\n    2027-01-07T09:00:00.250001Z  3 records: run 4 #3 to #5"
+    (time, lost) = each(
+      (midnight, gap),
+      ("2027-01-07T09:00:00.250001Z", gap),
+      ("2027-01-07T09:00:00.250002Z", "0 records"),
+    )
+
+    closed = if is_closed { "  closed parts: 1 (1 still here)\n" } else { "" }
+    expect report_since(time) == CommandResult {
+      stdout: "north\n  copied: 5 records\n  lost since {time}: {lost}\n"
+        + "  restarts since {time}: 1\n    2027-01-07T09:01:30.500001Z  from run 4 to run 5\n"
+        + "{closed}  margin now: 8 slots; the history is 0 records behind\n",
+    }
+  })
+}
+
+test "a bad time for --since is a wrong command line" with scenarios {
+  on_site(() => {
+    set_up_north(two_nights)
+    outcome = report_since(each("2027-02-30T00:00:00Z", "2027-01-07T00:00:00+00:00", "2027-01-07"))
+    expect outcome.exit_code == 2 and outcome.stdout == "" and outcome.stderr.contains("--since")
+  })
+}
+
+test "each line goes by its own time, if the watcher's clock was set back" with scenarios {
+  on_site(() => {
+    set_up_north(clock_set_back)
+    expect report_since(midnight) == CommandResult {
+      stdout: """
+        north
+          copied: 5 records
+          lost since 2027-01-07T00:00:00Z: at least 9 records
+            2027-01-07T09:00:00.250001Z  at least 9 records: between run 1 #1 and run 4 #2
+          restarts since 2027-01-07T00:00:00Z: 4, or as few as 2 if the controller skips run numbers
+            2027-01-07T09:00:00.250001Z  from run 1 to run 4
+            2027-01-07T09:01:30.500001Z  from run 4 to run 5
+          margin now: 8 slots; the history is 0 records behind
+
+        """,
+    }
+  })
+}
+
+const replaced_earlier = """
+  \{"type":"record","file":24,"run":1,"sequence":0,"position":1,"text":"rpm=7.04","check":"15fcec38"}
+  \{"type":"record","file":24,"run":1,"sequence":1,"position":2,"text":"rpm=7.84","check":"49633e83"}
+  \{"type":"replacement","noticed":"2027-01-05T03:10:00.750001Z","after":\{"run":1,"sequence":1},"old_file":24,"new_file":28,"check":"3a364f5f"}
+  \{"type":"record","file":28,"run":1,"sequence":0,"position":1,"text":"rpm=7.00","check":"11a460f3"}
+
+  """
+
+test "--since applies to each ring, and only a later replacement marks the total" with scenarios {
+  on_site(() => {
+    var writer = Controller.new(8, 40, id: 28)
+    write_speeds(edit writer, ["7.00"])
+    for name in ["north", "south"] { write_file(name, writer.file) }
+    write_file("h/north.jsonl", replaced_earlier)
+    write_file(
+      "h/south.jsonl",
+      replaced_earlier.replace("05T03:10:00.75", "07T09:00:00.25").replace("3a364f5f", "94e6ea36"),
+    )
+
+    expect run_command("report --history h --since {midnight} north south") == CommandResult {
+      stdout: """
+        north
+          copied: 3 records
+          lost since 2027-01-07T00:00:00Z: 0 records
+          restarts since 2027-01-07T00:00:00Z: 0
+          margin now: 8 slots; the history is 0 records behind
+
+        south
+          copied: 3 records
+          lost since 2027-01-07T00:00:00Z: at least 0 records
+            2027-01-07T09:00:00.250001Z  any after run 1 #1, when the file was replaced
+          restarts since 2027-01-07T00:00:00Z: 0
+          margin now: 8 slots; the history is 0 records behind
+
+        """,
+    }
+  })
+}

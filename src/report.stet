@@ -7,11 +7,12 @@ import ./parts
 import ./pass { Search }
 import ./ring_file { RingFile, Unreadable }
 import ./sequence { Gap, Label }
+import ./since { Recent, Since }
 import ./totals { Totals }
 
 pub data Report { text: Text, is_all_well: Bool }
 
-pub fn of_ring(path: Path, place: Place) -> Report {
+pub fn of_ring(path: Path, place: Place, start: Since? = none) -> Report {
   claim never uses files except [files.read]
 
   snapshot = place.snapshot()
@@ -23,9 +24,9 @@ pub fn of_ring(path: Path, place: Place) -> Report {
     "unknown: {e.reason}"
   }
 
-  // The closed parts are in the totals already, so those that are still here are only listed.
+  // The closed parts are in the whole history's totals already, so they aren't added to those.
   closed = snapshot.state.closed
-  var tally = Tally { totals: closed.totals }
+  var tally = Tally { totals: closed.totals, recent: start.map(time => Recent.new(time)) }
   still_here = parts.each_up_to(place, closed.parts, file => history.each_line(file, 0, line => {
     if not entries.is_intact_record(line) { tally.list(entries.decode(line)) }
     true
@@ -71,6 +72,8 @@ fn describe_margin(spare_slots: Int, rate: Rate) -> Text {
 
 type Tally {
   totals: Totals = Totals {},
+  // With --since, these are the losses and restarts that are reported.
+  recent: Recent? = none,
   losses: List<Text> = [],
   restarts: List<Text> = [],
   damaged_lines: Int = 0,
@@ -89,6 +92,8 @@ fn Tally.add(edit self, line: [u8]) {
 
 // `found` is none for a damaged line.
 fn Tally.list(edit self, found: Entry?) {
+  if edit @recent is some(recent) and not recent.add(found) { return }
+
   match found {
     some(:record(_) | :carried(_)) => {}
     some(:gap(entry)) => @losses.push("{entry.noticed}  {describe_gap(entry.event.value)}")
@@ -105,11 +110,13 @@ fn Tally.list(edit self, found: Entry?) {
 }
 
 fn Tally.describe(self) -> Text {
-  is_whole = not @totals.has_damage
-  var text = "  copied: {qualifier(is_whole)}{records(@totals.copied)}\n"
-  text.add("  lost: {qualifier(is_whole and @totals.is_loss_exact)}{records(@totals.lost)}\n")
+  sums = @recent?.totals else @totals
+  period = if @recent is some(recent) { " since {recent.since}" } else { "" }
+  is_whole = not @totals.has_damage and not sums.has_damage
+  var text = "  copied: {qualifier(not @totals.has_damage)}{records(@totals.copied)}\n"
+  text.add("  lost{period}: {qualifier(is_whole and sums.is_loss_exact)}{records(sums.lost)}\n")
   for loss in @losses { text.add("    {loss}\n") }
-  text.add("  restarts: {qualifier(is_whole)}{describe_restarts(@totals)}\n")
+  text.add("  restarts{period}: {qualifier(is_whole)}{describe_restarts(sums)}\n")
   for restart in @restarts { text.add("    {restart}\n") }
   if @damaged_lines > 0 {
     text.add("  damaged lines in the history: {@damaged_lines}\n")
