@@ -1674,3 +1674,110 @@ test "--since applies to each ring, and only a later replacement marks the total
     }
   })
 }
+
+// The report's three totals.
+fn totals_since(time: Str, exit_code: Int = 0, ring: Str = "north") -> List<Text> {
+  outcome = run_command("report --history h --since {time} {ring}")
+  expect outcome.exit_code == exit_code and outcome.stderr == ""
+  totals_in(outcome.stdout)
+}
+
+fn totals_in(text: Str) -> List<Text> {
+  lines = text.lines().filter(line => not line.starts_with("    "))
+  lines[1..4].map(line => copy (line.cut_text(": ").1 else panic("it's a total")))
+}
+
+test "a total since a time is a lower bound once a part that it needs has gone" with scenarios {
+  on_site(() => {
+    set_up_north(two_nights)
+    close_north()
+    remove_file("h/closed/north.000001.jsonl")
+    expect totals_since(midnight) == ["5 records", "at least 0 records", "at least 0"]
+  })
+}
+
+const long_ago = "1970-01-01T00:00:00Z"
+
+test "a missing part only marks the totals that it added to" with scenarios {
+  on_site(() => {
+    _ = fall_behind()
+    expect run_command(close_once) == CommandResult {}
+    gone = [1, 2, 3, 4].filter(_ => each(false, true))
+    for number in gone { remove_file("h/closed/t1.00000{number}.jsonl") }
+    expect totals_since(long_ago, ring: "t1") == [
+      "7 records",
+      if gone.has(2) { "at least 0 records" } else { "1 record" },
+      if gone.has(3) { "at least 0" } else { "1" },
+    ]
+  })
+}
+
+test "after an earlier lower bound, a missing part marks the total just if it had a replacement"
+    with scenarios {
+  on_site(() => {
+    var first = Controller.new(8), second = Controller.new(8, id: 8)
+    first.write(1)
+    second.write(1)
+    for writer in [first, second] { copy_in_parts(writer, "1") }
+    wait(1h)
+    time = "{Clock.now()}"
+
+    // The first file is put back for a while, and so the carried totals don't show it.
+    is_replaced = each(false, true)
+    first.write(1)
+    second.write(1)
+    if is_replaced { copy_in_parts(first, "1") }
+    copy_in_parts(second, "1")
+    for name in closed_names()[2..] { remove_file("h/closed/{name}") }
+    expect totals_since(time, ring: "t1")[1..]
+      == [if is_replaced { "at least 0 records" } else { "0 records" }, "0"]
+  })
+}
+
+test "a damaged line marks the totals since a time, whatever time it shows" with scenarios {
+  on_site(() => {
+    set_up_north(two_nights)
+    expect run_command("follow --once --history h north") == CommandResult {}
+    damaged = two_nights.replace("2027-01-07T09:00", "2027-01-06T09:00")
+    is_closed_first = each(false, true)
+    if is_closed_first { close_north() }
+    write_file(
+      if is_closed_first { "h/closed/north.000001.jsonl" } else { "h/north.jsonl" },
+      damaged,
+    )
+    copied = if is_closed_first { "5 records" } else { "at least 5 records" }
+    expect totals_since(midnight, exit_code: 1) == [copied, "at least 0 records", "at least 1"]
+
+    close_north()
+    remove_file("h/closed/north.000001.jsonl")
+    expect totals_since(midnight) == [copied, "at least 0 records", "at least 0"]
+  })
+}
+
+test "totals since a time are right or marked, whenever parts go during the report" with scenarios {
+  on_site(() => {
+    _ = fall_behind()
+    expect run_command(close_once) == CommandResult {}
+    outcome = interrupt("report --history h --since {long_ago} t1", _ => {
+      main_host().run_function(() => io.remove_tree("h/closed"))
+    })
+
+    expect outcome.exit_code == 0 and outcome.stderr == ""
+    expect totals_in(outcome.stdout) == [
+      "7 records",
+      if outcome.stdout.contains("1 record: run 1 #3") { "1 record" } else { "at least 0 records" },
+      if outcome.stdout.contains("from run 1 to run 2") { "1" } else { "at least 0" },
+    ]
+  })
+}
+
+test "totals since a time stay exact, however far a closing has got" with scenarios {
+  on_site(() => {
+    _ = fall_behind()
+    _ = interrupt(close_once, _ => {
+      found = main_host().run_function(() => report.of_ring("t1", t1_history, Since.read(long_ago)))
+      expect found.is_all_well
+      check_one_moment(found.text.replace(" since {long_ago}", ""))
+    })
+  })
+}

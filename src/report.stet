@@ -24,11 +24,10 @@ pub fn of_ring(path: Path, place: Place, start: Since? = none) -> Report {
     "unknown: {e.reason}"
   }
 
-  // The closed parts are in the whole history's totals already, so they aren't added to those.
   closed = snapshot.state.closed
   var tally = Tally { totals: closed.totals, recent: start.map(time => Recent.new(time)) }
   still_here = parts.each_up_to(place, closed.parts, file => history.each_line(file, 0, line => {
-    if not entries.is_intact_record(line) { tally.list(entries.decode(line)) }
+    tally.add_closed(line)
     true
   }))
 
@@ -90,6 +89,15 @@ fn Tally.add(edit self, line: [u8]) {
   @list(entry)
 }
 
+// The closed parts are in the whole history's totals already.
+fn Tally.add_closed(edit self, line: [u8]) {
+  if not entries.is_intact_record(line) {
+    @list(entries.decode(line))
+  } else if edit @recent is some(recent) {
+    recent.add_record(line)
+  }
+}
+
 // `found` is none for a damaged line.
 fn Tally.list(edit self, found: Entry?) {
   if edit @recent is some(recent) and not recent.add(found) { return }
@@ -113,10 +121,11 @@ fn Tally.describe(self) -> Text {
   sums = @recent?.totals else @totals
   period = if @recent is some(recent) { " since {recent.since}" } else { "" }
   is_whole = not @totals.has_damage and not sums.has_damage
+  has_all_restarts = is_whole and @recent?.may_lack_restarts != true
   var text = "  copied: {qualifier(not @totals.has_damage)}{records(@totals.copied)}\n"
   text.add("  lost{period}: {qualifier(is_whole and sums.is_loss_exact)}{records(sums.lost)}\n")
   for loss in @losses { text.add("    {loss}\n") }
-  text.add("  restarts{period}: {qualifier(is_whole)}{describe_restarts(sums)}\n")
+  text.add("  restarts{period}: {qualifier(has_all_restarts)}{describe_restarts(sums)}\n")
   for restart in @restarts { text.add("    {restart}\n") }
   if @damaged_lines > 0 {
     text.add("  damaged lines in the history: {@damaged_lines}\n")

@@ -1,6 +1,6 @@
 // The losses and restarts that were noticed at a given time or later.
 import time
-import ./entries { Entry }
+import ./entries { Carried, Entry }
 import ./totals { Totals }
 
 // The report names the time just as it was typed.
@@ -29,13 +29,51 @@ fn is_well_formed(text: Str) -> Bool {
 }
 
 // What a history's lines add up to, leaving out those that were noticed before `since`.
-pub type Recent { pub readonly since: Since, pub readonly totals: Totals = Totals {} }
+// Parts may be missing from them, so each carried line is compared with the lines before it.
+pub type Recent {
+  pub readonly since: Since,
+  pub readonly totals: Totals = Totals {},
+  pub readonly may_lack_restarts: Bool = false,
+  // The last carried line's totals and all the lines after it, whatever their times.
+  seen: Totals = Totals {},
+  last_record: List<u8> = [],
+}
 
 pub fn Recent.new(take since: Since) -> Recent { Recent { since } }
 
+// Takes the line of one of a closed part's records.
+pub fn Recent.add_record(edit self, line: [u8]) {
+  @seen.copied += 1
+  @last_record.clear()
+  @last_record.extend(line)
+}
+
 // Returns false if the entry is left out. It's none for a damaged line.
 pub fn Recent.add(edit self, entry: Entry?) -> Bool {
+  if entry is some(:carried(carried)) { @allow_for_missing(carried) }
+  @seen.add(entry)
   if entry?.noticed() is some(noticed) and noticed < @since.moment { return false }
   @totals.add(entry)
   true
+}
+
+// What a carried line has beyond the lines that were seen was in parts that have gone. It can't be
+// counted, since it may be from before the time.
+fn Recent.allow_for_missing(edit self, carried: Carried) {
+  all = carried.totals
+
+  // A replacement, or a gap of at least 0, doesn't change a total that's already a lower bound.
+  may_be_uncounted = not all.is_loss_exact and (@seen.is_loss_exact or not @runs_on_to(carried))
+  if all.lost != @seen.lost or may_be_uncounted { @totals.is_loss_exact = false }
+  if all.restart_lines != @seen.restart_lines { @may_lack_restarts = true }
+  @seen = all
+}
+
+// Whether the records that weren't seen just carry on from the last one that was, in its file and
+// its run, with no slot skipped.
+fn Recent.runs_on_to(self, carried: Carried) -> Bool {
+  some(:record(last)) = entries.decode(@last_record) else return false
+  end = carried.progress.last_in(last.file) else return false
+  carried.totals.restart_lines == @seen.restart_lines
+    and @seen.copied + end.position - last.position == carried.totals.copied
 }
