@@ -97,6 +97,6 @@
   had been counted by then.
 - A damaged line's time can't be trusted. So wherever it stands, it marks both totals since TIME "at least".
 - A missing part only marks a total since TIME if it may have added to that total, and doesn't change the exit
-  code.
+  code. The carried totals have the latest times of a loss and of a restart, to rule that out.
 - `--since` takes only a capital T and Z, and no leap second, which the watcher's clock never shows.
 - The report's rate is from the last time that records were copied. `--once` doesn't measure one.

@@ -1696,6 +1696,49 @@ test "a total since a time is a lower bound once a part that it needs has gone" 
   })
 }
 
+test "a missing part doesn't mark a total if all that it added was earlier" with scenarios {
+  on_site(() => {
+    set_up_north(each(two_nights, clock_set_back))
+    close_north()
+    remove_file("h/closed/north.000001.jsonl")
+    if each(false, true) { remove_file("h/north.checkpoint") }
+    (time, lost, restarts) = each(
+      ("2027-01-07T09:00:00.250001Z", "at least 0 records", "at least 0"),
+      ("2027-01-07T09:00:00.250002Z", "0 records", "at least 0"),
+      ("2027-01-07T09:01:30.500001Z", "0 records", "at least 0"),
+      ("2027-01-07T09:01:30.500002Z", "0 records", "0"),
+    )
+
+    expect totals_since(time) == ["5 records", lost, restarts]
+  })
+}
+
+// What was carried over from `two_nights` before the totals had times.
+const carried_without_times = """
+  \{"type":"carried","parts":1,"totals":\{"copied":5,"lost":12,"is_loss_exact":false,"restarts":4,"restart_lines":2,"has_damage":false},"progress":\{"latest":[[24,\{"run":5,"sequence":0,"position":17}]],"payloads":[[24,"cnBtPTcuMDc="]],"current":24},"check":"dff6ec64"}
+
+  """
+
+test "a part that was closed before times were carried may have had any" with scenarios {
+  on_site(() => {
+    set_up_north(carried_without_times)
+    write_file("h/closed/north.000001.jsonl", two_nights)
+    expect totals_since(midnight) == ["5 records", "3 records", "1"]
+
+    // A later part's times say nothing about the old one's.
+    var writer = Controller { ..Controller.new(8, 40, id: 24), run: 6, number: 1, position: 19 }
+    writer.write(1)
+    write_file("north", writer.file)
+    close_north()
+    far_ahead = "9999-01-01T00:00:00Z"
+    expect history_of("closed/north.000002") == "carried gap:1 restart 6/1"
+    expect totals_since(far_ahead) == ["6 records", "0 records", "0"]
+    remove_file("h/closed/north.000002.jsonl")
+    remove_file("h/closed/north.000001.jsonl")
+    expect totals_since(far_ahead) == ["6 records", "at least 0 records", "at least 0"]
+  })
+}
+
 const long_ago = "1970-01-01T00:00:00Z"
 
 test "a missing part only marks the totals that it added to" with scenarios {

@@ -52,9 +52,13 @@ pub fn Recent.add_record(edit self, line: [u8]) {
 pub fn Recent.add(edit self, entry: Entry?) -> Bool {
   if entry is some(:carried(carried)) { @allow_for_missing(carried) }
   @seen.add(entry)
-  if entry?.noticed() is some(noticed) and noticed < @since.moment { return false }
+  if @is_earlier(entry?.noticed()) { return false }
   @totals.add(entry)
   true
+}
+
+fn Recent.is_earlier(self, noticed: Moment?) -> Bool {
+  noticed is some(moment) and moment < @since.moment
 }
 
 // What a carried line has beyond the lines that were seen was in parts that have gone. It can't be
@@ -64,8 +68,14 @@ fn Recent.allow_for_missing(edit self, carried: Carried) {
 
   // A replacement, or a gap of at least 0, doesn't change a total that's already a lower bound.
   may_be_uncounted = not all.is_loss_exact and (@seen.is_loss_exact or not @runs_on_to(carried))
-  if all.lost != @seen.lost or may_be_uncounted { @totals.is_loss_exact = false }
-  if all.restart_lines != @seen.restart_lines { @may_lack_restarts = true }
+  if (all.lost != @seen.lost or may_be_uncounted) and not @is_earlier(all.latest_loss) {
+    @totals.is_loss_exact = false
+  }
+
+  if all.restart_lines != @seen.restart_lines and not @is_earlier(all.latest_restart) {
+    @may_lack_restarts = true
+  }
+
   @seen = all
 }
 

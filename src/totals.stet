@@ -12,6 +12,10 @@ pub data Totals is Json {
   restart_lines: Int = 0,
   // A damaged line may have added to any of the totals.
   has_damage: Bool = false,
+  // The latest times at which a loss and a restart were noticed. Each is none if there hasn't been
+  // one, or if one was carried over before these were kept.
+  latest_loss: Moment? = none,
+  latest_restart: Moment? = none,
 }
 
 pub fn Totals.add_line(edit self, line: [u8]) {
@@ -22,12 +26,28 @@ pub fn Totals.add_line(edit self, line: [u8]) {
 pub fn Totals.add(edit self, entry: Entry?) {
   match entry {
     some(:record(_)) => @copied += 1
-    some(:gap(gap)) => @add_loss(gap.event.value)
-    some(:replacement(_)) => @is_loss_exact = false
-    some(:restart(restart)) => @add_restart(restart.event.value)
+    some(:gap(gap)) => {
+      @latest_loss = latest(@latest_loss, gap.noticed, is_first: not @has_losses())
+      @add_loss(gap.event.value)
+    }
+    some(:replacement(replacement)) => {
+      @latest_loss = latest(@latest_loss, replacement.noticed, is_first: not @has_losses())
+      @is_loss_exact = false
+    }
+    some(:restart(restart)) => {
+      @latest_restart = latest(@latest_restart, restart.noticed, is_first: @restart_lines == 0)
+      @add_restart(restart.event.value)
+    }
     some(:carried(_)) => {}
     none => @has_damage = true
   }
+}
+
+fn Totals.has_losses(self) -> Bool { @lost != 0 or not @is_loss_exact }
+
+// An unknown time stays unknown, since the clock may have been set back after it.
+fn latest(so_far: Moment?, noticed: Moment, is_first: Bool) -> Moment? {
+  if so_far is none and is_first { noticed } else { max(try so_far, noticed) }
 }
 
 // A ring with absurd positions can give a total that doesn't fit. What fits is still a lower bound.
