@@ -37,3 +37,81 @@ test "wherever a history is damaged, each total is right or says that it's a low
     expect totals[i] == total or totals[i].contains(": at least ")
   }
 }
+
+// A record from one of three files, the hour that the clock shows, and whether it ends a part.
+data Step { file: Few, runs: Few, slots: Few, hour: Few, ending: Ending }
+type Ending = stays_open | kept | removed
+type Few = Int where 0 <= it <= 2
+
+fn at_hour(hour: Int) -> Moment { Moment.epoch() + 1h * hour }
+
+fn Step.lines(self, edit progress: sequence.Progress) -> List<Text> {
+  var stamp = Stamp { run: 1, sequence: u16(@slots), position: @slots + 1 }
+  if progress.last_in(u32(@file)) is some(last) {
+    stamp.run = last.run + u32(@runs)
+    stamp.position += last.position
+    if @runs == 0 { stamp.sequence += last.sequence + 1 }
+  }
+
+  record = Record { stamp, payload: [] }
+  events = progress.admit(u32(@file), record) else panic("the record isn't new")
+  var text = ""
+  entries.add_record(edit text, u32(@file), record, events, at_hour(@hour))
+  text.lines().map(line => "{line}\n")
+}
+
+fn is_restart(line: Str) -> Bool { line.contains(`"type":"restart"`) }
+
+test "a report since a time is one of just the later lines that are there, and marks what's not" (
+  steps: List<Step>,
+  hour: Few,
+) {
+  var tally = Tally { recent: Recent.new(Since { typed: "T", moment: at_hour(hour) }) }
+  var carried = entries.Carried { parts: 0, totals: Totals {}, progress: sequence.Progress.new() }
+  var file = List<Text>(), later = List<Text>(), kept = List<Text>(), gone = List<Text>()
+  var has_event_gone = false
+  for step in steps {
+    lines = step.lines(edit carried.progress)
+    for line in lines { carried.totals.add_line(line) }
+    if step.hour >= hour { later.extend(lines[..lines.size - 1]) }
+    file.append(lines)
+    match step.ending {
+      :stays_open => continue
+      :kept => {
+        for line in file { tally.add_closed(line) }
+        kept.append(later)
+      }
+      :removed => {
+        if file.any(line => line.contains("noticed")) { has_event_gone = true }
+        gone.append(later)
+      }
+    }
+
+    carried.parts += 1
+    file = [carried.line()]
+    later = []
+  }
+
+  for line in file { tally.add(line) }
+  var plain = Tally {}
+  for line in kept + later { plain.add(line) }
+
+  // A total has to be marked if one of its lines has gone. It may also be if an earlier line has
+  // gone, since the carried times are of all the closed parts.
+  doubts = if has_event_gone { gone + kept } else { [] }
+  (text, plain_text) = (tally.describe().replace(" since T:", ":"), plain.describe())
+  (found, expected) = (text.lines(), plain_text.lines())
+  expect found.size == expected.size
+  for i in 1..found.size {
+    (name, is_restarts) = (expected[i].cut(':').0, expected[i].starts_with("  restarts"))
+    is_total = name is "  lost" | "  restarts"
+    marked = expected[i].replace(": at least ", ": ").replace(": ", ": at least ")
+    if is_total and gone.any(line => is_restart(line) == is_restarts) {
+      expect found[i] == marked
+    } else if is_total and doubts.any(line => is_restart(line) == is_restarts) {
+      expect found[i] == marked or found[i] == expected[i]
+    } else {
+      expect found[i] == expected[i]
+    }
+  }
+}
