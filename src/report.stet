@@ -100,6 +100,19 @@ fn Tally.add_closed(edit self, line: [u8]) {
 
 // `found` is none for a damaged line.
 fn Tally.list(edit self, found: Entry?) {
+  // A line is listed just if it wasn't noticed before the time, and after those already listed.
+  claim is_extended(old @losses, @losses, match found {
+    some(:gap(entry)) => (old self).covers(entry.noticed)
+    some(:replacement(entry)) => (old self).covers(entry.noticed)
+    else => false
+  })
+
+  claim is_extended(
+    old @restarts,
+    @restarts,
+    found is some(:restart(entry)) and (old self).covers(entry.noticed),
+  )
+
   if edit @recent is some(recent) and not recent.add(found) { return }
 
   match found {
@@ -115,6 +128,14 @@ fn Tally.list(edit self, found: Entry?) {
     }
     none => @damaged_lines += 1
   }
+}
+
+spec fn Tally.covers(self, noticed: Moment) -> Bool {
+  if @recent is some(recent) { noticed >= recent.since.moment } else { true }
+}
+
+spec fn is_extended(before: [Text], after: [Text], by_one: Bool) -> Bool {
+  after.size == before.size + (if by_one { 1 } else { 0 }) and after[..before.size] == before
 }
 
 fn Tally.describe(self) -> Text {

@@ -50,11 +50,39 @@ pub fn Recent.add_record(edit self, line: [u8]) {
 
 // Returns false if the entry is left out. It's none for a damaged line.
 pub fn Recent.add(edit self, entry: Entry?) -> Bool {
+  // A line from before the time changes no total and no mark, and any other is added as usual.
+  claim if time_of(entry) is some(noticed) {
+    @may_lack_restarts == old @may_lack_restarts
+      and @totals
+        == if noticed < @since.moment { old @totals } else { with_entry(old @totals, entry) }
+  }
+
+  // Nothing is counted that can't be dated, such as the totals of a part that has gone.
+  claim if time_of(entry) is none {
+    @totals.lost == old @totals.lost
+      and @totals.restarts == old @totals.restarts
+      and @totals.restart_lines == old @totals.restart_lines
+  }
+
   if entry is some(:carried(carried)) { @allow_for_missing(carried) }
   @seen.add(entry)
   if @is_earlier(entry?.noticed()) { return false }
   @totals.add(entry)
   true
+}
+
+spec fn time_of(entry: Entry?) -> Moment? {
+  match entry {
+    some(:gap(gap)) => gap.noticed
+    some(:replacement(replacement)) => replacement.noticed
+    some(:restart(restart)) => restart.noticed
+    else => none
+  }
+}
+
+fn with_entry(take sums: Totals, entry: Entry?) -> Totals {
+  sums.add(entry)
+  sums
 }
 
 fn Recent.is_earlier(self, noticed: Moment?) -> Bool {

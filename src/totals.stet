@@ -47,6 +47,11 @@ fn Totals.has_losses(self) -> Bool { @lost != 0 or not @is_loss_exact }
 
 // An unknown time stays unknown, since the clock may have been set back after it.
 fn latest(so_far: Moment?, noticed: Moment, is_first: Bool) -> Moment? {
+  // A time that's too early would hide what a missing part had.
+  claim if result is some(moment) {
+    moment >= noticed and if so_far is some(earlier) { moment >= earlier } else { is_first }
+  }
+
   if so_far is none and is_first { noticed } else { max(try so_far, noticed) }
 }
 
