@@ -12,6 +12,12 @@ sys.path.insert(0, os.path.join(os.path.dirname(os.path.realpath(__file__)), "..
 from controller import Controller, format_ring
 
 
+def totals_since(time, folder, name):
+    command = [os.environ["PROGRAM"], "report", "--history", folder, "--since", time, name]
+    report = subprocess.check_output(command, text=True)
+    return [line.split(": ")[1] for line in report.splitlines() if f" since {time}: " in line]
+
+
 def check(name, slot_count, slot_size, lost, payload):
     format_ring(name, slot_count, slot_size)
     controller = Controller(name)
@@ -34,6 +40,8 @@ def check(name, slot_count, slot_size, lost, payload):
     reused = (slot_count + lost - 1) % 65_536 + 1
     assert f"copied: {slot_count + 1:,} records\n  lost: at least {lost + reused:,} records\n" in report, report
     assert "restarts: 1\n" in report, report
+    reused_at = next(line.split()[0] for line in report.splitlines() if "from run" in line)
+    assert totals_since(reused_at, "h", name) == [f"at least {reused:,} records", "1"]
 
     totals = [line for line in report.splitlines() if line.startswith(("  copied", "  lost", "  restarts"))]
     size = os.path.getsize(f"h/{name}.jsonl")
@@ -44,11 +52,15 @@ def check(name, slot_count, slot_size, lost, payload):
     os.remove(f"h/closed/{name}.000001.jsonl")
     report = subprocess.check_output([os.environ["PROGRAM"], "report", "--history", "h", name], text=True)
     assert report.splitlines()[1:5] == [*totals, "  closed parts: 1 (0 still here)"], report
+    assert totals_since(reused_at, "h", name) == ["at least 0 records", "at least 0"]
+    assert totals_since("9999-01-01T00:00:00Z", "h", name) == ["0 records", "0"]
 
     report = subprocess.check_output([os.environ["PROGRAM"], "report", "--history", "fresh", name], text=True)
     count = sum(part.startswith(name) for part in os.listdir("fresh/closed"))
     assert f"copied: {slot_count:,} records\n" in report, report
     assert count > 60 and f"closed parts: {count} ({count} still here)" in report, report
+    os.remove(f"fresh/closed/{name}.000002.jsonl")
+    assert totals_since("1970-01-01T00:00:00Z", "fresh", name) == [f"{lost + 1:,} records", "0"]
 
 
 check("many", 1_000_000, 32, 1234, b"\xff" * 4)
