@@ -1824,3 +1824,59 @@ test "totals since a time stay exact, however far a closing has got" with scenar
     })
   })
 }
+
+// The controller takes its run and its counter to another file.
+fn carry_on_in(edit next: Controller, from: Controller) {
+  (next.run, next.number) = (from.run, from.number)
+}
+
+// Has run 1 #0 to #2 copied from the first file, and returns it and the one that takes its name.
+fn leave_first_file() -> (Controller, Controller) {
+  var first = Controller.new(8, 40, id: 24), second = Controller.new(8, 40, id: 28)
+  first.write(3)
+  copy_from(first)
+  carry_on_in(edit second, first)
+  (first, second)
+}
+
+// Copies from the file, and leaves the next watcher its checkpoint, its lines or a carried line.
+fn copy_and_forget(writer: Controller) {
+  write_file("t1", writer.file)
+  expect run_command(copy_once + each("", " --part-size 1 --keep 1")).exit_code == 0
+  if each(false, true) { remove_file("h/t1.checkpoint") }
+}
+
+test "a run that goes back to an earlier file doesn't have its copied records called lost"
+    with scenarios {
+  on_site(() => {
+    var (first, second) = leave_first_file()
+    second.write(4)
+    copy_and_forget(second)
+    carry_on_in(edit first, second)
+    (written, copied, lost, next) = each((1, 8, 0, 7), (2, 9, 0, 7), (18, 15, 10, 17))
+    first.write(written)
+    copy_from(first)
+    expect report_totals()
+      == ["copied: {copied} records", "lost: at least {lost} records", "restarts: 0"]
+    expect report_lines().has("at least {lost} records: between run 1 #2 and run 1 #{next}")
+  })
+}
+
+test "nor if the earlier file had more to copy first, and numbers skipped later are still lost"
+    with scenarios {
+  on_site(() => {
+    var (first, second) = leave_first_file()
+    first.write(1)
+    carry_on_in(edit second, first)
+    second.write(3)
+    copy_from(second)
+    copy_and_forget(first)
+    carry_on_in(edit first, second)
+    first.write(1)
+    first.number += 2
+    first.write(1)
+    copy_from(first)
+    expect report_totals() == ["copied: 9 records", "lost: at least 2 records", "restarts: 0"]
+    expect report_lines().has("2 records: run 1 #8 to #9")
+  })
+}
