@@ -98,3 +98,101 @@ test "a reuse is counted from the rival's number, even if a later run begins beh
   gap = progress.admit(7, next, rival: at(9, 2, 65_535))?.gap
   expect gap?.count == count and gap?.is_exact == false
 }
+
+// One controller, which takes its run and its counter from file to file. A look copies all that's
+// new in the file that it's writing. The records of a `lap` are overwritten unseen.
+type Move = write | lap(Many) | skip(Few) | restart | go_to(Few) | look
+type Few = Int where 0 <= it <= 2
+
+table Many | count: Int {
+  two      | 2
+  wrapping | 65_533
+}
+
+// `number` is the sequence number before it wraps.
+data Copy { file: Few, stamp: Stamp, number: Int, events: Events = nothing }
+
+// Every file has a record copied as it's first used, or it would be a new file when it came back.
+fn copies_after(moves: [Move]) -> List<Copy> {
+  var progress = Progress.new(), unseen = List<Copy>(), copies = List<Copy>()
+  var file: Few = 0, run: u32 = 1, number = 0, positions = [0, 0, 0]
+  for move in [Move.go_to(0)] + moves + [:look] {
+    match move {
+      :lap(many) => (number, positions[file]) = (number + many.count, positions[file] + many.count)
+      :skip(numbers) => number += numbers
+      :restart => (run, number) = (run + 1, 0)
+      :go_to(next) => file = next
+      :write | :look => {}
+    }
+
+    is_new = positions[file] == 0
+    if is_new or move is :write {
+      positions[file] += 1
+      stamp = Stamp { run, sequence: u16(number % 65_536), position: positions[file] }
+      unseen.push(Copy { file, stamp, number })
+      number += 1
+    }
+
+    if is_new or move is :look {
+      for next in unseen.filter(each => each.file == file) {
+        record = Record { stamp: next.stamp, payload: [] }
+        copies.push(Copy {
+          ..next,
+          events: progress.admit(u32(file), record) else panic("it's new"),
+        })
+      }
+
+      unseen.retain(each => each.file != file)
+    }
+  }
+
+  copies
+}
+
+fn Copy.order(self) -> (u32, Int) { (@stamp.run, @number) }
+
+fn check_gaps(moves: [Move]) {
+  copies = copies_after(moves)
+  for i, next in copies {
+    last = copies[..i].last_where(each => each.file == next.file)
+    slots = next.stamp.position - (last?.stamp.position else 0) - 1
+    (count, is_exact) = (next.events.gap?.count else 0, next.events.gap?.is_exact)
+    elsewhere = copies[..i].filter(each => each.file != next.file)
+    is_copied_between = elsewhere.any(each => {
+      each.stamp.run == next.stamp.run and (last?.order() else (0, 0)) < each.order() < next.order()
+    })
+
+    if is_copied_between {
+      expect count == slots
+    } else if last is some(previous) and previous.stamp.run == next.stamp.run {
+      // Numbers that the controller skipped are only left out of a lower bound.
+      missed = next.number - previous.number - 1
+      expect count == if is_exact == false { slots } else { slots + (missed - slots) % 65_536 }
+      expect is_exact != false or elsewhere.any(each => each.stamp.run >= next.stamp.run)
+    }
+  }
+}
+
+test "however a controller moves between files, no gap counts a record that has been copied" (
+  moves: List<Move>,
+) {
+  check_gaps(moves)
+}
+
+// Generated moves seldom line up like these, so they're all tried.
+fn each_round_trip() -> List<Move> {
+  var moves: List<Move> = [each(:look, :write, :lap(:wrapping))]
+  for file in [1, each(0, 2), each(0, 1), each(0, 2)] {
+    moves.extend([
+      :go_to(file),
+      :write,
+      each(:skip(0), :skip(2), :restart, :lap(:wrapping)),
+      :write,
+    ])
+    if each(true, false) { moves.push(:look) }
+  }
+
+  moves
+}
+
+test "no gap counts a copied record on any round trip" { check_gaps(each_round_trip()) }
