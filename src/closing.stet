@@ -113,12 +113,17 @@ fn add_part(edit carried: Carried, file: io.File, ending: [u8]) {
     true
   })
 
-  // Only each file's last record matters, and that's the last line or just before a replacement.
-  var rest = ending
+  // Only the first and last records of each file's turn matter, and a replacement ends a turn.
+  var rest = ending, is_first = true
   while rest.find('\n') is some(length) {
     line = rest[..length + 1]
     rest = rest[line.size..]
-    if rest.is_empty() or entries.is_replacement(rest) { move_on(edit carried.progress, line) }
+    if entries.is_record(line) {
+      is_last = rest.is_empty() or entries.is_replacement(rest)
+      if is_first or is_last { move_on(edit carried.progress, line) }
+      is_first = is_last
+    }
+
     share_time(edit bytes_read, line)
   }
 
@@ -126,7 +131,6 @@ fn add_part(edit carried: Carried, file: io.File, ending: [u8]) {
 }
 
 fn move_on(edit progress: Progress, line: [u8]) {
-  // A replacement comes before a record's other events, so this is a record's line.
   some(:record(copied)) = entries.decode(line) else panic("the line is a record's")
   record = copied.record() else panic("the record has a payload")
   _ = progress.admit(copied.file, record) else panic("the record is new")

@@ -1880,3 +1880,21 @@ test "nor if the earlier file had more to copy first, and numbers skipped later 
     expect report_lines().has("2 records: run 1 #8 to #9")
   })
 }
+
+test "a missing part marks a total since a time if a run came back in it" with scenarios {
+  on_site(() => {
+    var (first, second) = leave_first_file()
+    first.write(1)
+    carry_on_in(edit second, first)
+    second.write(1)
+    for writer in [second, first] { copy_in_parts(writer, "1") }
+    wait(1h)
+    time = "{Clock.now()}"
+    carry_on_in(edit first, second)
+    first.write(1)
+    copy_in_parts(first, "1")
+    expect history_of("closed/t1.000004") == "carried gap:0 1/5"
+    remove_file("h/closed/t1.000004.jsonl")
+    expect totals_since(time, ring: "t1")[1] == "at least 0 records"
+  })
+}

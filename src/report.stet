@@ -165,7 +165,7 @@ fn describe_restarts(sums: Totals) -> Text {
 fn describe_gap(gap: Gap) -> Text {
   range = match gap.after {
     none => "before {name_of(gap.before)}"
-    // A gap between two records of one run is exact, so one that isn't is across a reused number.
+    // Within a run, a gap that isn't exact is across a reused number or another file's records.
     some(after) if after.run != gap.before.run or not gap.is_exact => {
       "between {name_of(after)} and {name_of(gap.before)}"
     }

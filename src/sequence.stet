@@ -1,9 +1,10 @@
 // Decides which records are new, and what was missed between one record and the next.
 import json { Json }
+import ./moves { Elsewhere, Stay }
 import ./ring { FileId, Record, Stamp }
 
 // How many sequence numbers there are before the counter wraps.
-const counter_span = 65_536
+pub const counter_span = 65_536
 
 // How a person names a record.
 pub data Label is Json { run: u32, sequence: u16 }
@@ -179,6 +180,8 @@ pub type Progress {
   // The payloads of those records. The first checkpoints were saved without them.
   payloads: Map<FileId, List<u8>> = Map(),
   current: FileId? = none,
+  // Checkpoints and carried lines were once saved without these.
+  stays: Map<FileId, Stay> = Map(),
 }
 
 pub Progress is Json
@@ -202,6 +205,42 @@ pub fn Progress.recall(edit self, file: FileId, record: Record) {
 // The run of the last record that was copied, from whichever file.
 fn Progress.current_run(self) -> u32? { @last_in(try @current)?.run }
 
+// What's been copied from the files that have had a turn since this one's first.
+fn Progress.elsewhere(self, file: FileId) -> List<Elsewhere> {
+  own = @stays.get(file) else return []
+  @stays.filter_map((other, stay) => {
+    if other == file or stay.last_turn < own.first_turn { return none }
+    is_recent = stay.last_turn > own.last_turn
+    Elsewhere { first: stay.first, last: try @last_in(other), is_recent }
+  })
+}
+
+// If some of a gap's run may have been copied from another file, all that's sure to be missing is
+// what this one has had room for.
+fn Progress.allow_for_moves(self, file: FileId, next: Stamp, run: u32, gap: Gap) -> Gap {
+  last = @last_in(file)
+  slots = max(next.position - (last?.position else 0) - 1, 0)
+
+  // A new file may carry on a run that the current one hasn't reached.
+  is_ahead = last is none and @current_run() is some(reached) and reached < run
+  others = @elsewhere(if is_ahead and @current is some(current) { current } else { file })
+
+  // A file that has come back may have had records to copy from before it was left, so its first
+  // gap isn't the only one in doubt.
+  is_in_doubt = others.any(other => {
+    other.has_run(run)
+      and ((last is not none and other.is_recent)
+        or (gap.count > slots and (not gap.is_exact or other.may_have_any(gap.count, next))))
+  })
+
+  if is_in_doubt { Gap { ..gap, count: slots, is_exact: false } } else { gap }
+}
+
+fn Progress.begin_turn(edit self, file: FileId, first: Stamp) {
+  turn = (@stays.map((_, stay) => stay.last_turn).max() else 0) + 1
+  @stays.get_or_insert(file, Stay { first, first_turn: turn, last_turn: turn }).last_turn = turn
+}
+
 // Whether this record has the run and position of the last one copied, but is a different record.
 pub fn Progress.is_rival(self, file: FileId, record: Record) -> Bool {
   last = @last_in(file) else return false
@@ -209,6 +248,28 @@ pub fn Progress.is_rival(self, file: FileId, record: Record) -> Bool {
     and record.stamp.position == last.position
     and (record.stamp.sequence != last.sequence
       or (@payloads.get(file) is some(payload) and payload != record.payload))
+}
+
+// A gap is reported as its own file shows it. Only if its run is among another file's may it be a
+// lower bound instead, which counts just the slots that were skipped.
+spec fn Progress.is_reported_as(
+  self,
+  file: FileId,
+  next: Stamp,
+  run: u32,
+  reported: Gap?,
+  shown: Gap?,
+) -> Bool {
+  slots = max(next.position - (@last_in(file)?.position else 0) - 1, 0)
+  reported == shown
+    or (shown is some(gap)
+      and reported == Gap { ..gap, count: slots, is_exact: false }
+      and any other: FileId {
+        other != file
+          and @stays.get(other) is some(stay)
+          and @last_in(other) is some(last)
+          and min(stay.first.run, last.run) <= run <= last.run
+      })
 }
 
 // Moves on to this record, and returns what has to be reported before it. Returns none if the
@@ -255,20 +316,26 @@ pub fn Progress.admit(
     old @last_in(file) is some(last)
       and reuse == Restart { from_run: last.run, to_run: last.run }
       and rival is some(other)
-      and events.gap == Gap {
+      and (old self).is_reported_as(file, record.stamp, last.run, events.gap, Gap {
         after: Label { run: last.run, sequence: last.sequence },
         before: Label { run: record.stamp.run, sequence: record.stamp.sequence },
         count: Int(other.stamp.sequence) + 1 + max(record.stamp.position - last.position - 1, 0),
         is_exact: false,
-      }
+      })
   }
 
   claim if result is some(events) and events.reuse is none {
-    events.gap == gap_between(
-      old @last_in(file),
+    (old self).is_reported_as(
+      file,
       record.stamp,
-      survivor == old @last_in(file),
-      old @current_run() == record.stamp.run,
+      record.stamp.run,
+      events.gap,
+      gap_between(
+        old @last_in(file),
+        record.stamp,
+        survivor == old @last_in(file),
+        old @current_run() == record.stamp.run,
+      ),
     )
   }
 
@@ -306,10 +373,11 @@ pub fn Progress.admit(
     stamp,
     has_last_survived: survivor == last,
     may_have_moved: @current_run() == stamp.run,
-  )
+  ).map(found => @allow_for_moves(file, stamp, stamp.run, found))
   var events = Events { replacement: none, gap, restart: none }
   if last is some(previous) and rival is some(other) and @is_rival(file, other) {
-    events.gap = gap_across_reuse(previous, other.stamp, stamp)
+    across = gap_across_reuse(previous, other.stamp, stamp)
+    events.gap = @allow_for_moves(file, stamp, previous.run, across)
     events.reuse = Restart { from_run: previous.run, to_run: previous.run }
   }
 
@@ -322,6 +390,7 @@ pub fn Progress.admit(
     events.replacement = Replacement { after, old_file, new_file: file }
   }
 
+  if @current != file { @begin_turn(file, stamp) }
   @latest[file] = stamp
   @payloads[file] = record.payload
   @current = file

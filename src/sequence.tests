@@ -99,6 +99,15 @@ test "a reuse is counted from the rival's number, even if a later run begins beh
   expect gap?.count == count and gap?.is_exact == false
 }
 
+test "a reused run's numbers aren't counted if another file may have given them" {
+  var progress = Progress.new()
+  _ = progress.admit(7, at(9, 2, 3))
+  (run, count) = each((1, 8), (2, 1))
+  _ = progress.admit(8, at(1, u32(run), 0))
+  gap = progress.admit(7, at(11, 2, 8), rival: at(9, 2, 6))?.gap
+  expect gap?.count == count and gap?.is_exact == false
+}
+
 // One controller, which takes its run and its counter from file to file. A look copies all that's
 // new in the file that it's writing. The records of a `lap` are overwritten unseen.
 type Move = write | lap(Many) | skip(Few) | restart | go_to(Few) | look
@@ -180,19 +189,25 @@ test "however a controller moves between files, no gap counts a record that has 
 }
 
 // Generated moves seldom line up like these, so they're all tried.
-fn each_round_trip() -> List<Move> {
-  var moves: List<Move> = [each(:look, :write, :lap(:wrapping))]
-  for file in [1, each(0, 2), each(0, 1), each(0, 2)] {
-    moves.extend([
-      :go_to(file),
-      :write,
-      each(:skip(0), :skip(2), :restart, :lap(:wrapping)),
-      :write,
-    ])
-    if each(true, false) { moves.push(:look) }
+fn round_trips() -> List<List<Move>> {
+  var trips: List<List<Move>> = [[:look], [:write], [:lap(:wrapping)]]
+  choices: List<List<Few>> = [[1], [0, 2], [0, 1], [0, 2]]
+  for files in choices {
+    var visits = List<List<Move>>()
+    for file in files {
+      for change in [Move.skip(0), :skip(2), :restart, :lap(:wrapping)] {
+        visit: List<Move> = [:go_to(file), :write, change, :write]
+        visits.extend([visit, visit + [:look]])
+      }
+    }
+
+    trips = trips.flat_map(trip => visits.map(visit => trip + visit))
   }
 
-  moves
+  trips
 }
 
-test "no gap counts a copied record on any round trip" { check_gaps(each_round_trip()) }
+test "no gap counts a copied record on any round trip" {
+  set_time_limit(120s)
+  for trip in round_trips() { check_gaps(trip) }
+}

@@ -108,10 +108,11 @@ fn Recent.allow_for_missing(edit self, carried: Carried) {
 }
 
 // Whether the records that weren't seen just carry on from the last one that was, in its file and
-// its run, with no slot skipped.
+// its run, with no slot and no number skipped.
 fn Recent.runs_on_to(self, carried: Carried) -> Bool {
   some(:record(last)) = entries.decode(@last_record) else return false
   end = carried.progress.last_in(last.file) else return false
   carried.totals.restart_lines == @seen.restart_lines
     and @seen.copied + end.position - last.position == carried.totals.copied
+    and end.sequence -% last.sequence == u16.wrap(end.position - last.position)
 }
