@@ -1898,3 +1898,26 @@ test "a missing part marks a total since a time if a run came back in it" with s
     expect totals_since(time, ring: "t1")[1] == "at least 0 records"
   })
 }
+
+test "a restart that another file showed isn't counted again, and any other is" with scenarios {
+  on_site(() => {
+    var (first, second) = leave_first_file()
+    first.write(each(0, 1))
+    carry_on_in(edit second, first)
+
+    // With none of run 1, the second file doesn't show the restart.
+    second.write(each(2, 0))
+    second.restart()
+    second.write(2)
+    copy_and_forget(second)
+    carry_on_in(edit first, second)
+    first.write(each(1, 2))
+    copy_from(first)
+    copied = first.written.size + second.written.size
+    expect report_totals()
+      == ["copied: {copied} records", "lost: at least 0 records", "restarts: 1"]
+    if closed_names().is_empty() {
+      expect report_lines().filter(line => line.starts_with("from")) == ["from run 1 to run 2"]
+    }
+  })
+}
