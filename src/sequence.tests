@@ -211,3 +211,28 @@ test "no gap counts a copied record on any round trip" {
   set_time_limit(120s)
   for trip in round_trips() { check_gaps(trip) }
 }
+
+fn check_restarts(moves: [Move]) {
+  copies = copies_after(moves)
+  restarts = copies.filter_map(each => each.events.restart)
+  for run in 1..=moves.count(move => move is :restart) + 2 {
+    is_shown = copies.any(before => {
+      before.stamp.run < run
+        and copies.any(after => after.file == before.file and after.stamp.run >= run)
+    })
+
+    expect restarts.count(each => each.from_run < run <= each.to_run)
+      == if is_shown { 1 } else { 0 }
+  }
+}
+
+test "however a controller moves between files, each restart that one shows is counted once" (
+  moves: List<Move>,
+) {
+  check_restarts(moves)
+}
+
+test "each restart is counted once on any round trip" {
+  set_time_limit(120s)
+  for trip in round_trips() { check_restarts(trip) }
+}
