@@ -55,7 +55,7 @@ pub fn add_record(edit lines: Text, file: FileId, record: Record, events: Events
   if events.replacement is some(event) { add(edit lines, :replacement(noticed(event, now))) }
   if events.gap is some(event) { add(edit lines, :gap(noticed(event, now))) }
   if events.reuse is some(event) { add(edit lines, :restart(noticed(event, now))) }
-  if events.restart is some(event) { add(edit lines, :restart(noticed(event, now))) }
+  for event in events.restarts { add(edit lines, :restart(noticed(event, now))) }
 
   Stamp { run, sequence, position } = record.stamp
   var copied = Copied { file, run, sequence, position, text: record.payload.utf8() }

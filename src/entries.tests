@@ -1,7 +1,7 @@
 import ./sequence { Label }
 
 const stamp = Stamp { run: 2, sequence: 5, position: 31 }
-const no_events = Events { replacement: none, gap: none, restart: none }
+const no_events = Events { replacement: none, gap: none, restarts: [] }
 
 fn lines_for(payload: [u8], events: Events = no_events) -> Text {
   var lines = ""
@@ -14,7 +14,7 @@ test "a record's events come before it" {
   events = Events {
     replacement: none,
     gap: Gap { after, before, count: 20, is_exact: true },
-    restart: Restart { from_run: 1, to_run: 2 },
+    restarts: [Restart { from_run: 1, to_run: 2 }],
   }
 
   expect lines_for("rpm=14", events).lines().map(line => copy line.cut_text(`,"check"`).0) == [

@@ -2,7 +2,7 @@
 // take its run from one file to another, so their run numbers are taken to be one controller's.
 import json { Json }
 import ./ring { Stamp }
-import ./sequence { counter_span }
+import ./sequence { Restart, counter_span }
 
 // A file's first copied record, and its first and latest turns. A turn lasts until a record is
 // copied from another file.
@@ -31,4 +31,31 @@ pub fn Elsewhere.may_have_any(self, count: Int, next: Stamp) -> Bool {
   // Round the counter, from the first of those numbers to its last record.
   distance = (@last.sequence - (next.sequence - count)).floor_mod(counter_span)
   distance - length < count
+}
+
+// Returns what's left of these restarts without those that this file showed.
+pub fn Elsewhere.leave_out(self, restarts: [Restart]) -> List<Restart> {
+  claim every run: u32 {
+    times_counted(result, run)
+      == if @first.run < run <= @last.run { 0 } else { times_counted(restarts, run) }
+  }
+
+  // What's left is never taken for a reused run number.
+  claim every left in result { left.from_run < left.to_run or restarts.has(left) }
+
+  if @first.run >= @last.run { return restarts }
+
+  var left = List<Restart>()
+  for restart in restarts {
+    (end, start) = (min(restart.to_run, @first.run), max(restart.from_run, @last.run))
+    if restart.from_run < end { left.push(Restart { ..restart, to_run: end }) }
+    if start < restart.to_run { left.push(Restart { ..restart, from_run: start }) }
+  }
+
+  left
+}
+
+// How many of these stand for the restart that began this run.
+pub spec fn times_counted(restarts: [Restart], run: u32) -> Int {
+  restarts.count(restart => restart.from_run < run <= restart.to_run)
 }

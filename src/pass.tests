@@ -189,7 +189,8 @@ test "whenever the controller writes, every record is either copied or rightly r
   for (record, events) in bench.copied {
     truth = written[record.stamp.position]
     expect record.payload == truth.payload and truth.position > previous.position
-    expect (events.restart is not none) == (previous.run != 0 and previous.run != truth.run)
+    expect events.restarts.size
+      == if previous.run != 0 and previous.run != truth.run { 1 } else { 0 }
 
     missed = events.gap?.count else 0
     if truth.run == previous.run {
@@ -289,7 +290,7 @@ fn check_mishaps(slot_count: Int, steps: [Mishap]) {
             count <= missed
           }
 
-          restarts = events.restart.map(each => each.to_run - each.from_run) else 0
+          restarts = events.restarts.sum(each => Int(each.to_run - each.from_run))
           expect restarts == record.stamp.run - (last?.run else record.stamp.run)
 
           // A record that the controller doesn't know to be whole is about to be written over.

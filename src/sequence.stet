@@ -22,8 +22,13 @@ pub data Restart is Json { from_run: u32, to_run: u32 } where from_run <= to_run
 pub data Replacement is Json { after: Label, old_file: FileId, new_file: FileId }
 
 // What happened between a record and the one that was copied before it. `reuse` is a restart
-// that kept the run number, and `restart` is one that changed it.
-pub data Events { replacement: Replacement?, gap: Gap?, reuse: Restart? = none, restart: Restart? }
+// that kept the run number, and `restarts` are those that changed it.
+pub data Events {
+  replacement: Replacement?,
+  gap: Gap?,
+  reuse: Restart? = none,
+  restarts: List<Restart>,
+}
 
 // The run comes first because a controller that loses power may lose its last writes, after we've
 // seen them. Its next run then uses their positions again.
@@ -236,6 +241,29 @@ fn Progress.allow_for_moves(self, file: FileId, next: Stamp, run: u32, gap: Gap)
   if is_in_doubt { Gap { ..gap, count: slots, is_exact: false } } else { gap }
 }
 
+// The restarts between two of a file's runs, without those that another file showed.
+fn Progress.new_restarts(self, file: FileId, from_run: u32, to_run: u32) -> List<Restart> {
+  require from_run < to_run
+
+  claim every run: u32 {
+    moves.times_counted(result, run)
+      == if from_run < run <= to_run and not @is_shown_elsewhere(file, run) { 1 } else { 0 }
+  }
+
+  claim every restart in result { restart.from_run < restart.to_run }
+  claim if @elsewhere(file).all(other => other.first.run == other.last.run) {
+    result == [Restart { from_run, to_run }]
+  }
+
+  var restarts: List<Restart> = [Restart { from_run, to_run }]
+  for other in @elsewhere(file) { restarts = other.leave_out(restarts) }
+  restarts
+}
+
+spec fn Progress.is_shown_elsewhere(self, file: FileId, run: u32) -> Bool {
+  @elsewhere(file).any(other => other.first.run < run <= other.last.run)
+}
+
 fn Progress.begin_turn(edit self, file: FileId, first: Stamp) {
   turn = (@stays.map((_, stay) => stay.last_turn).max() else 0) + 1
   @stays.get_or_insert(file, Stay { first, first_turn: turn, last_turn: turn }).last_turn = turn
@@ -339,14 +367,31 @@ pub fn Progress.admit(
     )
   }
 
-  // A restart is reported when the run changes, and never because of what the counter did.
+  // A restart is reported when the run changes, unless another file showed it, and never because of
+  // what the counter did.
   claim if result is some(events) {
-    (events.restart is not none)
-      == (old @last_in(file) is some(last) and last.run != record.stamp.run)
+    every run: u32 {
+      moves.times_counted(events.restarts, run)
+        == if old @last_in(file) is some(last)
+            and last.run < run <= record.stamp.run
+            and not (old self).is_shown_elsewhere(file, run) {
+              1
+            } else {
+              0
+            }
+    }
   }
 
-  claim if result?.restart is some(restart) {
-    restart.from_run == (old @last_in(file))?.run and restart.to_run == record.stamp.run
+  claim if result is some(events) {
+    every restart in events.restarts { restart.from_run < restart.to_run }
+  }
+
+  // If no other file showed a restart, one line stands for them all.
+  claim if result is some(events)
+      and old @last_in(file) is some(last)
+      and last.run != record.stamp.run
+      and (old self).elsewhere(file).all(other => other.first.run == other.last.run) {
+    events.restarts == [Restart { from_run: last.run, to_run: record.stamp.run }]
   }
 
   // A change of file is always reported, since the old one's last records can't be counted.
@@ -374,7 +419,7 @@ pub fn Progress.admit(
     has_last_survived: survivor == last,
     may_have_moved: @current_run() == stamp.run,
   ).map(found => @allow_for_moves(file, stamp, stamp.run, found))
-  var events = Events { replacement: none, gap, restart: none }
+  var events = Events { replacement: none, gap, restarts: [] }
   if last is some(previous) and rival is some(other) and @is_rival(file, other) {
     across = gap_across_reuse(previous, other.stamp, stamp)
     events.gap = @allow_for_moves(file, stamp, previous.run, across)
@@ -382,7 +427,7 @@ pub fn Progress.admit(
   }
 
   if last is some(previous) and previous.run != stamp.run {
-    events.restart = Restart { from_run: previous.run, to_run: stamp.run }
+    events.restarts = @new_restarts(file, previous.run, stamp.run)
   }
 
   if @current is some(old_file) and old_file != file {

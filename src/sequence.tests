@@ -1,6 +1,6 @@
 import ./ring { Position }
 
-const nothing = Events { replacement: none, gap: none, restart: none }
+const nothing = Events { replacement: none, gap: none, restarts: [] }
 
 fn at(position: Position, run: u32, sequence: u16, payload: [u8] = []) -> Record {
   Record { stamp: Stamp { run, sequence, position }, payload }
@@ -24,8 +24,8 @@ test "a counter that wraps is neither a restart nor a gap" {
 test "a restart just as the counter would wrap is still a restart" {
   (last, next) = (at(65_536, 1, 65_535), at(65_537, 2, 0))
   restart = Restart { from_run: 1, to_run: 2 }
-  expect events_between(last, next, survivor: last) == Events { ..nothing, restart }
-  expect events_between(last, next)?.restart == restart
+  expect events_between(last, next, survivor: last) == Events { ..nothing, restarts: [restart] }
+  expect events_between(last, next)?.restarts == [restart]
 }
 
 test "a record that isn't newer is refused" {
@@ -106,6 +106,22 @@ test "a reused run's numbers aren't counted if another file may have given them"
   _ = progress.admit(8, at(1, u32(run), 0))
   gap = progress.admit(7, at(11, 2, 8), rival: at(9, 2, 6))?.gap
   expect gap?.count == count and gap?.is_exact == false
+}
+
+test "a file that comes back lists the restarts on either side of another file's" {
+  var progress = Progress.new()
+  _ = progress.admit(7, at(1, 1, 0))
+  for record in [at(1, 3, 0), at(2, 4, 0)] { _ = progress.admit(8, record) }
+  expect progress.admit(7, at(2, 6, 0))?.restarts
+    == [Restart { from_run: 1, to_run: 3 }, Restart { from_run: 4, to_run: 6 }]
+}
+
+test "a file that never comes back hides no restart and no loss in the one that replaced it" {
+  var progress = Progress.new()
+  for record in [at(1, 1, 0), at(2, 5, 0)] { _ = progress.admit(7, record) }
+  _ = progress.admit(8, at(1, 1, 0))
+  events = progress.admit(8, at(2, 2, 3))
+  expect events?.restarts == [Restart { from_run: 1, to_run: 2 }] and events?.gap?.count == 3
 }
 
 // One controller, which takes its run and its counter from file to file. A look copies all that's
@@ -214,7 +230,7 @@ test "no gap counts a copied record on any round trip" {
 
 fn check_restarts(moves: [Move]) {
   copies = copies_after(moves)
-  restarts = copies.filter_map(each => each.events.restart)
+  restarts = copies.flat_map(each => each.events.restarts)
   for run in 1..=moves.count(move => move is :restart) + 2 {
     is_shown = copies.any(before => {
       before.stamp.run < run
