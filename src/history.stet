@@ -155,6 +155,46 @@ fn State.recall(edit self, line: [u8]) {
   }
 }
 
+// Finds the stays that an old checkpoint or carried line doesn't have, from the first and last
+// records of each turn. If there's one file, no other can come back to what it has had so far,
+// and so nothing is read.
+fn State.recall_stays(edit self, place: Place, file: io.File) {
+  var replay = Progress.new()
+  if @progress.latest.size > 1 {
+    _ = parts.each_up_to(place, @closed.parts, part => replay_turns(edit replay, part)) catch e {
+      Log.line("tidewatch: {e}")  // The watcher has to start without its parts.
+    }
+
+    replay_turns(edit replay, file)
+  }
+
+  @progress.recall_stays(replay)
+}
+
+fn replay_turns(edit replay: Progress, file: io.File) {
+  var last_record = List<u8>(), is_first = true
+  each_line(file, 0, line => {
+    if entries.is_replacement(line) {
+      replay_line(edit replay, last_record)
+      is_first = true
+    }
+
+    if is_first { replay_line(edit replay, line) }
+    if entries.is_intact_record(line) { (last_record, is_first) = (line, false) }
+    true
+  })
+
+  replay_line(edit replay, last_record)
+}
+
+fn replay_line(edit replay: Progress, line: [u8]) {
+  entry = entries.decode(line)
+  if entry is some(:carried(carried)) { replay.skip_to(carried.progress) }
+  if entry is some(:record(copied)) and copied.record() is some(record) {
+    _ = replay.admit(copied.file, record)
+  }
+}
+
 // A history as it was at one moment. A watcher may be adding to it.
 pub type Snapshot { file: io.File, pub readonly state: State }
 
@@ -201,6 +241,7 @@ pub fn History.open(take place: Place, policy: Policy = Policy {}) -> History {
   log.cut_to(vouched)
   log.add(rest)
   if state.progress.lacks_payloads() { state.recall_payloads(log.file) }
+  if start.progress.lacks_stays() { state.recall_stays(place, log.file) }
   var history = History { place, policy, log, state }
   history.sync()
   parts.publish(history.place, unpublished)

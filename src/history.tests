@@ -439,3 +439,52 @@ test "a new history doesn't remove a part that the old one left on its way to cl
   expect open() fails Unusable { problem: :not_reached, .. }
   expect io.read("t1.000004.closing") == [1]
 }
+
+// The progress as it was saved before it had stays.
+fn without_stays(progress: Progress) -> Progress {
+  json.decode<Progress>(json.encode(progress).cut_text(`,"stays"`).0 + "}")
+}
+
+test "an old history's stays are found in its lines and its parts, with a checkpoint or none" (
+  steps: List<Step>,
+  has_checkpoint: Bool,
+) {
+  io.make_folders("closed")
+  var progress = Progress.new(), lines = "", count = 0
+  for step in steps {
+    if step is :record(file, runs, slots) {
+      lines.add(lines_of_step(edit progress, u32(file), runs, slots))
+    } else if step is :flush {
+      count += 1
+      io.save("closed/t1.{count.zero_pad(6)}.jsonl", lines)
+      lines = Carried { parts: count, totals: Totals {}, progress: without_stays(progress) }.line()
+    }
+  }
+
+  io.save("t1.jsonl", lines)
+  if has_checkpoint {
+    var history = open()
+    history.add("", without_stays(progress), Reading {})
+    history.sync()
+  }
+
+  found = copy open().state.progress
+  expect if progress.latest.size > 1 { found == progress } else { not found.lacks_stays() }
+}
+
+test "an old history whose parts can't be read still knows each file's last run" {
+  var progress = Progress.new()
+  for file in [7, 8] { _ = lines_of_step(edit progress, u32(file), 0, 0) }
+  io.save(
+    "t1.jsonl",
+    Carried { parts: 1, totals: Totals {}, progress: without_stays(progress) }.line(),
+  )
+  if each(false, true) {
+    Fs.files["closed/t1.000001.jsonl"] = []
+    Fs.denied = ["closed/t1.000001.jsonl"]
+  }
+
+  progress = open().state.progress
+  record = Record { stamp: Stamp { run: 1, sequence: 9, position: 3 }, payload: [] }
+  expect progress.admit(7, record)?.gap?.count == 0
+}

@@ -69,7 +69,7 @@ fn each_name(path: Path, visit: fn(Str)) {
 
 // Calls `visit` with each of the first `count` parts that's still there, in order, and returns how
 // many that was. A draft may move to `closed` meanwhile, so that's always the second place to look.
-pub fn each_up_to<E>(place: Place, count: Size, visit: fn(io.File) fails E) -> Size {
+pub fn each_up_to<E>(place: Place, count: Size, visit: fn(io.File) fails E | io.Error) -> Size {
   if count == 0 { return 0 }
 
   var numbers = list(place, :closing), found = 0

@@ -207,6 +207,23 @@ pub fn Progress.recall(edit self, file: FileId, record: Record) {
   if @last_in(file) == record.stamp { @payloads[file] = record.payload }
 }
 
+pub fn Progress.lacks_stays(self) -> Bool { @stays.size < @latest.size }
+
+// Moves on to each file's last record in `later`, in place of lines that can't be read.
+pub fn Progress.skip_to(edit self, later: Progress) {
+  for file in later.latest.keys().sorted_by(each => each == later.current) {
+    _ = @admit(file, Record { stamp: later.latest[file], payload: [] })
+  }
+}
+
+// Takes the stays from a replay of as much of the history as there is.
+pub fn Progress.recall_stays(edit self, take replay: Progress) {
+  claim identical(self, Progress { ..old self, stays: @stays })
+
+  replay.skip_to(self)
+  @stays = replay.stays
+}
+
 // The run of the last record that was copied, from whichever file.
 fn Progress.current_run(self) -> u32? { @last_in(try @current)?.run }
 
