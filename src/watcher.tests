@@ -1,6 +1,8 @@
 import clock { FakeClock }
+import io
 import system { FakeDisk }
 import ./controller { Controller }
+import ./parts
 import ./sequence { Progress }
 
 with Fs, Disk, FileInfo, FileControl = FakeDisk.new(), Outbox = Pending.new()
@@ -95,4 +97,30 @@ test "overdue passes leave most of the time to the ring that's about to be overr
     long_ring("flood", 300, flood_rate),
   ]
   expect finishing_order(followers)[0] == 2
+}
+
+// Closes a part for each record of each ring, and returns how many names were read from folders.
+fn names_read(folder: Path, rings: Int, records: Int, others: Int, keep: parts.Keep?) -> Int {
+  io.make_folders("{folder}/closed")
+  for i in 0..others {
+    io.save("{folder}/closed/south.{i.zero_pad(6)}.jsonl.gz", "")
+  }
+
+  all = List.filled_by(rings, i => {
+    _ = follower_of("t{i}", 40, records)
+    Ring { path: "./t{i}", history: Place { folder, name: "t{i}" } }
+  })
+
+  start = FileInfo.read_names.calls.size
+  policy = Policy { part_size: 1, keep }
+  expect run(all, Options { is_once: true, max_wait: 250ms, policy })
+  FileInfo.read_names.calls[start..].sum(call => if call.result is :ok(names) {
+    names.size
+  } else {
+    0
+  })
+}
+
+test "--keep doesn't read a full folder again for each part" {
+  expect names_read("h", 1, 30, 100, keep: 5) < 500
 }
