@@ -1921,3 +1921,37 @@ test "a restart that another file showed isn't counted again, and any other is" 
     }
   })
 }
+
+type Chore = close(PartCount) | take_away(PartCount) | put_back(PartCount)
+type PartCount = Int where 1 <= it <= 4
+
+test "--keep leaves the highest parts that are there, whichever are taken away or put back" (
+  keep: PartCount,
+  chores: List<Chore>,
+) with scenarios {
+  on_site(() => {
+    var writer = Controller.new(8), there = List<Int>(), gone = List<Int>()
+    publish("t1", writer)
+    process = start_command("{keep_following} --part-size 1 --keep {keep}")
+    for chore in chores.first_items(12) {
+      match chore {
+        :close(count) => {
+          write_steadily("t1", edit writer, count, 1s, 1)
+          there = (there + List.filled_by(count, i => writer.number - i)).sorted()
+          while there.size > keep { gone.push(there.remove(0)) }
+        }
+        :take_away(age) if age <= there.size => {
+          remove_file("h/closed/t1.{there.remove(there.size - age).zero_pad(6)}.jsonl")
+        }
+        :put_back(number) if number <= writer.number and not there.has(number) => {
+          write_file("h/closed/t1.{number.zero_pad(6)}.jsonl", "")
+          there.push(number)
+        }
+        else => {}
+      }
+    }
+
+    expect closed_names() == there.sorted().map(number => "t1.{number.zero_pad(6)}.jsonl")
+    expect process.stderr() == deleted(gone).stderr
+  })
+}

@@ -124,3 +124,17 @@ fn names_read(folder: Path, rings: Int, records: Int, others: Int, keep: parts.K
 test "--keep doesn't read a full folder again for each part" {
   expect names_read("h", 1, 30, 100, keep: 5) < 500
 }
+
+type Several = Int where 1 <= it <= 6
+
+test "however many rings close parts together, --keep reads the folder at most once for them" (
+  rings: Several,
+  records: Several,
+  others: Several,
+  keep: Several,
+) {
+  without = names_read("plain", rings, records, others, keep: none)
+
+  // It also reads it as it starts.
+  expect names_read("h", rings, records, others, keep) <= without + 2 * others + rings * records
+}
