@@ -48,7 +48,7 @@ fn History.close(edit self, ending: [u8], more: [[u8]]) {
   line_size = carried.line().size
   if @log.size != line_size { fail @place.unusable(:changed) }
   @state = State { ..State.after(carried, line_size), reading: @state.reading }
-  parts.publish(@place, List.filled_by(more.size + 1, i => first + i), @policy.keep)
+  parts.publish(@place, List.filled_by(more.size + 1, i => first + i))
 }
 
 // Writes the file that comes after the parts that are carried over.

@@ -222,7 +222,12 @@ pub fn Snapshot.each_line(self, visit: fn([u8])) {
 pub data Policy { part_size: PartSize? = none, keep: parts.Keep? = none }
 
 // A history that's open for adding to. No other watcher can open it until this is dropped.
-pub type History { place: Place, policy: Policy, log: io.Appender, pub readonly state: State }
+pub type History {
+  pub readonly place: Place,
+  policy: Policy,
+  log: io.Appender,
+  pub readonly state: State,
+}
 
 pub fn History.open(take place: Place, policy: Policy = Policy {}) -> History {
   var log = io.open_appender(place.lines(), wait: 0s) catch io.Error { reason: :busy, .. } {
@@ -251,10 +256,9 @@ pub fn History.open(take place: Place, policy: Policy = Policy {}) -> History {
 // The size that counts toward a part's.
 fn State.filled(self) -> Size { @size - @closed.line_size }
 
-// Deletes and closes what was due before the history was opened. That can take a while, so it's
+// Closes a history that was already large enough when it was opened. That can take a while, so it's
 // done beside the reading.
 pub fn History.apply_policy(edit self) {
-  parts.prune(@place, @policy.keep)
   if @policy.part_size is some(size) and @state.filled() >= size {
     @close([], [])
     @sync()

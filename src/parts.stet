@@ -39,15 +39,22 @@ fn Stage.number_in(self, name: Str, ring: Str) -> Number? {
 }
 
 // The numbers of the parts that are there now, from the lowest.
-pub fn list(place: Place, stage: Stage) -> List<Number> {
-  var numbers = List<Number>()
-  each_name(stage.folder(place), name => {
-    if stage.number_in(name, place.name) is some(number) { numbers.push(number) }
+pub fn list(place: Place, stage: Stage) -> List<Number> { list_each([place], stage)[0] }
+
+// The same for several histories in one folder, which is only read once.
+fn list_each(places: [Place], stage: Stage) -> List<List<Number>> {
+  require not places.is_empty()
+
+  var found = places.map(_ => List<Number>())
+  each_name(stage.folder(places[0]), name => {
+    for i, place in places {
+      if stage.number_in(name, place.name) is some(number) { found[i].push(number) }
+    }
   }) catch io.Error { reason: :missing | :not_folder, .. } {
-    return []
+    return places.map(_ => List<Number>())
   }
 
-  numbers.sorted()
+  found.map(numbers => numbers.sorted())
 }
 
 // Compressed parts may pile up, and `io.list_names` would keep the rings waiting for all of them.
@@ -91,12 +98,11 @@ fn open(place: Place, stage: Stage, number: Number) -> io.File? {
 
 // Moves whole parts into `closed`. They must be on the disk, and their history must have gone past
 // them.
-pub fn publish(place: Place, numbers: [Number], keep: Keep? = none) {
+pub fn publish(place: Place, numbers: [Number]) {
   if numbers.is_empty() { return }
 
   for number in numbers {
     move_to_closed(place, number)
-    prune(place, keep)
     _ = tasks.sleep(0s)  // There may be thousands of small parts.
   }
 
@@ -124,18 +130,19 @@ fn move_to_closed(place: Place, number: Number) {
   }
 }
 
-// Deletes the lowest-numbered parts until at most `keep` are there. If a power cut brings one back,
-// the next watcher deletes it again.
-pub fn prune(place: Place, keep: Keep?) {
+// Deletes each history's lowest-numbered parts until at most `keep` are there. If a power cut
+// brings one back, the next watcher deletes it again.
+pub fn prune(places: [Place], keep: Keep?) {
   claim if keep is none { io.remove never called }
 
   limit = keep else return
-  numbers = list(place, :closed)
-  for number in excess(numbers, limit) {
-    part = path(place, :closed, number)
-    io.remove(part, durable: false)
-    Log.line("tidewatch: deleted {part.display()}")
-    _ = tasks.sleep(0s)
+  for i, numbers in list_each(places, :closed) {
+    for number in excess(numbers, limit) {
+      part = path(places[i], :closed, number)
+      io.remove(part, durable: false)
+      Log.line("tidewatch: deleted {part.display()}")
+      _ = tasks.sleep(0s)
+    }
   }
 }
 

@@ -3,6 +3,8 @@
 import tasks
 import ./history { History }
 import ./pace { Reading }
+import ./parts { Keep }
+import ./pruner { Pruner }
 import ./sequence { Progress }
 
 const write_interval = 50ms
@@ -48,8 +50,10 @@ fn Pending.take_all(edit self) -> (Map<Int, Batch>, Bool) {
 
 // Returns once the Outbox is closed and all that was in it is on the disk. A cancel doesn't stop
 // it, since the rings may no longer have those records.
-pub fn run(edit histories: List<History>) {
+pub fn run(edit histories: List<History>, keep: Keep?) {
   tasks.uncanceled(forever, () => {
+    var old_parts = Pruner.new(keep)
+    old_parts.prune(histories)
     tasks.each(edit histories, max_closings_at_once, (_, edit each) => each.apply_policy())
     var synced_at = Clock.monotonic()
     loop {
@@ -66,6 +70,7 @@ pub fn run(edit histories: List<History>) {
         }
       }
 
+      if are_last or old_parts.has_rested() { old_parts.prune(histories) }
       if are_last { return }
     }
   })

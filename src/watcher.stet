@@ -18,7 +18,7 @@ pub fn run(rings: [Ring], options: Options) -> Bool {
   states = histories.map(each => each.state)
   with Outbox = Pending.new() {
     (_, is_all_well) = tasks.all(
-      () => recorder.run(edit histories),
+      () => recorder.run(edit histories, options.policy.keep),
       () => {
         followers = List.filled_by(rings.size, i => {
           Follower.new(rings[i].path, states[i], options.max_wait)
