@@ -4,7 +4,9 @@ run them on a quiet machine:
 
     PROGRAM=$PWD/tmp/main slow/busy.py [CHECK...]
 """
+import fcntl
 import os
+import signal
 import subprocess
 import sys
 import tempfile
@@ -17,6 +19,7 @@ from controller import Controller, format_ring
 PROGRAM = os.environ["PROGRAM"]
 FOLLOW = [PROGRAM, "follow", "--history", "h"]
 PAYLOAD = b"rpm=7.07"
+SILENCE = "tidewatch: south: it hasn't answered for a second"
 checks = {}
 
 
@@ -36,11 +39,11 @@ def expect_all(name, count):
     assert f"copied: {count:,} records\n  lost: 0 records\n" in report, report[:500]
 
 
-def follow_north(slot_count, rate, seconds, arguments):
+def follow_north(slot_count, rate, seconds, arguments, wrapper=()):
     """Follows north while it's written, and returns what was logged."""
     format_ring("north", slot_count)
     controller = Controller("north")
-    watcher = subprocess.Popen([*FOLLOW, *arguments, "north"], stderr=open("log", "w"))
+    watcher = subprocess.Popen([*wrapper, *FOLLOW, *arguments, "north"], stderr=open("log", "w"))
     try:
         while not os.path.exists("h/north.checkpoint"):
             assert watcher.poll() is None
@@ -63,6 +66,32 @@ def follow_north(slot_count, rate, seconds, arguments):
 
     expect_all("north", rate * seconds)
     return open("log").read().splitlines()
+
+
+def delaying(calls, delay, *options):
+    return ["strace", "-Df", "--seccomp-bpf", "-qqo", "/dev/null", *options,
+            "-e", f"trace={calls}", "-e", f"inject={calls}:delay_enter={delay}"]
+
+
+@check
+def lease():
+    fill("south", 8)
+    signal.signal(signal.SIGIO, signal.SIG_IGN)
+    with open("south", "r+b") as south:
+        fcntl.fcntl(south, fcntl.F_SETLEASE, fcntl.F_WRLCK)
+        assert follow_north(500, 5000, 5, ["south"]) == [SILENCE]
+        os.rename("h", "earlier")
+        assert follow_north(500, 100, 50, ["south"]) == [SILENCE, "tidewatch: south: it's being followed again"]
+    expect_all("south", 8)
+
+
+@check
+def slow_reads():
+    fill("south", 8)
+    for delay, log in ("3s", [SILENCE]), ("20ms", []):
+        wrapper = delaying("read,pread64,preadv2", delay, "-P", os.path.abspath("south"))
+        assert follow_north(500, 5000, 20, ["south"], wrapper) == log
+        os.rename("h", delay)
 
 
 @check

@@ -1955,3 +1955,25 @@ test "--keep leaves the highest parts that are there, whichever are taken away o
     expect process.stderr() == deleted(gone).stderr
   })
 }
+
+const silence = "tidewatch: south: it hasn't answered for a second\n"
+const recovery = "tidewatch: south: it's being followed again\n"
+
+test "a ring that doesn't answer is logged once, and doesn't stop another" with scenarios {
+  on_site(() => {
+    var north = Controller.new(50), south = Controller.new(8)
+    south.write(2)
+    publish("north", north)
+    publish("south", south)
+    set_disk_fault(:stalled("south"))
+    process = start_command("follow --history h north south")
+    write_steadily("north", edit north, 10, 100ms, 50)
+    wait(500ms)
+    expect history_of("north") == unbroken(500)
+    expect process.stderr() == silence
+
+    set_disk_fault(:ok)
+    wait(1s)
+    expect history_of("south") == unbroken(2) and process.stderr() == silence + recovery
+  })
+}
