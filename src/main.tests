@@ -1977,3 +1977,55 @@ test "a ring that doesn't answer is logged once, and doesn't stop another" with 
     expect history_of("south") == unbroken(2) and process.stderr() == silence + recovery
   })
 }
+
+test "whichever call a ring hangs in, the others lose nothing, and a signal doesn't wait for it"
+    with scenarios {
+  on_site(() => {
+    var north = Controller.new(8), south = Controller.new(24)
+    south.write(20)
+    write_file("north", north.file)
+    write_file("south", south.file)
+    process = start_command("follow --history h {each("north south", "south north")}")
+    while ["north", "south"].any(name => read_file("h/{name}.checkpoint") is none) { wait(1ms) }
+    _ = sim.pause_at_file_operation(
+      each(1..=50),
+      1m,
+      () => wait(200ms),
+      _ => set_disk_fault(:stalled("south")),
+    )
+
+    write_steadily("north", edit north, 2, 200ms, 10)
+    wait(300ms)
+    expect history_of("north") == unbroken(20)
+    recovers = each(false, true)
+    if recovers {
+      set_disk_fault(:ok)
+      wait(1s)
+      expect history_of("south") == unbroken(20)
+    }
+
+    process.signal(:term)
+    expect process.wait_for_exit(500ms) == 143
+    expect process.stderr() == silence + if recovers { recovery } else { "" }
+    set_disk_fault(:ok)
+    power_loss()
+    expect history_of("north") == unbroken(20)
+  })
+}
+
+test "--once waits for the rings that don't answer, and copies the others meanwhile"
+    with scenarios {
+  on_site(() => {
+    var writer = Controller.new(8)
+    writer.write(2)
+    names = List.filled_by(each(1, 20), i => "mount/t{i}")
+    for name in names + ["north"] { publish(name, writer) }
+    set_disk_fault(:stalled("mount"))
+    process = start_command("follow --once --history h {names.join(" ")} north")
+    wait(2m)
+    expect history_of("north") == unbroken(2) and process.stderr().lines().size == names.size
+    set_disk_fault(:ok)
+    expect process.wait_for_exit(5s) == 0 and history_of("t0") == unbroken(2)
+    expect process.stderr().count("it's being followed again") == names.size
+  })
+}
