@@ -60,12 +60,12 @@ def follow_north(slot_count, rate, seconds, arguments, wrapper=()):
         print(f"  at most {peak} MB of memory")
         assert peak < 400
         watcher.terminate()
-        watcher.wait(2)
+        watcher.wait(5 if wrapper else 2)  # strace holds on to a thread whose call it has delayed.
     finally:
         watcher.kill()
 
     expect_all("north", rate * seconds)
-    return open("log").read().splitlines()
+    return [line.rstrip() for line in open("log") if not line.startswith("strace: ")]
 
 
 def delaying(calls, delay, *options):

@@ -1,5 +1,4 @@
 // Follows one ring, a step at a time. No step reads more than one span and one more slot.
-import system
 import ./entries
 import ./history
 import ./pace { Need, Pace, Reading }
@@ -34,7 +33,7 @@ pub type Follower {
   seems_quiet: Bool = true,
   // The latest search found that the ring had gone backward. It may still have records to copy.
   is_behind: Bool = false,
-  pub readonly has_ended_a_pass: Bool = false,
+  pub readonly passes_ended: Int = 0,
   // What was wrong with the ring in the latest pass.
   pub readonly trouble: Text? = none,
 }
@@ -66,7 +65,7 @@ pub fn Follower.need(self) -> Need {
 }
 
 // Returns the lines to add to the history. A ring that can't be read doesn't stop the others, so
-// that's only logged.
+// that's only noted in `trouble`.
 pub fn Follower.step(edit self) -> Text {
   // The limits in package.stet wouldn't protect a ring that's inside the history folder.
   claim never uses files except [files.read]
@@ -211,7 +210,7 @@ fn Follower.end_pass(edit self, take trouble: Text?) {
     return
   }
 
-  @has_ended_a_pass = true
+  @passes_ended += 1
   @due_at = if @file is not none and @pace is some(speed) {
     speed.next_look_at(@max_wait)
   } else {
@@ -219,14 +218,5 @@ fn Follower.end_pass(edit self, take trouble: Text?) {
   }
 
   @ready_at = @due_at
-  @note_trouble(trouble)
-}
-
-// Logs trouble when it begins or ends, and not at each pass.
-fn Follower.note_trouble(edit self, take trouble: Text?) {
-  if trouble == @trouble { return }
-
-  news = system.unquoted_line(trouble else "it's being followed again")
-  Log.line("tidewatch: {@path.display()}: {news}")
   @trouble = trouble
 }

@@ -20,7 +20,7 @@ const max_closings_at_once = 8
 // Lines for one history, and the progress that they bring it to.
 pub data Batch { lines: Text, progress: Progress, reading: Reading }
 
-pub shared port Outbox = Pending { put, is_full, close, take_all }
+pub locked port Outbox = Pending { put, is_full, close, take_all }
 
 // The batches are keyed by their ring's place on the command line.
 pub type Pending { batches: Map<Int, Batch> = Map(), size: Int = 0, is_closed: Bool = false }

@@ -18,9 +18,20 @@ fn or_unreadable<T>(work: fn() -> T fails io.Error | BadRing) -> T {
   }
 }
 
+// `io.open` gives up on a lease after a minute, and the system may be set to allow longer.
+fn open_patiently(path: Path) -> io.File {
+  loop {
+    began_at = Clock.monotonic()
+    return io.open(path) catch e {
+      if e.reason is :busy and Clock.monotonic() - began_at >= 1s { continue }
+      fail e
+    }
+  }
+}
+
 pub fn RingFile.open(path: Path) -> RingFile {
   or_unreadable(() => {
-    file = io.open(path)
+    file = open_patiently(path)
     stat = file.stat()
     if stat.kind is not :file { fail BadRing.not_a_file }
 

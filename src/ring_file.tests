@@ -1,4 +1,6 @@
+import clock { FakeClock }
 import sim
+import system { FakeDisk }
 import server/scenarios { run_command, write_file }
 import ./controller { Controller }
 
@@ -51,4 +53,13 @@ test "a ring that's cut short at any moment is unreadable, and not a ring of los
     expect outcomes_of_change(writer.file, writer.file[..100])
       == ["it's shorter than its header says", "1/0 1/1 1/2"]
   })
+}
+
+test "an open that runs out of time is tried again, but not one that's refused at once"
+    with Fs, Disk, FileInfo, FileControl = FakeDisk.new() {
+  Fs.files["t1"] = Controller.new(3).file
+  Disk.open.answer_next(:failed(:busy))
+  expect RingFile.open("t1") fails Unreadable { .. }
+  Disk.open.answer_next(:failed(:busy))
+  with Clock = FakeClock { step: 60_000 } { expect RingFile.open("t1").header.slot_count == 3 }
 }

@@ -7,39 +7,35 @@ import ./sequence { Progress }
 
 with Fs, Disk, FileInfo, FileControl = FakeDisk.new(), Outbox = Pending.new()
 
-fn follower_of(
+fn ring_of(
   name: Str,
   slot_count: Int,
   records: Int,
   rate: pace.Rate = 0.0,
   slot_size: Int = 48,
-) -> Follower {
+) -> Start {
   var writer = Controller.new(slot_count, slot_size)
   writer.write(records)
   Fs.files[name] = writer.file
   reading = pace.Reading { rate }
-  Follower.new("./{name}", history.State { size: 0, progress: Progress.new(), reading }, 250ms)
+  Start { path: "./{name}", state: history.State { size: 0, progress: Progress.new(), reading } }
 }
 
 test "the rings are read in the order that they'd be overrun" {
-  followers: List<Follower> = [
-    follower_of("a", 900, 30),
-    follower_of("b", 20, 5),
-    follower_of("c", 100, 50),
-  ]
-  expect read_rings(followers, is_once: true)
+  rings: List<Start> = [ring_of("a", 900, 30), ring_of("b", 20, 5), ring_of("c", 100, 50)]
+  expect read_rings(rings, is_once: true, max_wait: 250ms)
   expect Outbox.take_all().0.keys() == [1, 2, 0]
 }
 
 test "a small ring that's full is read before a smaller one that has room" {
-  followers: List<Follower> = [follower_of("a", 20, 1), follower_of("b", 24, 24)]
-  expect read_rings(followers, is_once: true)
+  rings: List<Start> = [ring_of("a", 20, 1), ring_of("b", 24, 24)]
+  expect read_rings(rings, is_once: true, max_wait: 250ms)
   expect Outbox.take_all().0.keys() == [1, 0]
 }
 
 test "a large ring that was filling fast is read before a small, slow one" {
-  followers: List<Follower> = [follower_of("a", 20, 5, 1.0), follower_of("b", 900, 30, 500.0)]
-  expect read_rings(followers, is_once: true)
+  rings: List<Start> = [ring_of("a", 20, 5, 1.0), ring_of("b", 900, 30, 500.0)]
+  expect read_rings(rings, is_once: true, max_wait: 250ms)
   expect Outbox.take_all().0.keys() == [1, 0]
 }
 
@@ -47,7 +43,7 @@ test "reading waits while the outbox is full, and then carries on" {
   backlog = "x".repeat(64 << 20)
   Outbox.put(9, Batch { lines: backlog, progress: Progress.new(), reading: pace.Reading {} })
   (_, waiting) = tasks.all(
-    () => read_rings([follower_of("a", 20, 5)], is_once: true),
+    () => read_rings([ring_of("a", 20, 5)], is_once: true, max_wait: 250ms),
     () => {
       _ = tasks.sleep(1s)
       Outbox.take_all().0.keys()
@@ -58,16 +54,16 @@ test "reading waits while the outbox is full, and then carries on" {
 }
 
 // A ring whose one record comes out after about this many steps.
-fn long_ring(name: Str, steps: Int, rate: pace.Rate) -> Follower {
-  follower_of(name, steps, 1, rate, slot_size: 33_000)
+fn long_ring(name: Str, steps: Int, rate: pace.Rate) -> Start {
+  ring_of(name, steps, 1, rate, slot_size: 33_000)
 }
 
 // So fast that its ring is always the one that's overrun soonest.
 const flood_rate = 1e9
 
 // Gives each ring a pass, with steps that take about 20 ms, and lists them in the order they ended.
-fn finishing_order(take followers: List<Follower>) -> List<Int> {
-  with Clock = FakeClock { step: 5 } { expect read_rings(followers, is_once: true) }
+fn finishing_order(take rings: List<Start>) -> List<Int> {
+  with Clock = FakeClock { step: 5 } { expect read_rings(rings, is_once: true, max_wait: 250ms) }
 
   var order = List<Int>()
   for call in reverse Outbox.put.calls { order.push_unique(call.args.ring) }
@@ -75,28 +71,27 @@ fn finishing_order(take followers: List<Follower>) -> List<Int> {
 }
 
 test "a ring that outruns the watcher doesn't hold another to one step a second" {
-  expect finishing_order([long_ring("flood", 400, flood_rate), follower_of("a", 100, 90)]) == [1, 0]
+  expect finishing_order([long_ring("flood", 400, flood_rate), ring_of("a", 100, 90)]) == [1, 0]
 }
 
 // Each of these needs more steps than the flood lasts seconds.
 test "beside a flood, every other ring still ends its pass, whether it's quiet or full" {
   (slot_count, records, slot_size) = each((1000, 1000, 48), (10_000, 1, 48), (8, 8, 33_000))
   (others, rate) = (each(1, 2), each(0.0, 2.0))
-  var followers =
-    List.filled_by(others, i => { follower_of("t{i}", slot_count, records, rate, slot_size) })
+  var rings = List.filled_by(others, i => { ring_of("t{i}", slot_count, records, rate, slot_size) })
 
   place = each(0, others)
-  followers.insert(place, long_ring("flood", 600, flood_rate))
-  expect finishing_order(followers).last() == place
+  rings.insert(place, long_ring("flood", 600, flood_rate))
+  expect finishing_order(rings).last() == place
 }
 
 test "overdue passes leave most of the time to the ring that's about to be overrun" {
-  followers: List<Follower> = [
+  rings: List<Start> = [
     long_ring("a", 40, 0.0),
     long_ring("b", 40, 0.0),
     long_ring("flood", 300, flood_rate),
   ]
-  expect finishing_order(followers)[0] == 2
+  expect finishing_order(rings)[0] == 2
 }
 
 // Closes a part for each record of each ring, and returns how many names were read from folders.
@@ -107,7 +102,7 @@ fn names_read(folder: Path, rings: Int, records: Int, others: Int, keep: parts.K
   }
 
   all = List.filled_by(rings, i => {
-    _ = follower_of("t{i}", 40, records)
+    _ = ring_of("t{i}", 40, records)
     Ring { path: "./t{i}", history: Place { folder, name: "t{i}" } }
   })
 
