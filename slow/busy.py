@@ -116,6 +116,33 @@ def keep_many_parts():
     assert max(times) < 2 * times[0] and len(os.listdir("h3/closed")) == 20_000
 
 
+def catch_up(idle, count, wrapper=()):
+    assert follow_north(500, 5000, 14, ["--max-wait", "10ms", *idle], wrapper) == []
+    subprocess.run([*FOLLOW, "--once", *idle], check=True)
+    for name in idle:
+        expect_all(name, count)
+
+
+@check
+def idle_wide_ring():
+    fill("south", 262_144, 4096, b"\xff" * 4068)
+    catch_up(["south"], 262_144)
+
+
+@check
+def idle_ring_and_slow_syncs():
+    fill("south", 8_000_000)
+    catch_up(["south"], 8_000_000, delaying("fsync,fdatasync", "100ms"))
+
+
+@check
+def many_idle_rings():
+    idle = [f"south{number}" for number in range(20)]
+    for name in idle:
+        fill(name, 1000, 65_536, b"\xff" * 65_508)
+    catch_up(idle, 1000)
+
+
 for name in sys.argv[1:] or checks:
     print(name, flush=True)
     with tempfile.TemporaryDirectory() as folder:

@@ -94,6 +94,39 @@ test "overdue passes leave most of the time to the ring that's about to be overr
   expect finishing_order(rings)[0] == 2
 }
 
+// A full ring that nothing writes to, each of whose records makes a line of about 400 KB.
+fn idle_ring(name: Str, records: Int, rate: pace.Rate = 0.0) -> Start {
+  var writer = Controller.new(records, 65_536)
+  for _ in 0..records { writer.write_part(65_536, List.filled(65_508, u8(1))) }
+  start = ring_of(name, 2, 0, rate)
+  Fs.files[name] = writer.file
+  start
+}
+
+// Follows these and a busy ring while nothing is written to the disk. Returns how many of the busy
+// ring's 40 records were read, and how many bytes are waiting in all.
+fn read_beside(idle: List<Start>) -> (Int, Int) {
+  rings = [ring_of("north", 8, 0)] + idle
+  _ = tasks.cancel_when(
+    () => read_rings(rings, is_once: false, max_wait: 10ms),
+    () => {
+      var north = Controller.new(8)
+      for _ in 0..10 {
+        north.write(4)
+        Fs.files["north"] = north.file
+        _ = tasks.sleep(100ms)
+      }
+    },
+  )
+
+  batches = Outbox.take_all().0
+  (batches[0].lines.count(`"record"`), batches.map((_, batch) => batch.lines.size).sum())
+}
+
+test "an idle ring's backlog doesn't stop a busy ring from being read" {
+  expect read_beside([idle_ring("south", 200)]).0 == 40
+}
+
 // Closes a part for each record of each ring, and returns how many names were read from folders.
 fn names_read(folder: Path, rings: Int, records: Int, others: Int, keep: parts.Keep?) -> Int {
   io.make_folders("{folder}/closed")
