@@ -127,6 +127,20 @@ test "an idle ring's backlog doesn't stop a busy ring from being read" {
   expect read_beside([idle_ring("south", 200)]).0 == 40
 }
 
+test "however a backlog is spread over idle rings, a busy ring is read, and memory is bounded" {
+  (count, records) = each((1, 400), (8, 50), (40, 10))
+  rate = each(0.0, flood_rate)
+  (read, size) = read_beside(List.filled_by(count, i => idle_ring("t{i}", records, rate)))
+  expect read == 40 and size < 128 << 20
+}
+
+test "an idle ring that's far behind lets another's pass go first, however fast it once was" {
+  var rings: List<Start> = [ring_of("idle", 60, each(60, 90), each(0.0, 500.0, flood_rate), 33_000)]
+  place = each(0, 1)
+  rings.insert(place, ring_of("north", 5000, 1, each(0.0, 2.0)))
+  expect finishing_order(rings)[0] == place
+}
+
 // Closes a part for each record of each ring, and returns how many names were read from folders.
 fn names_read(folder: Path, rings: Int, records: Int, others: Int, keep: parts.Keep?) -> Int {
   io.make_folders("{folder}/closed")
