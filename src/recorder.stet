@@ -10,8 +10,8 @@ import ./sequence { Progress }
 const write_interval = 50ms
 const sync_interval = 1s
 
-// If the disk falls this far behind, reading waits for it. What the rings lose meanwhile is
-// reported like any other gap.
+// If the disk falls this far behind, the rings that have their share of that wait for it. What they
+// lose meanwhile is reported like any other gap.
 const max_pending_bytes = 64 << 20
 
 // A closing mostly waits for the disk, so several go on at once. Each has some files open.
@@ -20,7 +20,7 @@ const max_closings_at_once = 8
 // Lines for one history, and the progress that they bring it to.
 pub data Batch { lines: Text, progress: Progress, reading: Reading }
 
-pub locked port Outbox = Pending { put, is_full, close, take_all }
+pub locked port Outbox = Pending { put, has_room, close, take_all }
 
 // The batches are keyed by their ring's place on the command line.
 pub type Pending { batches: Map<Int, Batch> = Map(), size: Int = 0, is_closed: Bool = false }
@@ -38,7 +38,14 @@ fn Pending.put(edit self, ring: Int, take batch: Batch) {
   (pending.progress, pending.reading) = (batch.progress, batch.reading)
 }
 
-fn Pending.is_full(self) -> Bool { @size >= max_pending_bytes }
+fn Pending.size_of(self, ring: Int) -> Size { @batches.get(ring)?.lines.size else 0 }
+
+// No ring can take another's share, so the total may come to about twice the limit.
+fn Pending.has_room(self, ring: Int, ring_count: Int) -> Bool {
+  require ring_count >= 1
+
+  @size < max_pending_bytes or @size_of(ring) < max_pending_bytes / ring_count
+}
 
 fn Pending.close(edit self) { @is_closed = true }
 

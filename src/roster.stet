@@ -28,17 +28,16 @@ pub const step_ended = tasks.Notify.new()
 
 pub fn Readers.new(names: [Text]) -> Readers { Readers { all: names.map(name => Reader { name }) } }
 
-// The rings that are between steps, and their needs.
-fn Readers.waiting(self) -> (List<Int>, List<Need>) {
-  var rings = List<Int>(), needs = List<Need>()
+// A ring that's between steps.
+pub data Waiting { ring: Int, need: Need }
+
+fn Readers.waiting(self) -> List<Waiting> {
+  var found = List<Waiting>()
   for ring, reader in @all {
-    if reader.status is :waiting(need) {
-      rings.push(ring)
-      needs.push(need)
-    }
+    if reader.status is :waiting(need) { found.push(Waiting { ring, need }) }
   }
 
-  (rings, needs)
+  found
 }
 
 fn Readers.is_stepping(self, ring: Int) -> Bool { @all[ring].status is :stepping }

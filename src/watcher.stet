@@ -54,25 +54,27 @@ fn read_rings(starts: [Start], is_once: Bool, max_wait: Duration) -> Bool {
 }
 
 fn share_time(ring_count: Int) {
-  _ = step_ended.wait_until(patience, () => Roster.waiting().0.size == ring_count)
+  _ = step_ended.wait_until(patience, () => Roster.waiting().size == ring_count)
   var catch_up_at = Clock.monotonic()
   while not Roster.have_all_left() and tasks.yield_now() {
-    if Outbox.is_full() {
-      _ = tasks.sleep(pace.min_wait)
-      continue
-    }
-
-    (rings, needs) = Roster.waiting()
+    waiting = Roster.waiting()
+    with_room = waiting.filter(each => Outbox.has_room(each.ring, ring_count))
+    needs = with_room.map(each => each.need)
     now = Clock.monotonic()
     overdue = if now >= catch_up_at { pace.most_overdue(needs, now) } else { none }
     chosen = (overdue else pace.most_urgent(needs, now)) else {
-      rest = needs.map(need => need.ready_at - now).min() else forever
-      _ = step_ended.wait_until(rest, () => Roster.waiting().0 != rings or Roster.have_all_left())
+      var rest = needs.map(need => need.ready_at - now).min() else forever
+      if with_room.size < waiting.size { rest = min(rest, pace.min_wait) }
+      _ = step_ended.wait_until(rest, () => {
+        Roster.waiting().size > waiting.size or Roster.have_all_left()
+      })
+
       continue
     }
 
-    Roster.begin_step(rings[chosen])
-    _ = step_ended.wait_until(patience, () => not Roster.is_stepping(rings[chosen]))
+    ring = with_room[chosen].ring
+    Roster.begin_step(ring)
+    _ = step_ended.wait_until(patience, () => not Roster.is_stepping(ring))
     if overdue is not none { catch_up_at = pace.next_catch_up_at(now, Clock.monotonic()) }
   }
 }

@@ -39,18 +39,18 @@ test "a large ring that was filling fast is read before a small, slow one" {
   expect Outbox.take_all().0.keys() == [1, 0]
 }
 
-test "reading waits while the outbox is full, and then carries on" {
+test "a ring waits while it has filled the outbox, and then carries on" {
   backlog = "x".repeat(64 << 20)
-  Outbox.put(9, Batch { lines: backlog, progress: Progress.new(), reading: pace.Reading {} })
+  Outbox.put(0, Batch { lines: backlog, progress: Progress.new(), reading: pace.Reading {} })
   (_, waiting) = tasks.all(
     () => read_rings([ring_of("a", 20, 5)], is_once: true, max_wait: 250ms),
     () => {
       _ = tasks.sleep(1s)
-      Outbox.take_all().0.keys()
+      Outbox.take_all().0[0].lines.size
     },
   )
 
-  expect waiting == [9] and Outbox.take_all().0.keys() == [0]
+  expect waiting == backlog.size and Outbox.take_all().0.keys() == [0]
 }
 
 // A ring whose one record comes out after about this many steps.
