@@ -49,6 +49,7 @@ def follow_north(slot_count, rate, seconds, arguments, wrapper=()):
             assert watcher.poll() is None
             time.sleep(0.001)
 
+        time.sleep(0.2 if wrapper else 0)  # Reading begins after one more sync, which may be delayed.
         start = time.monotonic()
         while controller.number < rate * seconds:
             while controller.number < rate * min(time.monotonic() - start, seconds):

@@ -1,6 +1,7 @@
-// Follows one ring, a step at a time. No step reads more than one span and one more slot.
+// Follows one ring, a step at a time. No step reads more than one span and two more slots.
 import ./entries
 import ./history
+import ./lookout { Lookout }
 import ./pace { Need, Pace, Reading }
 import ./pass { Collection, Depth, Found, Search }
 import ./ring { FileId, Record, Span }
@@ -24,6 +25,8 @@ pub type Follower {
   phase: Phase = :resting,
   // A record that this pass found in the place of the last one copied, under the same run number.
   rival: Record? = none,
+  // It's none between passes.
+  lookout: Lookout? = none,
   // It's none until the ring has been opened.
   pace: Pace? = none,
   due_at: MonotonicTime,
@@ -61,7 +64,8 @@ pub fn Follower.need(self) -> Need {
   }
 
   overrun_at = @pace?.overrun_at(unread) else MonotonicTime.distant_past()
-  Need { due_at: @due_at, ready_at: @ready_at, overrun_at }
+  idle_until = @lookout?.idle_until else MonotonicTime.distant_past()
+  Need { due_at: @due_at, ready_at: @ready_at, overrun_at, idle_until }
 }
 
 // Returns the lines to add to the history. A ring that can't be read doesn't stop the others, so
@@ -79,6 +83,8 @@ pub fn Follower.step(edit self) -> Text {
 }
 
 fn Follower.advance(edit self) -> Text {
+  // This can fail, so it comes before the progress moves on.
+  @look_out()
   match replace(edit @phase, :resting) {
     :resting => @begin_pass()
     :searching(search) => @search_on(search)
@@ -86,6 +92,13 @@ fn Follower.advance(edit self) -> Text {
   }
 
   ""
+}
+
+fn Follower.look_out(edit self) {
+  edit watch = @lookout else return
+  slot = watch.next_slot() else return
+  file = @file else panic("a pass has a file")
+  watch.accept(file.glance_at(slot), @ready_at)
 }
 
 // Each pass opens the ring by its name, to notice a new file or a new header.
@@ -118,6 +131,7 @@ fn Follower.begin_draining(edit self) {
 
 fn Follower.begin_search(edit self, depth: Depth) {
   header = @open_file().header
+  @lookout = Lookout.new(header, @ready_at)
   @phase = :searching(Search.new(header, @progress.last_in(header.id), depth))
 }
 
@@ -205,6 +219,7 @@ fn Follower.finish_reading(edit self) {
 }
 
 fn Follower.end_pass(edit self, take trouble: Text?) {
+  @lookout = none
   if @is_draining {
     (@file, @is_draining) = (none, false)
     return

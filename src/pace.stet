@@ -80,7 +80,23 @@ pub fn Pace.next_look_at(self, max_wait: Duration) -> MonotonicTime {
 }
 
 // When a ring's pass is or was due to begin, when it can next take a step, and how urgent that is.
-pub data Need { due_at: MonotonicTime, ready_at: MonotonicTime, overrun_at: MonotonicTime }
+pub data Need {
+  due_at: MonotonicTime,
+  ready_at: MonotonicTime,
+  overrun_at: MonotonicTime,
+  // Its pass is a long one, and nothing is writing to it. So it can wait, however full it is.
+  idle_until: MonotonicTime = MonotonicTime.distant_past(),
+}
+
+pub fn Need.is_idle(self, now: MonotonicTime) -> Bool { now < @idle_until }
+
+fn Need.goes_before(self, other: Need, now: MonotonicTime) -> Bool {
+  match (@is_idle(now), other.is_idle(now)) {
+    (false, false) => @overrun_at < other.overrun_at
+    (true, true) => @ready_at < other.ready_at
+    (_, is_other_idle) => is_other_idle
+  }
+}
 
 // A ring that has been ready for this long gets a step anyway, and a pass that was due this long
 // ago is overdue.
@@ -91,11 +107,17 @@ pub fn most_urgent(needs: [Need], now: MonotonicTime) -> Int? {
   claim (result is none) == every need in needs { need.ready_at > now }
   claim if result is some(chosen) { 0 <= chosen < needs.size and needs[chosen].ready_at <= now }
 
-  // A ring that has waited a second goes first, and otherwise the one that's overrun soonest.
+  // A ring that has waited a second goes first, and otherwise the one that's overrun soonest. Idle
+  // rings take turns in the time that's left.
   claim if result is some(chosen) and now - needs[chosen].ready_at < 1s {
     every need in needs {
       need.ready_at > now
-        or (now - need.ready_at < 1s and needs[chosen].overrun_at <= need.overrun_at)
+        or (now - need.ready_at < 1s
+          and if now < needs[chosen].idle_until {
+            now < need.idle_until and needs[chosen].ready_at <= need.ready_at
+          } else {
+            now < need.idle_until or needs[chosen].overrun_at <= need.overrun_at
+          })
     }
   }
 
@@ -106,7 +128,7 @@ pub fn most_urgent(needs: [Need], now: MonotonicTime) -> Int? {
   var best: Int? = none
   for i, need in needs {
     if need.ready_at > now { continue }
-    if best is some(b) and needs[b].overrun_at <= need.overrun_at { continue }
+    if best is some(b) and not need.goes_before(needs[b], now) { continue }
     best = i
   }
 

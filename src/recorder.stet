@@ -40,10 +40,12 @@ fn Pending.put(edit self, ring: Int, take batch: Batch) {
 
 fn Pending.size_of(self, ring: Int) -> Size { @batches.get(ring)?.lines.size else 0 }
 
-// No ring can take another's share, so the total may come to about twice the limit.
-fn Pending.has_room(self, ring: Int, ring_count: Int) -> Bool {
+// No ring can take another's share, so the total may come to about twice the limit. An idle ring
+// loses nothing by waiting, and so leaves half of it to the others.
+fn Pending.has_room(self, ring: Int, ring_count: Int, is_idle: Bool) -> Bool {
   require ring_count >= 1
 
+  if is_idle { return @size < max_pending_bytes / 2 }
   @size < max_pending_bytes or @size_of(ring) < max_pending_bytes / ring_count
 }
 

@@ -15,3 +15,13 @@ test "a ring's batches are joined in order, and end in the latest state" {
   expect pending.take_all().0 == Map.of_pairs([(0, batch("ab", 2, 20)), (1, batch("x", 9, 5))])
   expect pending.take_all().0.is_empty()
 }
+
+test "idle rings stop at half the limit, and the others at the limit once they have their share" {
+  var pending = Pending.new()
+  half = batch("x".repeat(32 << 20), 1, 0)
+  expect pending.has_room(1, 2, is_idle: true)
+  pending.put(0, half)
+  expect not pending.has_room(1, 2, is_idle: true) and pending.has_room(0, 2, is_idle: false)
+  pending.put(0, half)
+  expect not pending.has_room(0, 2, is_idle: false) and pending.has_room(1, 2, is_idle: false)
+}

@@ -1,6 +1,6 @@
 // Reads a ring while its controller writes it. It takes no lock, since a controller can't wait.
 import io
-import ./ring { BadRing, Header, Slot, Span }
+import ./ring { BadRing, Header, Slot, Span, Stamp }
 
 // Why a ring can't be read just now.
 pub data Unreadable { reason: Text }
@@ -60,5 +60,14 @@ pub fn RingFile.read(self, span: Span) -> List<Slot> {
     bytes = @file.read_exact(start, size) else fail BadRing.too_short
     reread = @file.read_exact(start, size) else fail BadRing.too_short
     @header.decode_span(span, bytes, reread)
+  })
+}
+
+// This reads just once, which will do for pacing, but not for copying.
+pub fn RingFile.glance_at(self, slot: Int) -> Stamp? {
+  or_unreadable(() => {
+    start = @header.offset_of(slot)
+    bytes = @file.read_exact(start, @header.slot_size) else fail BadRing.too_short
+    if @header.decode_slot(slot, bytes, bytes) is :whole(record) { record.stamp } else { none }
   })
 }

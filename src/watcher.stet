@@ -57,10 +57,10 @@ fn share_time(ring_count: Int) {
   _ = step_ended.wait_until(patience, () => Roster.waiting().size == ring_count)
   var catch_up_at = Clock.monotonic()
   while not Roster.have_all_left() and tasks.yield_now() {
-    waiting = Roster.waiting()
-    with_room = waiting.filter(each => Outbox.has_room(each.ring, ring_count))
+    (waiting, now) = (Roster.waiting(), Clock.monotonic())
+    with_room =
+      waiting.filter(each => Outbox.has_room(each.ring, ring_count, each.need.is_idle(now)))
     needs = with_room.map(each => each.need)
-    now = Clock.monotonic()
     overdue = if now >= catch_up_at { pace.most_overdue(needs, now) } else { none }
     chosen = (overdue else pace.most_urgent(needs, now)) else {
       var rest = needs.map(need => need.ready_at - now).min() else forever

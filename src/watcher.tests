@@ -3,6 +3,7 @@ import io
 import system { FakeDisk }
 import ./controller { Controller }
 import ./parts
+import ./roster { step_ended }
 import ./sequence { Progress }
 
 with Fs, Disk, FileInfo, FileControl = FakeDisk.new(), Outbox = Pending.new()
@@ -53,7 +54,7 @@ test "a ring waits while it has filled the outbox, and then carries on" {
   expect waiting == backlog.size and Outbox.take_all().0.keys() == [0]
 }
 
-// A ring whose one record comes out after about this many steps.
+// A ring whose search takes about this many steps.
 fn long_ring(name: Str, steps: Int, rate: pace.Rate) -> Start {
   ring_of(name, steps, 1, rate, slot_size: 33_000)
 }
@@ -61,9 +62,30 @@ fn long_ring(name: Str, steps: Int, rate: pace.Rate) -> Start {
 // So fast that its ring is always the one that's overrun soonest.
 const flood_rate = 1e9
 
+// Writes a record to any ring named flood after each step, or it would count as idle.
+fn keep_flooding() {
+  size = Fs.files.get("flood")?.size else {
+    _ = tasks.sleep(forever)
+    return
+  }
+
+  var writer = Controller.new(2, 33_000)
+  while step_ended.wait() is :woke {
+    writer.fast_forward(1)
+    (start, slot) = (24 + (writer.position - 1) * 33_000 % (size - 24), writer.encode(""))
+
+    // All but a slot's ends is padding.
+    for i in 0..16 {
+      for at in [i, slot.size - 1 - i] { Fs.files["flood"][start + at] = slot[at] }
+    }
+  }
+}
+
 // Gives each ring a pass, with steps that take about 20 ms, and lists them in the order they ended.
 fn finishing_order(take rings: List<Start>) -> List<Int> {
-  with Clock = FakeClock { step: 5 } { expect read_rings(rings, is_once: true, max_wait: 250ms) }
+  with Clock = FakeClock { step: 5 } {
+    expect tasks.cancel_when(() => read_rings(rings, is_once: true, max_wait: 250ms), keep_flooding)
+  }
 
   var order = List<Int>()
   for call in reverse Outbox.put.calls { order.push_unique(call.args.ring) }
@@ -71,7 +93,7 @@ fn finishing_order(take rings: List<Start>) -> List<Int> {
 }
 
 test "a ring that outruns the watcher doesn't hold another to one step a second" {
-  expect finishing_order([long_ring("flood", 400, flood_rate), ring_of("a", 100, 90)]) == [1, 0]
+  expect finishing_order([long_ring("flood", 150, flood_rate), ring_of("a", 100, 90)]) == [1, 0]
 }
 
 // Each of these needs more steps than the flood lasts seconds.
