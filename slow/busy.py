@@ -39,7 +39,7 @@ def expect_all(name, count):
     assert f"copied: {count:,} records\n  lost: 0 records\n" in report, report[:500]
 
 
-def follow_north(slot_count, rate, seconds, arguments, wrapper=()):
+def follow_north(slot_count, rate, seconds, arguments, wrapper=(), head_start=0):
     """Follows north while it's written, and returns what was logged."""
     format_ring("north", slot_count)
     controller = Controller("north")
@@ -49,7 +49,7 @@ def follow_north(slot_count, rate, seconds, arguments, wrapper=()):
             assert watcher.poll() is None
             time.sleep(0.001)
 
-        time.sleep(0.2 if wrapper else 0)  # Reading begins after one more sync, which may be delayed.
+        time.sleep(head_start)
         start = time.monotonic()
         while controller.number < rate * seconds:
             while controller.number < rate * min(time.monotonic() - start, seconds):
@@ -118,7 +118,8 @@ def keep_many_parts():
 
 
 def catch_up(idle, count, wrapper=()):
-    assert follow_north(500, 5000, 14, ["--max-wait", "10ms", *idle], wrapper) == []
+    # No ring is read until the last checkpoint's sync has ended, and that may be delayed.
+    assert follow_north(500, 5000, 14, ["--max-wait", "10ms", *idle], wrapper, head_start=0.2) == []
     subprocess.run([*FOLLOW, "--once", *idle], check=True)
     for name in idle:
         expect_all(name, count)
@@ -134,6 +135,12 @@ def idle_wide_ring():
 def idle_ring_and_slow_syncs():
     fill("south", 8_000_000)
     catch_up(["south"], 8_000_000, delaying("fsync,fdatasync", "100ms"))
+
+
+@check
+def idle_ring_and_slow_writes():
+    fill("south", 1_000_000)
+    catch_up(["south"], 1_000_000, delaying("write,pwrite64", "200ms", "-P", os.path.abspath("h/south.jsonl")))
 
 
 @check

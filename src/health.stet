@@ -38,4 +38,4 @@ pub fn Health.end_pass(edit self, trouble: Text?, is_last: Bool) -> Text? {
   if is_changed { trouble } else { none }
 }
 
-fn Health.is_well(self) -> Bool { @trouble is none and not @is_silent }
+pub fn Health.is_well(self) -> Bool { @trouble is none and not @is_silent }

@@ -1,4 +1,4 @@
-// Writes the histories in a task of its own. A sync can take longer than a small ring takes to
+// Writes the histories on a thread of its own. A sync can take longer than a small ring takes to
 // wrap, so the reading carries on meanwhile, and leaves its lines in the Outbox.
 import tasks
 import ./history { History }

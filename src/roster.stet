@@ -3,9 +3,13 @@
 import system
 import tasks
 import ./health { Health }
+import ./history { State }
 import ./pace { Need }
 
 pub locked port Roster = Readers {
+  start,
+  first_states,
+  is_all_well,
   waiting,
   is_stepping,
   have_all_left,
@@ -21,12 +25,28 @@ pub type Status = stepping | waiting(Need) | left
 data Reader { name: Text, status: Status = :stepping, health: Health = Health.new() }
 
 // A ring is known by its place on the command line.
-pub type Readers { all: List<Reader> }
+pub type Readers {
+  all: List<Reader>,
+  // How far each history had got. It's empty until they have all been opened.
+  states: List<State> = [],
+}
 
+pub const started = tasks.Notify.new()
 pub const step_begun = tasks.Notify.new()
 pub const step_ended = tasks.Notify.new()
 
-pub fn Readers.new(names: [Text]) -> Readers { Readers { all: names.map(name => Reader { name }) } }
+pub fn Readers.new(paths: [Path]) -> Readers {
+  Readers { all: paths.map(path => Reader { name: path.display() }) }
+}
+
+fn Readers.start(edit self, take states: List<State>) {
+  @states = states
+  started.wake_all()
+}
+
+fn Readers.first_states(self) -> List<State> { @states }
+
+fn Readers.is_all_well(self) -> Bool { @all.all(reader => reader.health.is_well()) }
 
 // A ring that's between steps.
 pub data Waiting { ring: Int, need: Need }

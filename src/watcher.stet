@@ -12,9 +12,6 @@ pub data Ring { path: Path, history: Place }
 
 pub data Options { is_once: Bool, max_wait: Duration, policy: Policy }
 
-// A ring, and how far its history has got.
-data Start { path: Path, state: history.State }
-
 // One ring takes a step at a time, so that the most urgent gets all the time that it needs. But the
 // others only wait this long for a step, since its ring may never answer.
 const patience = 2ms
@@ -22,35 +19,40 @@ const patience = 2ms
 // Runs until the task is canceled, or with `is_once` until each ring has had a pass. Returns
 // whether every ring could be read in its latest pass.
 pub fn run(rings: [Ring], options: Options) -> Bool {
-  // Opening a history writes to it, so a signal waits for that as it does for the recorder.
-  var histories =
-    tasks.uncanceled(forever, () => rings.map(each => History.open(each.history, options.policy)))
-  starts = List.filled_by(rings.size, i => Start { path: rings[i].path, state: histories[i].state })
-  with Outbox = Pending.new() {
-    (_, is_all_well) = tasks.all(
-      () => recorder.run(edit histories, options.policy.keep),
-      () => read_rings(starts, options.is_once, options.max_wait),
-    )
+  paths = rings.map(each => each.path)
+  with Outbox = Pending.new(), Roster = Readers.new(paths) {
+    // A write blocks its core, and one ring's backlog can take longer to write than another's lap.
+    cores.each(2, core => match core {
+      0 => write_histories(rings, options.policy)
+      else => read_rings(paths, options.is_once, options.max_wait)
+    })
 
-    is_all_well
+    Roster.is_all_well()
   }
 }
 
-fn read_rings(starts: [Start], is_once: Bool, max_wait: Duration) -> Bool {
-  with Roster = Readers.new(starts.map(start => start.path.display())) {
-    (are_well, _) = tasks.all(
-      () => tasks.map_index(starts.size, ring => read_ring(ring, starts[ring], is_once, max_wait)),
-      () => tasks.cancel_when(
-        () => share_time(starts.size),
-        () => {
-          while tasks.sleep(health.tick_interval) is :woke { Roster.tick() }
-        },
-      ),
-    )
+fn write_histories(rings: [Ring], policy: Policy) {
+  // Opening a history writes to it, so a signal waits for that as it does for the recorder.
+  var histories =
+    tasks.uncanceled(forever, () => rings.map(each => History.open(each.history, policy)))
+  Roster.start(histories.map(each => each.state))
+  recorder.run(edit histories, policy.keep)
+}
 
-    Outbox.close()
-    are_well.all(is_well => is_well)
+fn read_rings(paths: [Path], is_once: Bool, max_wait: Duration) {
+  if roster.started.wait_until(forever, () => not Roster.first_states().is_empty()) {
+    states = Roster.first_states()
+    _ = tasks.all(
+      () => tasks.each_index(paths.size, i => read_ring(i, paths[i], states[i], is_once, max_wait)),
+      () => tasks.cancel_when(() => share_time(paths.size), time_steps),
+    )
   }
+
+  Outbox.close()
+}
+
+fn time_steps() {
+  while tasks.sleep(health.tick_interval) is :woke { Roster.tick() }
 }
 
 fn share_time(ring_count: Int) {
@@ -79,22 +81,17 @@ fn share_time(ring_count: Int) {
   }
 }
 
-// Returns whether the ring could be read in its latest pass. Other threads make its calls on files,
-// even closing one, and a cancel abandons any that's under way.
-fn read_ring(ring: Int, start: Start, is_once: Bool, max_wait: Duration) -> Bool {
-  is_well = cores.without_blocking(() => {
-    var reader = Follower.new(start.path, start.state, max_wait)
-    take_steps(ring, edit reader, is_once)
-    reader.trouble is none
-  }) catch cores.Interrupted(_) {
-    false
-  }
+// Other threads make this task's calls on files, even closing one, and a cancel abandons any that's
+// under way.
+fn read_ring(ring: Int, path: Path, state: history.State, is_once: Bool, max_wait: Duration) {
+  cores.without_blocking(() => {
+    take_steps(ring, Follower.new(path, state, max_wait), is_once)
+  }) catch cores.Interrupted(_) {}
 
   Roster.end_step(ring, :left)
-  is_well
 }
 
-fn take_steps(ring: Int, edit reader: Follower, is_once: Bool) {
+fn take_steps(ring: Int, take reader: Follower, is_once: Bool) {
   while step_begun.derive(ring).wait_until(forever, () => Roster.is_stepping(ring)) {
     passes_before = reader.passes_ended
     lines = reader.step()

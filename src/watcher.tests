@@ -8,6 +8,17 @@ import ./sequence { Progress }
 
 with Fs, Disk, FileInfo, FileControl = FakeDisk.new(), Outbox = Pending.new()
 
+data Start { path: Path, state: history.State }
+
+fn follow(rings: [Start], is_once: Bool, max_wait: Duration) -> Bool {
+  paths = rings.map(each => each.path)
+  with Roster = Readers.new(paths) {
+    Roster.start(rings.map(each => each.state))
+    read_rings(paths, is_once, max_wait)
+    Roster.is_all_well()
+  }
+}
+
 fn ring_of(
   name: Str,
   slot_count: Int,
@@ -24,19 +35,19 @@ fn ring_of(
 
 test "the rings are read in the order that they'd be overrun" {
   rings: List<Start> = [ring_of("a", 900, 30), ring_of("b", 20, 5), ring_of("c", 100, 50)]
-  expect read_rings(rings, is_once: true, max_wait: 250ms)
+  expect follow(rings, is_once: true, max_wait: 250ms)
   expect Outbox.take_all().0.keys() == [1, 2, 0]
 }
 
 test "a small ring that's full is read before a smaller one that has room" {
   rings: List<Start> = [ring_of("a", 20, 1), ring_of("b", 24, 24)]
-  expect read_rings(rings, is_once: true, max_wait: 250ms)
+  expect follow(rings, is_once: true, max_wait: 250ms)
   expect Outbox.take_all().0.keys() == [1, 0]
 }
 
 test "a large ring that was filling fast is read before a small, slow one" {
   rings: List<Start> = [ring_of("a", 20, 5, 1.0), ring_of("b", 900, 30, 500.0)]
-  expect read_rings(rings, is_once: true, max_wait: 250ms)
+  expect follow(rings, is_once: true, max_wait: 250ms)
   expect Outbox.take_all().0.keys() == [1, 0]
 }
 
@@ -44,7 +55,7 @@ test "a ring waits while it has filled the outbox, and then carries on" {
   backlog = "x".repeat(64 << 20)
   Outbox.put(0, Batch { lines: backlog, progress: Progress.new(), reading: pace.Reading {} })
   (_, waiting) = tasks.all(
-    () => read_rings([ring_of("a", 20, 5)], is_once: true, max_wait: 250ms),
+    () => follow([ring_of("a", 20, 5)], is_once: true, max_wait: 250ms),
     () => {
       _ = tasks.sleep(1s)
       Outbox.take_all().0[0].lines.size
@@ -84,7 +95,7 @@ fn keep_flooding() {
 // Gives each ring a pass, with steps that take about 20 ms, and lists them in the order they ended.
 fn finishing_order(take rings: List<Start>) -> List<Int> {
   with Clock = FakeClock { step: 5 } {
-    expect tasks.cancel_when(() => read_rings(rings, is_once: true, max_wait: 250ms), keep_flooding)
+    expect tasks.cancel_when(() => follow(rings, is_once: true, max_wait: 250ms), keep_flooding)
   }
 
   var order = List<Int>()
@@ -130,7 +141,7 @@ fn idle_ring(name: Str, records: Int, rate: pace.Rate = 0.0) -> Start {
 fn read_beside(idle: List<Start>) -> (Int, Int) {
   rings = [ring_of("north", 8, 0)] + idle
   _ = tasks.cancel_when(
-    () => read_rings(rings, is_once: false, max_wait: 10ms),
+    () => follow(rings, is_once: false, max_wait: 10ms),
     () => {
       var north = Controller.new(8)
       for _ in 0..10 {
