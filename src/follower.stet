@@ -33,7 +33,8 @@ pub type Follower {
   ready_at: MonotonicTime,
   pass_began_at: MonotonicTime,
   full_search_at: MonotonicTime,
-  seems_quiet: Bool = true,
+  // How many new records the latest search found.
+  backlog: Int = 0,
   // The latest search found that the ring had gone backward. It may still have records to copy.
   is_behind: Bool = false,
   pub readonly passes_ended: Int = 0,
@@ -96,9 +97,9 @@ fn Follower.advance(edit self) -> Text {
 
 fn Follower.look_out(edit self) {
   edit watch = @lookout else return
-  slot = watch.next_slot() else return
+  slot = watch.next_slot(@ready_at) else return
   file = @file else panic("a pass has a file")
-  watch.accept(file.glance_at(slot), @ready_at)
+  watch.accept(file.glance_at(slot)?.stamp, @ready_at)
 }
 
 // Each pass opens the ring by its name, to notice a new file or a new header.
@@ -113,13 +114,13 @@ fn Follower.begin_pass(edit self) {
 
   if @file?.header != file.header {
     @pace = Pace.new(file.header.slot_count, @reading.rate, @pass_began_at)
-    (@seems_quiet, @full_search_at) = (true, @pass_began_at)
+    (@backlog, @full_search_at) = (0, @pass_began_at)
   }
 
   @file = file
 
   // A quick search could stop short of what shows that the ring is still behind.
-  is_full = @is_behind or (@seems_quiet and @pass_began_at >= @full_search_at)
+  is_full = @is_behind or (@backlog == 0 and @pass_began_at >= @full_search_at)
   @begin_search(if is_full { :full } else { :quick })
 }
 
@@ -132,7 +133,7 @@ fn Follower.begin_draining(edit self) {
 fn Follower.begin_search(edit self, depth: Depth) {
   header = @open_file().header
   @lookout = Lookout.new(header, @ready_at)
-  @phase = :searching(Search.new(header, @progress.last_in(header.id), depth))
+  @phase = :searching(Search.new(header, @progress.last_in(header.id), depth, @backlog))
 }
 
 fn Follower.open_file(self) -> read RingFile { @file else panic("a pass has a file") }
@@ -151,7 +152,7 @@ fn Follower.search_on(edit self, take search: Search) {
     @full_search_at = now + max(full_search_interval, (now - @pass_began_at) * full_search_share)
   }
 
-  (@seems_quiet, @is_behind) = (search.backlog() == 0, search.is_behind())
+  (@backlog, @is_behind) = (search.backlog(), search.is_behind())
   if search.collection() is some(collection) {
     @reading = Reading { rate: speed.rate, spare_slots: search.spare_slots() }
     @phase = :collecting(collection)
@@ -184,7 +185,12 @@ fn Follower.collect_on(edit self, take collection: Collection) -> Text {
 fn Follower.read_rival(self) -> Record? {
   header = @open_file().header
   last = try @progress.last_in(header.id)
-  slots = @open_file().read(Span { first_slot: header.slot_of(last.position), count: 1 })
+  slot = header.slot_of(last.position)
+
+  // One read is enough to rule a rival out.
+  if not @progress.is_rival(header.id, try @open_file().glance_at(slot)) { return none }
+
+  slots = @open_file().read(Span { first_slot: slot, count: 1 })
   if slots[0] is :whole(record) and @progress.is_rival(header.id, record) { record } else { none }
 }
 

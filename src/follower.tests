@@ -84,6 +84,16 @@ test "a pass is due from when it could have begun, until it ends" {
   expect reader.need().due_at == reader.need().ready_at > Clock.monotonic()
 }
 
+test "a pass over a steady ring takes one step each to open, search and collect" {
+  var writer = Controller.new(500)
+  writer.write(60)
+  var reader = follower_of(writer)
+  _ = reader.run_pass()
+  writer.write(70)
+  Fs.files["t1"] = writer.file
+  expect reader.take_steps(3).size == 70
+}
+
 fn whole_records(writer: Controller) -> List<Record> {
   header = Header.decode(writer.file[..24])
   List

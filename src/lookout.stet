@@ -6,6 +6,8 @@ import ./sequence { is_after }
 // Most passes are over by then, and needn't pay for this.
 const short_pass_steps = 16
 
+const steps_per_idle_look = 8
+
 pub type Lookout {
   header: Header,
   steps: Int = 0,
@@ -23,9 +25,10 @@ pub fn Lookout.new(header: Header, now: MonotonicTime) -> Lookout {
 }
 
 // Returns the slot to look at in this step, if any.
-pub fn Lookout.next_slot(edit self) -> Int? {
+pub fn Lookout.next_slot(edit self, now: MonotonicTime) -> Int? {
   @steps += 1
   if @steps <= short_pass_steps { return none }
+  if now < @idle_until and @steps % steps_per_idle_look != 0 { return none }
   ((@newest?.position else 0) + @stride - 1) % @header.slot_count
 }
 

@@ -13,12 +13,18 @@ const first_span_slots = 8
 const max_span_bytes = 65_536
 
 // A trip round the ring, or part of the way.
-type Walk { header: Header, next_slot: Int, slots_left: Int, span_slots: Int = first_span_slots }
+type Walk { header: Header, next_slot: Int, slots_left: Int, first_span: Int, span_slots: Int }
 
-// A walk over this many positions, or as many as the ring holds, that ends at `end`.
-fn Walk.ending_at(header: Header, end: Position, positions: Int) -> Walk {
-  slots_left = min(positions, header.slot_count)
-  Walk { header, next_slot: (end - slots_left) % header.slot_count, slots_left }
+// A walk over this many positions, or as many as the ring holds, that ends at `end`. Its spans
+// start as this one's did.
+fn Walk.ending_at(self, end: Position, positions: Int) -> Walk {
+  slots_left = min(positions, @header.slot_count)
+  Walk {
+    ..self,
+    next_slot: (end - slots_left) % @header.slot_count,
+    slots_left,
+    span_slots: @first_span,
+  }
 }
 
 fn Walk.next_span(self) -> Span? {
@@ -54,9 +60,16 @@ pub type Search {
   furthest: Stamp? = none,
 }
 
-pub fn Search.new(header: Header, last: Stamp?, depth: Depth) -> Search {
+// Each read waits for another thread, which is slow on a busy machine. So the first span has plenty
+// of room for the new records that are `expected`.
+pub fn Search.new(header: Header, last: Stamp?, depth: Depth, expected: Int = 0) -> Search {
   next_slot = if last is some(stamp) { header.slot_of(stamp.position) } else { 0 }
-  Search { walk: Walk { header, next_slot, slots_left: header.slot_count }, depth, last }
+  (slots_left, first_span) = (header.slot_count, max(2 * expected, first_span_slots))
+  Search {
+    walk: Walk { header, next_slot, slots_left, first_span, span_slots: first_span },
+    depth,
+    last,
+  }
 }
 
 // Returns none once the search has ended.
@@ -165,18 +178,18 @@ pub fn Search.collection(self) -> Collection? {
   if not is_after(newest.stamp, @last) { return none }
 
   // Unless the last record is still there, the new ones could begin anywhere.
-  (header, end) = (@walk.header, newest.stamp.position)
+  end = newest.stamp.position
   distance = end - (@last?.position else 0)
   if not @is_last_in_place or distance <= 0 {
-    return Collection { walk: Walk.ending_at(header, end, end), newest }
+    return Collection { walk: @walk.ending_at(end, end), newest }
   }
 
   if @last?.run == newest.stamp.run {
-    return Collection { walk: Walk.ending_at(header, end, distance), newest }
+    return Collection { walk: @walk.ending_at(end, distance), newest }
   }
 
   // The restart may have come after the search saw the last record, and lost it. So look again.
-  Collection { walk: Walk.ending_at(header, end, distance + 1), newest, anchor: @last }
+  Collection { walk: @walk.ending_at(end, distance + 1), newest, anchor: @last }
 }
 
 // Returns none once the collection has ended.
@@ -210,7 +223,7 @@ pub fn Collection.accept(edit self, take slots: List<Slot>) -> List<Found> {
 
   if @anchor.take() is some(last) and not (slots[0] is :whole(first) and first.stamp == last) {
     end = @newest.stamp.position
-    @walk = Walk.ending_at(@walk.header, end, end)
+    @walk = @walk.ending_at(end, end)
     return []
   }
 

@@ -1,6 +1,6 @@
 // Reads a ring while its controller writes it. It takes no lock, since a controller can't wait.
 import io
-import ./ring { BadRing, Header, Slot, Span, Stamp }
+import ./ring { BadRing, Header, Record, Slot, Span }
 
 // Why a ring can't be read just now.
 pub data Unreadable { reason: Text }
@@ -63,11 +63,11 @@ pub fn RingFile.read(self, span: Span) -> List<Slot> {
   })
 }
 
-// This reads just once, which will do for pacing, but not for copying.
-pub fn RingFile.glance_at(self, slot: Int) -> Stamp? {
+// This reads just once, so nothing that it finds may reach a history.
+pub fn RingFile.glance_at(self, slot: Int) -> Record? {
   or_unreadable(() => {
     start = @header.offset_of(slot)
     bytes = @file.read_exact(start, @header.slot_size) else fail BadRing.too_short
-    if @header.decode_slot(slot, bytes, bytes) is :whole(record) { record.stamp } else { none }
+    if @header.decode_slot(slot, bytes, bytes) is :whole(record) { record } else { none }
   })
 }
