@@ -1,11 +1,10 @@
 # Notes
 
 ## Open questions
-- **Is "at least" enough for a total since TIME, once a part that it needs has gone?** Rule 9 wants the total
-  unchanged, but each line's time goes with its part, and counting the whole part could break rule 14. So the
-  total counts the lines that are there, and is marked "at least" if the others may have added to it. It's
-  never given as a different exact number. To keep it exact, every loss and restart would have to be kept
-  outside the parts for good, and that couldn't be done for the parts that have already gone.
+- **If a history can't show whether another file had a restart, should it be counted?** That's so if an earlier
+  build closed the part with that file's first record, and the part had gone before this build first ran.
+  Counting it may break rule 17, and leaving it out may break rule 4. It's counted, as it always was. So is a
+  reused run number that both files show, which may be one restart or two.
 
 ## Rules that must always hold
 1. No record is in the history twice, even if an earlier copy of a ring is put back, and a run's records
@@ -16,20 +15,22 @@
 3. A record that was half written, or overwritten while it was being read, never reaches the history.
 4. A counter that wraps is never called a restart, and a restart is never missed: the report counts
    every one between a file's first copied record and its last, even of a run that left no record.
-   (For this rule and rule 2, a reused run number counts only if it can be seen, as README.md says.)
+   (For this rule and rule 2, a reused run number counts only if it can be seen, as README.md says.
+   And once a file has come back, its run numbers and the other file's are taken to be one controller's.)
 5. A record that's still whole in its file when its turn comes is copied, and not called lost, unless
    its run number went down, or was reused for a position up to the last one copied. (Wiped and stale
    slots make two more exceptions, under Other rules.)
 6. Of the files that are waiting to be read, the one that will be overrun soonest goes first, but
    none is passed over for more than about a second. Files whose reading is a second overdue share
-   a tenth of the watcher's time, however urgent the others are.
+   a tenth of the watcher's time, however urgent the others are. One that's idle isn't being overrun.
 7. Killing the watcher, or cutting its power, breaks none of these, and it never changes a
    controller's file.
 8. The checks for a reused or lowered run number change nothing in the history of a controller that does
    neither, whatever writes it loses.
 9. Closing or removing parts never gets a record copied twice or called lost, hides a restart, or changes
    a total in the report. That holds with no checkpoint too, and for a report that's running meanwhile.
-   (For a total since TIME, see the open question.)
+   But once a part that a total since TIME needs has gone, it's enough for that total to count the lines
+   that are left, and be marked "at least".
 10. A closed part is whole and never changes, and no other part gets its number, even if the watcher is
     killed or loses power at any moment. It's on the disk before it appears in `closed`.
 11. Apart from the lines that carry things over, a history's parts and NAME.jsonl, joined in order, are
@@ -39,6 +40,10 @@
 14. With `--since TIME`, nothing that was noticed before TIME is listed, or counted in a total since TIME.
 15. Without `--since`, nothing in the report depends on when a loss or a restart was noticed, but the time
     that's printed beside it.
+16. A ring that doesn't answer, or is idle and far behind, costs no other ring a record. (README.md says
+    how long each takes to notice.)
+17. Going back to an earlier file never gets the other file's copied records called lost, or its restarts
+    counted again. (See the open question.)
 
 ## Other rules
 - A history is named after its ring's file, without the folder. Two rings of one name are refused, and
@@ -61,6 +66,10 @@
   file is. No restart is counted between a file and its replacement.
 - If a new file has the same run number as the old one, the run may have carried on in it. So the
   numbers before its first record aren't counted as lost, beyond what its positions show.
+- In a run that another file shared, numbers that the controller skips later are still counted exactly, unless
+  they may be that file's. They may if they match its numbers after a wrap, or if it went on to a later run.
+- A file has only come back if a record was copied from it before. A gap isn't taken back if its records
+  turn up later in another file.
 - A damaged record is a loss, and is reported when the next whole record is copied.
 - Wiped and stale slots are rare, and can cost whole records, which are counted as gaps. One can hide
   newer records until the next full search of a quiet ring. That comes after a second, or after 100
@@ -69,12 +78,16 @@
 - A sequence number that a controller repeats reads as a skip of 65,535 numbers.
 - A ring that's missing, malformed or has gone backward is logged once and tried again, while the
   others carry on.
+- A ring is logged as not answering once a step, which is a few calls, has taken a second. It's logged as
+  followed again after a pass with no step over about a quarter of that, or with `--once` when its pass ends.
 - A ring that has gone backward is searched in full at every look, which costs CPU time.
 - A ring that's replaced or removed is read to its end first.
 - Records reach the history in about 50 ms, and the disk in about a second. After a crash, those that
   didn't are read again, or are a gap if the ring no longer has them. The next watcher cuts off the
-  lines since the last checkpoint, and writes them again. Reading stops while 64 MB wait to be written.
-  Every ring's records also wait while any history is being closed.
+  lines since the last checkpoint, and writes them again. Every ring's records wait while any history
+  is being closed, or `--keep` is at work.
+- While 64 MB wait to be written, a ring isn't read if it has an equal share of that or more. So about twice
+  that can wait in all. An idle ring that's far behind stops when 32 MB do.
 - SIGINT, SIGTERM and SIGHUP save what has been read, and then end the watcher by that signal. They
   allow 30 seconds for that, including any closing.
 - If any history can't be written, or is moved or changed while it's open, the watcher stops. So it does if
