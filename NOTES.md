@@ -1,53 +1,37 @@
 # Notes
 
-## Open questions
-- **If a history can't show whether another file had a restart, should it be counted?** That's so if an earlier
-  build closed the part with that file's first record, and the part had gone before this build first ran.
-  Counting it may break rule 17, and leaving it out may break rule 4. It's counted, as it always was. So is a
-  reused run number that both files show, which may be one restart or two.
-
 ## Rules that must always hold
+README.md's "Limits" and the other rules below give the only exceptions.
+
 1. No record is in the history twice, even if an earlier copy of a ring is put back, and a run's records
    are in the order they were written.
-2. Every sequence number that the history skips is in a reported gap, and the gap's count is right:
-   it's never too high, and it's marked as a lower bound unless it's exact. (The losses that leave no
-   trace are under Other rules. README.md has the one kind of count that can be too high.)
+2. Every sequence number that the history skips is in a reported gap, and the gap's count is right. It's
+   never too high, so it leaves out any records copied from another file, and it's marked as a lower bound
+   unless it's exact.
 3. A record that was half written, or overwritten while it was being read, never reaches the history.
-4. A counter that wraps is never called a restart, and a restart is never missed: the report counts
-   every one between a file's first copied record and its last, even of a run that left no record.
-   (For this rule and rule 2, a reused run number counts only if it can be seen, as README.md says.
-   And once a file has come back, its run numbers and the other file's are taken to be one controller's.)
+4. A counter that wraps is never called a restart. The report counts every restart between a file's first
+   copied record and its last, even of a run that left no record, and counts it once, even if the controller
+   goes back to an earlier file.
 5. A record that's still whole in its file when its turn comes is copied, and not called lost, unless
-   its run number went down, or was reused for a position up to the last one copied. (Wiped and stale
-   slots make two more exceptions, under Other rules.)
-6. Of the files that are waiting to be read, the one that will be overrun soonest goes first, but
-   none is passed over for more than about a second. Files whose reading is a second overdue share
-   a tenth of the watcher's time, however urgent the others are. One that's idle isn't being overrun.
-7. Killing the watcher, or cutting its power, breaks none of these, and it never changes a
-   controller's file.
-8. The checks for a reused or lowered run number change nothing in the history of a controller that does
-   neither, whatever writes it loses.
-9. Closing or removing parts never gets a record copied twice or called lost, hides a restart, or changes
+   its run number went down, or was reused for a position up to the last one copied.
+6. Of the rings that are waiting to be read, the one that will be overrun soonest goes first, but none is
+   passed over for more than about a second. Those whose reading is a second overdue share a tenth of the
+   watcher's time, however urgent the others are.
+7. No ring loses a record because a part is being closed, or because another ring doesn't answer, or is
+   idle and far behind.
+8. Closing or removing parts never gets a record copied twice or called lost, hides a restart, or changes
    a total in the report. That holds with no checkpoint too, and for a report that's running meanwhile.
    But once a part that a total since TIME needs has gone, it's enough for that total to count the lines
    that are left, and be marked "at least".
-10. A closed part is whole and never changes, and no other part gets its number, even if the watcher is
-    killed or loses power at any moment. It's on the disk before it appears in `closed`.
-11. Apart from the lines that carry things over, a history's parts and NAME.jsonl, joined in order, are
-    the history that would be written without parts.
-12. `--keep` deletes nothing but the lowest-numbered parts of the rings that are being followed.
-13. Closing doesn't hold up reading, within the limits that README.md gives.
-14. With `--since TIME`, nothing that was noticed before TIME is listed, or counted in a total since TIME.
-15. Without `--since`, nothing in the report depends on when a loss or a restart was noticed, but the time
-    that's printed beside it.
-16. A ring that doesn't answer, or is idle and far behind, costs no other ring a record. (README.md says
-    how long each takes to notice.)
-17. Going back to an earlier file never gets the other file's copied records called lost, or its restarts
-    counted again. (See the open question.)
+9. A closed part is whole and on the disk before it appears in `closed`. It never changes, and no other part
+   gets its number. Apart from their `carried` lines, the parts and NAME.jsonl join up into the whole history.
+10. `--keep` deletes nothing but the lowest-numbered parts of the rings that are being followed.
+11. With `--since TIME`, nothing that was noticed before TIME is listed, or counted in a total since TIME.
+12. The watcher never changes a controller's file.
+13. Killing the watcher, or cutting its power, at any moment breaks none of these.
 
 ## Other rules
-- A history is named after its ring's file, without the folder. Two rings of one name are refused, and
-  so is a second watcher on a history.
+- Two rings whose files have the same name are refused, and so is a second watcher on a history.
 - Rings are polled, since inotify doesn't report writes through mmap or from another machine. The wait
   is an eighth of a lap at the estimated rate, and at least 1 ms.
 - Overruns are estimated at twice the measured rate, and at no less than one record a second.
@@ -82,10 +66,8 @@
   followed again after a pass with no step over about a quarter of that, or with `--once` when its pass ends.
 - A ring that has gone backward is searched in full at every look, which costs CPU time.
 - A ring that's replaced or removed is read to its end first.
-- Records reach the history in about 50 ms, and the disk in about a second. After a crash, those that
-  didn't are read again, or are a gap if the ring no longer has them. The next watcher cuts off the
-  lines since the last checkpoint, and writes them again. Every ring's records wait while any history
-  is being closed, or `--keep` is at work.
+- After a crash, the next watcher cuts off the lines since the last checkpoint, and writes them again.
+- Every ring's records wait in memory while any history is being closed, or `--keep` is at work.
 - While 64 MB wait to be written, a ring isn't read if it has an equal share of that or more. So about twice
   that can wait in all. An idle ring that's far behind stops when 32 MB do.
 - SIGINT, SIGTERM and SIGHUP save what has been read, and then end the watcher by that signal. They
@@ -108,8 +90,6 @@
   it's closed, even once that part has gone. A part that has lost whole lines isn't called damaged.
 - Damage to a part after it was closed gives exit code 1, but doesn't mark the whole history's totals, which
   had been counted by then.
-- A damaged line's time can't be trusted. So wherever it stands, it marks both totals since TIME "at least".
-- A missing part only marks a total since TIME if it may have added to that total, and doesn't change the exit
-  code. The carried totals have the latest times of a loss and of a restart, to rule that out.
+- A missing part doesn't change the report's exit code.
 - `--since` takes only a capital T and Z, and no leap second, which the watcher's clock never shows.
 - The report's rate is from the last time that records were copied. `--once` doesn't measure one.
