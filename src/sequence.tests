@@ -176,6 +176,30 @@ fn copies_after(moves: [Move]) -> List<Copy> {
 
 fn Copy.order(self) -> (u32, Int) { (@stamp.run, @number) }
 
+// Whether the counter came round while the run was away, so that the gap before `next` names only
+// numbers outside this other file's. Its records must all have been copied before `last`.
+fn is_hidden_by_a_wrap(earlier: [Copy], file: Few, last: Copy?, next: Copy) -> Bool {
+  previous = last else return false
+  (theirs, run) = (earlier.filter(each => each.file == file), next.stamp.run)
+
+  // If the run began in that file, its numbers there start from 0.
+  numbers = theirs.map(each => if each.stamp.run < run { 0 } else { each.number })
+
+  // These go round the counter from the first number that the gap names.
+  offsets = numbers.map(number => (number - previous.number - 1).floor_mod(65_536))
+  previous.stamp.run == run
+    and theirs.last()?.stamp.run == run
+    and earlier.last_where(each => each.file == file or each.file == next.file) == previous
+    and offsets.all(offset => offset >= numbers_shown(previous, next))
+    and offsets[0] <= offsets[offsets.size - 1]
+}
+
+// A file can't show the whole turns of the counter that took none of its slots.
+fn numbers_shown(previous: Copy, next: Copy) -> Int {
+  slots = next.stamp.position - previous.stamp.position - 1
+  slots + (next.number - previous.number - 1 - slots) % 65_536
+}
+
 fn check_gaps(moves: [Move]) {
   copies = copies_after(moves)
   for i, next in copies {
@@ -184,15 +208,16 @@ fn check_gaps(moves: [Move]) {
     (count, is_exact) = (next.events.gap?.count else 0, next.events.gap?.is_exact)
     elsewhere = copies[..i].filter(each => each.file != next.file)
     is_copied_between = elsewhere.any(each => {
-      each.stamp.run == next.stamp.run and (last?.order() else (0, 0)) < each.order() < next.order()
+      each.stamp.run == next.stamp.run
+        and (last?.order() else (0, 0)) < each.order() < next.order()
+        and not is_hidden_by_a_wrap(copies[..i], each.file, last, next)
     })
 
     if is_copied_between {
       expect count == slots
     } else if last is some(previous) and previous.stamp.run == next.stamp.run {
       // Numbers that the controller skipped are only left out of a lower bound.
-      missed = next.number - previous.number - 1
-      expect count == if is_exact == false { slots } else { slots + (missed - slots) % 65_536 }
+      expect count == if is_exact == false { slots } else { numbers_shown(previous, next) }
       expect is_exact != false or elsewhere.any(each => each.stamp.run >= next.stamp.run)
     }
   }
@@ -202,6 +227,14 @@ test "however a controller moves between files, no gap counts a record that has 
   moves: List<Move>,
 ) {
   check_gaps(moves)
+}
+
+test "a skipped number is still lost if the counter comes round to just after it in another file" {
+  away: List<Move> = [:go_to(1), :write, :skip(1), :go_to(2), :lap(:wrapping), :write, :write]
+  moves = away + [:go_to(1), :write]
+  check_gaps(moves)
+  (after, before) = (Label { run: 1, sequence: 2 }, Label { run: 1, sequence: 4 })
+  expect copies_after(moves).last()?.events.gap == Gap { after, before, count: 1, is_exact: true }
 }
 
 // Generated moves seldom line up like these, so they're all tried.
