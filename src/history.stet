@@ -138,7 +138,7 @@ fn Place.recover(self, file: io.File, take state: State, has_checkpoint: Bool) -
 // Finds the payloads that an old checkpoint doesn't have. A file's last record is either the
 // history's last line or just before a replacement, so with one file only the end has to be read.
 fn State.recall_payloads(edit self, file: io.File) {
-  start = if @progress.latest.size == 1 { max(@size - entries.max_line_size, 0) } else { 0 }
+  start = if @progress.file_count() == 1 { max(@size - entries.max_line_size, 0) } else { 0 }
   var previous = List<u8>()
   each_line(file, start, line => {
     if entries.is_replacement(line) { @recall(previous) }
@@ -160,7 +160,7 @@ fn State.recall(edit self, line: [u8]) {
 // and so nothing is read.
 fn State.recall_stays(edit self, place: Place, file: io.File) {
   var replay = Progress.new()
-  if @progress.latest.size > 1 {
+  if @progress.file_count() > 1 {
     _ = parts.each_up_to(place, @closed.parts, part => replay_turns(edit replay, part)) catch e {
       Log.line("tidewatch: {e}")  // The watcher has to start without its parts.
     }

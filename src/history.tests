@@ -469,7 +469,7 @@ test "an old history's stays are found in its lines and its parts, with a checkp
   }
 
   found = copy open().state.progress
-  expect if progress.latest.size > 1 { found == progress } else { not found.lacks_stays() }
+  expect if progress.file_count() > 1 { found == progress } else { not found.lacks_stays() }
 }
 
 test "an old history whose parts can't be read still knows each file's last run" {

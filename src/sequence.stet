@@ -1,4 +1,6 @@
 // Decides which records are new, and what was missed between one record and the next.
+part saved_progress
+
 import json { Json }
 import ./moves { Elsewhere, Stay }
 import ./ring { FileId, Record, Stamp }
@@ -178,62 +180,41 @@ fn gap_across_reuse(last: Stamp, rival: Stamp, next: Stamp) -> Gap {
   Gap { after: label(last), before: label(next), count, is_exact: false }
 }
 
+// What has been copied from one file. Its payload and stay are none if an earlier build didn't save
+// them, until they have been found in the history.
+data FileState {
+  last: Stamp,
+  // The payload of that last record.
+  payload: List<u8>?,
+  stay: Stay?,
+}
+
 // How far a history has got. It remembers every file that has had the ring's name, so that nothing
 // is copied twice if an old one is put back.
 pub type Progress {
-  pub readonly latest: Map<FileId, Stamp> = Map(),
-  // The payloads of those records. The first checkpoints were saved without them.
-  payloads: Map<FileId, List<u8>> = Map(),
+  files: Map<FileId, FileState> = Map(),
+  // The file that the history's last record came from.
   current: FileId? = none,
-  // Checkpoints and carried lines were once saved without these.
-  stays: Map<FileId, Stay> = Map(),
 }
-
-pub Progress is Json
 
 pub fn Progress.new() -> Progress { Progress {} }
 
-pub fn Progress.last_in(self, file: FileId) -> Stamp? { @latest.get(file) }
+pub fn Progress.file_count(self) -> Size { @files.size }
 
-pub fn Progress.lacks_payloads(self) -> Bool { @latest.any((file, _) => not @payloads.has(file)) }
+pub fn Progress.last_in(self, file: FileId) -> Stamp? { @files.get(file)?.last }
 
-// One that was read from a damaged file may have no last record for its current file.
-pub fn Progress.is_sound(self) -> Bool { @current is none or @current_run() is not none }
-
-// Takes the payload of a record in the history, if that's the last one from its file.
-pub fn Progress.recall(edit self, file: FileId, record: Record) {
-  claim identical(@latest, old @latest) and @current == old @current
-
-  if @last_in(file) == record.stamp { @payloads[file] = record.payload }
-}
-
-pub fn Progress.lacks_stays(self) -> Bool { @stays.size < @latest.size }
-
-// Moves on to each file's last record in `later`, in place of lines that can't be read.
-pub fn Progress.skip_to(edit self, later: Progress) {
-  for file in later.latest.keys().sorted_by(each => each == later.current) {
-    _ = @admit(file, Record { stamp: later.latest[file], payload: [] })
-  }
-}
-
-// Takes the stays from a replay of as much of the history as there is.
-pub fn Progress.recall_stays(edit self, take replay: Progress) {
-  claim identical(self, Progress { ..old self, stays: @stays })
-
-  replay.skip_to(self)
-  @stays = replay.stays
-}
+fn Progress.payload_in(self, file: FileId) -> [u8]? { (try @files.get(file)?.payload)[..] }
 
 // The run of the last record that was copied, from whichever file.
 fn Progress.current_run(self) -> u32? { @last_in(try @current)?.run }
 
 // What's been copied from the files that have had a turn since this one's first.
 fn Progress.elsewhere(self, file: FileId) -> List<Elsewhere> {
-  own = @stays.get(file) else return []
-  @stays.filter_map((other, stay) => {
+  own = @files.get(file)?.stay else return []
+  @files.filter_map((other, known) => {
+    stay = try known.stay
     if other == file or stay.last_turn < own.first_turn { return none }
-    is_recent = stay.last_turn > own.last_turn
-    Elsewhere { first: stay.first, last: try @last_in(other), is_recent }
+    Elsewhere { first: stay.first, last: known.last, is_recent: stay.last_turn > own.last_turn }
   })
 }
 
@@ -281,9 +262,20 @@ spec fn Progress.is_shown_elsewhere(self, file: FileId, run: u32) -> Bool {
   @elsewhere(file).any(other => other.first.run < run <= other.last.run)
 }
 
-fn Progress.begin_turn(edit self, file: FileId, first: Stamp) {
-  turn = (@stays.map((_, stay) => stay.last_turn).max() else 0) + 1
-  @stays.get_or_insert(file, Stay { first, first_turn: turn, last_turn: turn }).last_turn = turn
+// Makes this the last record copied.
+fn Progress.move_to(edit self, file: FileId, stamp: Stamp, take payload: List<u8>?) {
+  var stay = @files.get(file)?.stay
+  if @current != file {
+    turn = (@files.filter_map((_, known) => known.stay?.last_turn).max() else 0) + 1
+    stay = Stay {
+      first: stay?.first else stamp,
+      first_turn: stay?.first_turn else turn,
+      last_turn: turn,
+    }
+  }
+
+  @files[file] = FileState { last: stamp, payload, stay }
+  @current = file
 }
 
 // Whether this record has the run and position of the last one copied, but is a different record.
@@ -292,7 +284,7 @@ pub fn Progress.is_rival(self, file: FileId, record: Record) -> Bool {
   record.stamp.run == last.run
     and record.stamp.position == last.position
     and (record.stamp.sequence != last.sequence
-      or (@payloads.get(file) is some(payload) and payload != record.payload))
+      or (@payload_in(file) is some(payload) and payload != record.payload))
 }
 
 // A gap is reported as its own file shows it. Only if its run is among another file's may it be a
@@ -311,7 +303,7 @@ spec fn Progress.is_reported_as(
       and reported == Gap { ..gap, count: slots, is_exact: false }
       and any other: FileId {
         other != file
-          and @stays.get(other) is some(stay)
+          and @files.get(other)?.stay is some(stay)
           and @last_in(other) is some(last)
           and min(stay.first.run, last.run) <= run <= last.run
       })
@@ -331,13 +323,13 @@ pub fn Progress.admit(
   claim if result is none {
     identical(self, old self)
   } else {
-    @last_in(file) == record.stamp and @payloads.get(file) == record.payload
+    @last_in(file) == record.stamp and @payload_in(file) == record.payload
   }
 
   claim every other: FileId {
     if other != file {
       @last_in(other) == (old self).last_in(other)
-        and @payloads.get(other) == (old self).payloads.get(other)
+        and @payload_in(other) == (old self).payload_in(other)
     }
   }
 
@@ -452,9 +444,6 @@ pub fn Progress.admit(
     events.replacement = Replacement { after, old_file, new_file: file }
   }
 
-  if @current != file { @begin_turn(file, stamp) }
-  @latest[file] = stamp
-  @payloads[file] = record.payload
-  @current = file
+  @move_to(file, stamp, record.payload)
   events
 }

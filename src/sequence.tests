@@ -124,6 +124,26 @@ test "a file that never comes back hides no restart and no loss in the one that 
   expect events?.restarts == [Restart { from_run: 1, to_run: 2 }] and events?.gap?.count == 3
 }
 
+test "a progress is saved just as earlier builds saved it, with as much as each of them had" {
+  var progress = Progress.new()
+  _ = progress.admit(7, at(1, 1, 0, "a"))
+  latest = `{"latest":[[7,{"run":1,"sequence":0,"position":1}]],`
+  payloads = `"payloads":[[7,"YQ=="]],`
+  stays =
+    `,"stays":[[7,{"first":{"run":1,"sequence":0,"position":1},"first_turn":1,"last_turn":1}]]`
+  expect json.encode(progress) == latest + payloads + `"current":7` + stays + "}"
+
+  saved = latest + each("", payloads) + `"current":7` + each("", stays) + "}"
+  found = json.decode<Progress>(saved)
+  expect found.last_in(7) == progress.last_in(7)
+  expect found.lacks_payloads() == not saved.contains("payloads")
+  expect found.lacks_stays() == not saved.contains("stays")
+}
+
+test "any progress reads back as it was saved" (progress: Progress) {
+  expect json.decode<Progress>(json.encode(progress)) == progress
+}
+
 // One controller, which takes its run and its counter from file to file. A look copies all that's
 // new in the file that it's writing. The records of a `lap` are overwritten unseen.
 type Move = write | lap(Many) | skip(Few) | restart | go_to(Few) | look
