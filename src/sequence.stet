@@ -62,9 +62,14 @@ fn may_have_been_lost(last: Stamp, next: Stamp) -> Bool {
   next.run - last.run > 1 or earliest_start <= last.position
 }
 
-// `has_last_survived` says that `last` was seen in the file after `next` had been written.
-// `may_have_moved` says that `next`'s run may have begun in another file.
-fn gap_between(last: Stamp?, next: Stamp, has_last_survived: Bool, may_have_moved: Bool) -> Gap? {
+// How many records a file has had room for between two of its own.
+fn slots_between(last: Stamp?, next: Stamp) -> Int {
+  max(next.position - (last?.position else 0) - 1, 0)
+}
+
+// The gap as its own file shows it. `has_last_survived` says that `last` was seen in the file after
+// `next` had been written.
+fn gap_between(last: Stamp?, next: Stamp, has_last_survived: Bool) -> Gap? {
   require is_after(next, last)
 
   // If no gap is reported, no sequence number and no slot was skipped.
@@ -94,8 +99,8 @@ fn gap_between(last: Stamp?, next: Stamp, has_last_survived: Bool, may_have_move
     count += (numbers_skipped - slots_skipped).floor_mod(counter_span)
   } else if next.sequence > slots_skipped {
     // The run has used more numbers than the positions have room for. It has skipped some, or the
-    // file has lost writes, or it used them in another file, from which they may have been copied.
-    count = if may_have_moved { max(slots_skipped, 0) } else { Int(next.sequence) }
+    // file has lost writes, or it used them in another file, which `Progress` allows for.
+    count = next.sequence
     is_exact = false
   } else if last is some(previous) and not has_last_survived {
     is_exact = not may_have_been_lost(previous, next)
@@ -112,7 +117,6 @@ pub proof fn a_gap_in_a_run_is_exact(
   last: Stamp,
   next: Stamp,
   has_last_survived: Bool,
-  may_have_moved: Bool,
   from: Size,
   to: Size,
 ) {
@@ -120,7 +124,7 @@ pub proof fn a_gap_in_a_run_is_exact(
   require last.sequence == from % 65_536 and next.sequence == to % 65_536
   require 0 <= (to - from) - (next.position - last.position) < 65_536
 
-  claim match gap_between(last, next, has_last_survived, may_have_moved) {
+  claim match gap_between(last, next, has_last_survived) {
     some(gap) => gap.is_exact and gap.count == to - from - 1 and gap.count > 0
     none => to == from + 1
   }
@@ -132,7 +136,6 @@ pub proof fn a_gap_across_restarts_is_true(
   last: Stamp?,
   next: Stamp,
   has_last_survived: Bool,
-  may_have_moved: Bool,
   lost: Size,
   earlier: Size,
   number: Size,
@@ -147,7 +150,7 @@ pub proof fn a_gap_across_restarts_is_true(
   require if last is some(previous) and lost > 0 and earlier > 0 { previous.run + 1 < next.run }
 
   // However much was lost, a count is never too high, and is only called exact if it is.
-  claim match gap_between(last, next, has_last_survived, may_have_moved) {
+  claim match gap_between(last, next, has_last_survived) {
     some(gap) => if gap.is_exact {
       gap.count == earlier + number > 0
     } else {
@@ -158,13 +161,17 @@ pub proof fn a_gap_across_restarts_is_true(
 
   // If nothing was lost, the count is right, whatever it's called.
   claim if lost == 0 {
-    (gap_between(last, next, has_last_survived, may_have_moved)?.count else 0) == earlier + number
+    (gap_between(last, next, has_last_survived)?.count else 0) == earlier + number
   }
 
-  // And it's called exact if there's no last record, if that survived, or if there was one restart
+  // Both hold for the skipped slots too, which are counted instead if the run may have moved.
+  claim slots_between(last, next) <= earlier + number
+  claim if lost == 0 { slots_between(last, next) == earlier + number }
+
+  // A gap is called exact if there's no last record, if that survived, or if there was one restart
   // and the file is too new for a counter to have wrapped.
   claim if lost == 0
-      and gap_between(last, next, has_last_survived, may_have_moved) is some(gap)
+      and gap_between(last, next, has_last_survived) is some(gap)
       and not gap.is_exact {
     last is some(previous)
       and not has_last_survived
@@ -175,8 +182,7 @@ pub proof fn a_gap_across_restarts_is_true(
 // `rival` has the run and position of `last`, so their run number has been used again. The rival's
 // run is missing up to and including it. There's no telling how much more `last`'s had.
 fn gap_across_reuse(last: Stamp, rival: Stamp, next: Stamp) -> Gap {
-  slots_skipped = max(next.position - rival.position - 1, 0)
-  count = Int(rival.sequence) + 1 + slots_skipped
+  count = Int(rival.sequence) + 1 + slots_between(rival, next)
   Gap { after: label(last), before: label(next), count, is_exact: false }
 }
 
@@ -218,25 +224,61 @@ fn Progress.elsewhere(self, file: FileId) -> List<Elsewhere> {
   })
 }
 
-// If some of a gap's run may have been copied from another file, all that's sure to be missing is
-// what this one has had room for.
-fn Progress.allow_for_moves(self, file: FileId, next: Stamp, run: u32, gap: Gap) -> Gap {
+// Those of them that have this run.
+fn Progress.sharers(self, file: FileId, run: u32) -> List<Elsewhere> {
+  claim if not result.is_empty() { @files.has(file) and @is_run_elsewhere(file, run) }
+
+  @elsewhere(file).filter(other => other.has_run(run))
+}
+
+spec fn Progress.is_run_elsewhere(self, file: FileId, run: u32) -> Bool {
+  any other: FileId {
+    other != file
+      and @files.get(other) is some(known)
+      and known.stay is some(stay)
+      and min(stay.first.run, known.last.run) <= run <= known.last.run
+  }
+}
+
+// Whether a run may have begun in another file, as this one's first record of it is copied.
+fn Progress.may_have_begun_elsewhere(self, file: FileId, run: u32) -> Bool {
+  (some(current), some(reached)) = (@current, @current_run()) else return false
+  if reached == run { return @last_in(file)?.run != run }
+
+  // A new file may also carry on a later run, from a file that the current one came back after.
+  @last_in(file) is none and reached < run and not @sharers(current, run).is_empty()
+}
+
+// Whether a gap in `run` may count records that were copied from another file.
+fn Progress.may_have_moved(self, file: FileId, next: Stamp, run: u32, gap: Gap) -> Bool {
+  claim if result { @may_be_lowered(file, next, run, gap) }
+
+  sharers = @sharers(file, run)
+
+  // This file has just come back, and another had the run while it was away.
+  if sharers.any(other => other.is_recent) { return true }
+
+  // Otherwise, another file can only have had numbers that this one had no slots for.
+  if gap.count <= slots_between(@last_in(file), next) { return false }
+  if @may_have_begun_elsewhere(file, run) { return true }
+
+  // A file that came back may have had older records to copy first, so its absence can show in a
+  // later gap. An exact gap says which numbers it has, and so can be ruled out.
+  sharers.any(other => not gap.is_exact or other.may_have_any(gap.count, next))
+}
+
+// The gap to report before `next`. `rival` is none unless the last record's run number was reused.
+fn Progress.gap_before(self, file: FileId, next: Stamp, survivor: Stamp?, rival: Stamp?) -> Gap? {
   last = @last_in(file)
-  slots = max(next.position - (last?.position else 0) - 1, 0)
+  (run, gap) = match (last, rival) {
+    (some(previous), some(other)) => (previous.run, gap_across_reuse(previous, other, next))
+    else => (next.run, try gap_between(last, next, has_last_survived: survivor == last))
+  }
 
-  // A new file may carry on a run that the current one hasn't reached.
-  is_ahead = last is none and @current_run() is some(reached) and reached < run
-  others = @elsewhere(if is_ahead and @current is some(current) { current } else { file })
+  if not @may_have_moved(file, next, run, gap) { return gap }
 
-  // A file that has come back may have had records to copy from before it was left, so its first
-  // gap isn't the only one in doubt.
-  is_in_doubt = others.any(other => {
-    other.has_run(run)
-      and ((last is not none and other.is_recent)
-        or (gap.count > slots and (not gap.is_exact or other.may_have_any(gap.count, next))))
-  })
-
-  if is_in_doubt { Gap { ..gap, count: slots, is_exact: false } } else { gap }
+  // All that's sure to be missing is what this file has had room for.
+  Gap { ..gap, count: slots_between(last, next), is_exact: false }
 }
 
 // The restarts between two of a file's runs, without those that another file showed.
@@ -260,6 +302,15 @@ fn Progress.new_restarts(self, file: FileId, from_run: u32, to_run: u32) -> List
 
 spec fn Progress.is_shown_elsewhere(self, file: FileId, run: u32) -> Bool {
   @elsewhere(file).any(other => other.first.run < run <= other.last.run)
+}
+
+// Returns none if the last record came from this file too, or there hasn't been one.
+fn Progress.replacement_by(self, file: FileId) -> Replacement? {
+  old_file = try @current
+  if old_file == file { return none }
+
+  after = label(@last_in(old_file) else panic("the current file has a last record"))
+  Replacement { after, old_file, new_file: file }
 }
 
 // Makes this the last record copied.
@@ -287,8 +338,8 @@ pub fn Progress.is_rival(self, file: FileId, record: Record) -> Bool {
       or (@payload_in(file) is some(payload) and payload != record.payload))
 }
 
-// A gap is reported as its own file shows it. Only if its run is among another file's may it be a
-// lower bound instead, which counts just the slots that were skipped.
+// A gap is reported as its own file shows it, or as a lower bound that counts just the slots that
+// were skipped.
 spec fn Progress.is_reported_as(
   self,
   file: FileId,
@@ -301,12 +352,14 @@ spec fn Progress.is_reported_as(
   reported == shown
     or (shown is some(gap)
       and reported == Gap { ..gap, count: slots, is_exact: false }
-      and any other: FileId {
-        other != file
-          and @files.get(other)?.stay is some(stay)
-          and @last_in(other) is some(last)
-          and min(stay.first.run, last.run) <= run <= last.run
-      })
+      and @may_be_lowered(file, next, run, gap))
+}
+
+// That lower bound is only for a run that has just come from another file, or is among another's.
+spec fn Progress.may_be_lowered(self, file: FileId, next: Stamp, run: u32, gap: Gap) -> Bool {
+  slots = max(next.position - (@last_in(file)?.position else 0) - 1, 0)
+  (@current_run() == run and @last_in(file)?.run != run and gap.count > slots)
+    or @is_run_elsewhere(file, run)
 }
 
 // Moves on to this record, and returns what has to be reported before it. Returns none if the
@@ -367,12 +420,7 @@ pub fn Progress.admit(
       record.stamp,
       record.stamp.run,
       events.gap,
-      gap_between(
-        old @last_in(file),
-        record.stamp,
-        survivor == old @last_in(file),
-        old @current_run() == record.stamp.run,
-      ),
+      gap_between(old @last_in(file), record.stamp, survivor == old @last_in(file)),
     )
   }
 
@@ -422,26 +470,15 @@ pub fn Progress.admit(
   (stamp, last) = (record.stamp, @last_in(file))
   if not is_after(stamp, last) { return none }
 
-  gap = gap_between(
-    last,
-    stamp,
-    has_last_survived: survivor == last,
-    may_have_moved: @current_run() == stamp.run,
-  ).map(found => @allow_for_moves(file, stamp, stamp.run, found))
-  var events = Events { replacement: none, gap, restarts: [] }
-  if last is some(previous) and rival is some(other) and @is_rival(file, other) {
-    across = gap_across_reuse(previous, other.stamp, stamp)
-    events.gap = @allow_for_moves(file, stamp, previous.run, across)
-    events.reuse = Restart { from_run: previous.run, to_run: previous.run }
-  }
-
-  if last is some(previous) and previous.run != stamp.run {
-    events.restarts = @new_restarts(file, previous.run, stamp.run)
-  }
-
-  if @current is some(old_file) and old_file != file {
-    after = label(@last_in(old_file) else panic("the current file has a last record"))
-    events.replacement = Replacement { after, old_file, new_file: file }
+  reused = if rival is some(other) and @is_rival(file, other) { other.stamp } else { none }
+  events = Events {
+    replacement: @replacement_by(file),
+    gap: @gap_before(file, stamp, survivor, reused),
+    reuse: reused.map(other => Restart { from_run: other.run, to_run: other.run }),
+    restarts: match last {
+      some(previous) if previous.run != stamp.run => @new_restarts(file, previous.run, stamp.run)
+      else => []
+    },
   }
 
   @move_to(file, stamp, record.payload)
