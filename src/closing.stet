@@ -113,27 +113,16 @@ fn add_part(edit carried: Carried, file: io.File, ending: [u8]) {
     true
   })
 
-  // Only the first and last records of each file's turn matter, and a replacement ends a turn.
-  var rest = ending, is_first = true
+  var lines = Replay.new(carried.progress), rest = ending
   while rest.find('\n') is some(length) {
     line = rest[..length + 1]
     rest = rest[line.size..]
-    if entries.is_record(line) {
-      is_last = rest.is_empty() or entries.is_replacement(rest)
-      if is_first or is_last { move_on(edit carried.progress, line) }
-      is_first = is_last
-    }
-
+    lines.add(line)
     share_time(edit bytes_read, line)
   }
 
+  carried.progress = lines.finish()
   _ = tasks.sleep(0s)  // There may be thousands of small parts.
-}
-
-fn move_on(edit progress: Progress, line: [u8]) {
-  some(:record(copied)) = entries.decode(line) else panic("the line is a record's")
-  record = copied.record() else panic("the record has a payload")
-  _ = progress.admit(copied.file, record) else panic("the record is new")
 }
 
 const bytes_per_turn = 128 << 10

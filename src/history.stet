@@ -5,7 +5,7 @@
 // reads only what comes after that, and never cuts anything before it.
 //
 // Once a part has been closed, NAME.jsonl begins with a line that stands for all the closed parts.
-part closing
+part closing, upgrading
 
 import crc
 import file_details
@@ -18,6 +18,7 @@ import ./cutting { PartSize }
 import ./entries { Carried }
 import ./pace { Reading }
 import ./parts { Number }
+import ./replay { Replay }
 import ./sequence { Progress }
 import ./totals { Totals }
 
@@ -123,9 +124,7 @@ fn Place.recover(self, file: io.File, take state: State, has_checkpoint: Bool) -
 
     end += line.size
     :record(copied) = entry else return true
-    is_new =
-      copied.record() is some(record) and state.progress.admit(copied.file, record) is not none
-    is_damaged = not is_new
+    is_damaged = not replay.admit(edit state.progress, copied)
     if not is_damaged { state.size = end }
     not is_damaged
   })
@@ -133,66 +132,6 @@ fn Place.recover(self, file: io.File, take state: State, has_checkpoint: Bool) -
   // A checkpoint is saved before the first line is added, so this isn't the work of a crash.
   if is_damaged and not has_checkpoint { fail @unusable(:damaged) }
   state
-}
-
-// Finds the payloads that an old checkpoint doesn't have. A file's last record is either the
-// history's last line or just before a replacement, so with one file only the end has to be read.
-fn State.recall_payloads(edit self, file: io.File) {
-  start = if @progress.file_count() == 1 { max(@size - entries.max_line_size, 0) } else { 0 }
-  var previous = List<u8>()
-  each_line(file, start, line => {
-    if entries.is_replacement(line) { @recall(previous) }
-    previous = line
-    true
-  })
-
-  @recall(previous)
-}
-
-fn State.recall(edit self, line: [u8]) {
-  if entries.decode(line) is some(:record(copied)) and copied.record() is some(record) {
-    @progress.recall(copied.file, record)
-  }
-}
-
-// Finds the stays that an old checkpoint or carried line doesn't have, from the first and last
-// records of each turn. If there's one file, no other can come back to what it has had so far,
-// and so nothing is read.
-fn State.recall_stays(edit self, place: Place, file: io.File) {
-  var replay = Progress.new()
-  if @progress.file_count() > 1 {
-    _ = parts.each_up_to(place, @closed.parts, part => replay_turns(edit replay, part)) catch e {
-      Log.line("tidewatch: {e}")  // The watcher has to start without its parts.
-    }
-
-    replay_turns(edit replay, file)
-  }
-
-  @progress.recall_stays(replay)
-}
-
-fn replay_turns(edit replay: Progress, file: io.File) {
-  var last_record = List<u8>(), is_first = true
-  each_line(file, 0, line => {
-    if entries.is_replacement(line) {
-      replay_line(edit replay, last_record)
-      is_first = true
-    }
-
-    if is_first { replay_line(edit replay, line) }
-    if entries.is_intact_record(line) { (last_record, is_first) = (line, false) }
-    true
-  })
-
-  replay_line(edit replay, last_record)
-}
-
-fn replay_line(edit replay: Progress, line: [u8]) {
-  entry = entries.decode(line)
-  if entry is some(:carried(carried)) { replay.skip_to(carried.progress) }
-  if entry is some(:record(copied)) and copied.record() is some(record) {
-    _ = replay.admit(copied.file, record)
-  }
 }
 
 // A history as it was at one moment. A watcher may be adding to it.
@@ -245,8 +184,7 @@ pub fn History.open(take place: Place, policy: Policy = Policy {}) -> History {
   rest = log.file.read_exact(vouched, state.size - vouched) else fail place.unusable(:changed)
   log.cut_to(vouched)
   log.add(rest)
-  if state.progress.lacks_payloads() { state.recall_payloads(log.file) }
-  if start.progress.lacks_stays() { state.recall_stays(place, log.file) }
+  state.upgrade(place, log.file, start.progress)
   var history = History { place, policy, log, state }
   history.sync()
   parts.publish(history.place, unpublished)

@@ -445,6 +445,13 @@ fn without_stays(progress: Progress) -> Progress {
   json.decode<Progress>(json.encode(progress).cut_text(`,"stays"`).0 + "}")
 }
 
+// Adds the lines, and saves a checkpoint that has no stays.
+fn add_as_old_build(lines: Str, progress: Progress) {
+  var history = open()
+  history.add(lines, without_stays(progress), Reading {})
+  history.sync()
+}
+
 test "an old history's stays are found in its lines and its parts, with a checkpoint or none" (
   steps: List<Step>,
   has_checkpoint: Bool,
@@ -462,12 +469,7 @@ test "an old history's stays are found in its lines and its parts, with a checkp
   }
 
   io.save("t1.jsonl", lines)
-  if has_checkpoint {
-    var history = open()
-    history.add("", without_stays(progress), Reading {})
-    history.sync()
-  }
-
+  if has_checkpoint { add_as_old_build("", progress) }
   found = copy open().state.progress
   expect if progress.file_count() > 1 { found == progress } else { not found.lacks_stays() }
 }
@@ -487,4 +489,18 @@ test "an old history whose parts can't be read still knows each file's last run"
   progress = open().state.progress
   record = Record { stamp: Stamp { run: 1, sequence: 9, position: 3 }, payload: [] }
   expect progress.admit(7, record)?.gap?.count == 0
+}
+
+test "an old history's stay begins at its first record that isn't damaged" {
+  var progress = Progress.new(), expected = Progress.new(), lines = ""
+  for i, file in [7, 8, 8, 8] {
+    record = Record { stamp: Stamp { run: u32(i), sequence: 0, position: i + 1 }, payload: [] }
+    events = progress.admit(u32(file), record) else panic("the record isn't new")
+    entries.add_record(edit lines, u32(file), record, events, Moment.epoch())
+    if i != 1 { _ = expected.admit(u32(file), record) }
+  }
+
+  add_as_old_build(lines.replace(`"position":2`, `"position":1`), progress)
+  if each(false, true) { make_checkpoint_old() }
+  expect open().state.progress == expected
 }

@@ -43,21 +43,23 @@ pub fn Progress.lacks_payloads(self) -> Bool { @files.any((_, known) => known.pa
 
 pub fn Progress.lacks_stays(self) -> Bool { @files.any((_, known) => known.stay is none) }
 
-// Takes the payload of a record in the history, if that's the last one from its file.
-pub fn Progress.recall(edit self, file: FileId, record: Record) {
-  claim @current == old @current
-  claim every each: FileId { @last_in(each) == (old self).last_in(each) }
-
-  if edit @files.get(file) is some(known) and known.last == record.stamp {
-    known.payload = record.payload
-  }
-}
-
 // Moves on to each file's last record in `later`, in place of lines that can't be read.
 pub fn Progress.skip_to(edit self, later: Progress) {
   for file in later.files.keys().sorted_by(each => each == later.current) {
     last = later.files[file].last
     if is_after(last, @last_in(file)) { @move_to(file, last, payload: none) }
+  }
+}
+
+// Takes the payload of each file's last record, if a replay of the history ended with that one.
+pub fn Progress.recall_payloads(edit self, replay: Progress) {
+  claim @current == old @current
+  claim every file: FileId { @last_in(file) == (old self).last_in(file) }
+
+  for file, edit known in @files {
+    if known.payload is none and replay.last_in(file) == known.last {
+      known.payload = replay.files[file].payload
+    }
   }
 }
 
