@@ -5,7 +5,7 @@
 // reads only what comes after that, and never cuts anything before it.
 //
 // Once a part has been closed, NAME.jsonl begins with a line that stands for all the closed parts.
-part closing, upgrading
+part closing, recovery, upgrading
 
 import crc
 import file_details
@@ -94,46 +94,6 @@ pub fn each_line<E>(file: io.File, start: Size, visit: fn([u8]) -> Bool fails E)
   }
 }
 
-// Returns the state as far as the checkpoint or the carried line shows it to be on the disk.
-fn Place.vouched_state(self, file: io.File, checkpoint: Checkpoint?) -> State {
-  var start = State { size: 0, progress: Progress.new(), reading: Reading {} }
-  each_line(file, 0, line => {
-    if entries.decode(line) is some(:carried(carried)) { start = State.after(carried, line.size) }
-    false
-  })
-
-  saved = checkpoint else return start
-
-  // This checkpoint is of a part that has been closed since.
-  if saved.state.closed.parts < start.closed.parts {
-    return State { ..start, reading: saved.state.reading }
-  }
-
-  if fingerprint_at(file, saved.state.size) != saved.fingerprint { fail @unusable(:changed) }
-  saved.state
-}
-
-// Returns the state after the last record that has only whole lines before it.
-fn Place.recover(self, file: io.File, take state: State, has_checkpoint: Bool) -> State {
-  var end = state.size, is_damaged = false
-  each_line(file, state.size, line => {
-    entry = entries.decode(line) else {
-      is_damaged = not entries.is_cut_short(line)
-      return false
-    }
-
-    end += line.size
-    :record(copied) = entry else return true
-    is_damaged = not replay.admit(edit state.progress, copied)
-    if not is_damaged { state.size = end }
-    not is_damaged
-  })
-
-  // A checkpoint is saved before the first line is added, so this isn't the work of a crash.
-  if is_damaged and not has_checkpoint { fail @unusable(:damaged) }
-  state
-}
-
 // A history as it was at one moment. A watcher may be adding to it.
 pub type Snapshot { file: io.File, pub readonly state: State }
 
@@ -141,7 +101,7 @@ pub fn Place.snapshot(self) -> Snapshot {
   // The checkpoint comes first, or it might be of a later part than the file.
   checkpoint = @read_checkpoint()
   file = io.open(@lines())
-  state = @recover(file, @vouched_state(file, checkpoint), has_checkpoint: checkpoint is not none)
+  state = @recover(file, checkpoint).state
   Snapshot { file, state }
 }
 
@@ -173,18 +133,13 @@ pub fn History.open(take place: Place, policy: Policy = Policy {}) -> History {
     fail place.unusable(:in_use)
   }
 
-  checkpoint = place.read_checkpoint()
-  start = place.vouched_state(log.file, checkpoint)
-  var state = place.recover(log.file, start, has_checkpoint: checkpoint is not none)
-  unpublished = place.sort_out_parts(state)
+  found = place.recover(log.file, place.read_checkpoint())
 
-  // Lines whose sync failed still read back, but no later sync will save them. So those that the
-  // checkpoint doesn't vouch for are cut off and added again.
-  vouched = if checkpoint is none { state.size } else { start.size }
-  rest = log.file.read_exact(vouched, state.size - vouched) else fail place.unusable(:changed)
-  log.cut_to(vouched)
-  log.add(rest)
-  state.upgrade(place, log.file, start.progress)
+  // Only a crash leaves a closing unfinished, or lines to repair.
+  unpublished = place.sort_out_parts(found.state)
+  place.repair(edit log, found)
+
+  state = if found.is_outdated() { place.upgrade(log.file, found) } else { found.state }
   var history = History { place, policy, log, state }
   history.sync()
   parts.publish(history.place, unpublished)

@@ -1,30 +1,36 @@
 // Finds the payloads and stays that earlier builds didn't save in checkpoints and carried lines.
 part of history
 
-// `vouched` is the progress as it was saved. Recovery may have given a file a stay since, from just
-// its last lines.
-fn State.upgrade(edit self, place: Place, file: io.File, vouched: Progress) {
-  was_replaced = @progress.file_count() > 1
-  if vouched.lacks_stays() {
+fn Recovered.is_outdated(self) -> Bool { @lacks_stays() or @state.progress.lacks_payloads() }
+
+// This goes by what was saved, since a stay from just the lines after that may begin too late.
+fn Recovered.lacks_stays(self) -> Bool { @saved.progress.lacks_stays() }
+
+fn Place.upgrade(self, file: io.File, found: Recovered) -> State {
+  var state = found.state
+  was_replaced = state.progress.file_count() > 1
+  if found.lacks_stays() {
     // If there's one file, no other can come back to what it has had so far, so nothing is read.
-    found = if was_replaced { @replay_all(place, file) } else { Progress.new() }
-    @progress.recall_payloads(found)  // This saves reading it all again below.
-    @progress.recall_stays(found)
+    replayed = if was_replaced { @replay_all(state.closed.parts, file) } else { Progress.new() }
+    state.progress.recall_payloads(replayed)  // This saves reading it all again below.
+    state.progress.recall_stays(replayed)
   }
 
-  if @progress.lacks_payloads() {
+  if state.progress.lacks_payloads() {
     // If there's one file, its last record is the history's last line.
-    start = if was_replaced { 0 } else { max(@size - entries.max_line_size, 0) }
+    start = if was_replaced { 0 } else { max(state.size - entries.max_line_size, 0) }
     var lines = Replay.new()
     replay_file(edit lines, file, start)
-    @progress.recall_payloads(lines.finish())
+    state.progress.recall_payloads(lines.finish())
   }
+
+  state
 }
 
 // Replays the parts that are still there, and then `file`.
-fn State.replay_all(self, place: Place, file: io.File) -> Progress {
+fn Place.replay_all(self, part_count: Size, file: io.File) -> Progress {
   var lines = Replay.new()
-  _ = parts.each_up_to(place, @closed.parts, part => replay_file(edit lines, part, 0)) catch e {
+  _ = parts.each_up_to(self, part_count, part => replay_file(edit lines, part, 0)) catch e {
     Log.line("tidewatch: {e}")  // The watcher has to start without its parts.
   }
 
