@@ -1,5 +1,6 @@
 // A stand-in for a controller, written from the layout in README.md. It keeps its file in memory.
 import crc
+import ./ring { Header, Record }
 
 // What a controller wrote. `number` is the record's sequence number before it wraps.
 pub data Written { run: Int, number: Int, position: Int, payload: List<u8> }
@@ -30,6 +31,14 @@ pub fn Controller.new(slot_count: Int, slot_size: Int = 48, id: u32 = 7) -> Cont
 }
 
 pub fn Controller.slot(self, index: Int) -> [u8] { @file[24 + index * @slot_size..][..@slot_size] }
+
+// The records that the watcher would find whole. The writing uses none of the watcher's code.
+pub fn Controller.whole_records(self) -> List<Record> {
+  header = Header.decode(@file[..24])
+  List
+    .filled_by(@slot_count, i => header.decode_slot(i, @slot(i), @slot(i)))
+    .filter_map(slot => if slot is :whole(record) { record } else { none })
+}
 
 pub fn Controller.encode(self, payload: [u8]) -> List<u8> {
   var bytes = List<u8>()

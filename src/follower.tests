@@ -1,8 +1,7 @@
 import system { FakeDisk }
 import tasks
 import ./controller { Controller }
-import ./entries { Entry }
-import ./ring { Header, Record }
+import ./samples { in_brief }
 
 with Fs, Disk, FileInfo, FileControl = FakeDisk.new()
 
@@ -94,13 +93,6 @@ test "a pass over a steady ring takes one step each to open, search and collect"
   expect reader.take_steps(3).size == 70
 }
 
-fn whole_records(writer: Controller) -> List<Record> {
-  header = Header.decode(writer.file[..24])
-  List
-    .filled_by(writer.slot_count, i => header.decode_slot(i, writer.slot(i), writer.slot(i)))
-    .filter_map(slot => if slot is :whole(record) { record } else { none })
-}
-
 type Few = Int where 0 <= it <= 12
 type Slots = Int where 2 <= it <= 20
 type Run = Int where 1 <= it <= 4
@@ -121,7 +113,7 @@ test "whatever run numbers are taken, a ring is called backward just while it is
       :restart_as(run) => writer.restart_as(run)
       :wipe(slot) => writer.wipe(slot % slot_count)
       :look => {
-        held = whole_records(writer).map(each => (Int(each.stamp.run), Int(each.stamp.position)))
+        held = writer.whole_records().map(each => (Int(each.stamp.run), Int(each.stamp.position)))
         is_lowered = held.max_by(each => each.1) is some(top) and held.any(each => each.0 > top.0)
         is_backward = is_lowered or (held.max() else (0, 0)) < newest
         newest = max(newest, held.max() else (0, 0))
@@ -141,25 +133,17 @@ test "whatever run numbers are taken, a ring is called backward just while it is
   }
 }
 
-// Takes steps until the pass ends or there have been this many, and returns what they wrote.
-fn Follower.take_steps(edit self, limit: Int = Int.max_value()) -> List<Entry> {
+// Takes steps until the pass ends or there have been this many, and returns their lines.
+fn Follower.take_steps(edit self, limit: Int = Int.max_value()) -> List<Text> {
   var lines = ""
   for _ in 0..limit {
     lines.add(@step())
     if @phase is :resting { break }
   }
 
-  lines.lines().map(line => entries.decode("{line}\n") else panic("{line} doesn't read back"))
-}
-
-fn in_brief(entry: Entry) -> Text {
-  match entry {
-    :record(copied) => copied.text else panic("the payload is text")
-    :gap(gap) => "gap:{gap.event.value.count}{if gap.event.value.is_exact { "" } else { "+" }}"
-    :restart(restart) => "{restart.event.value.from_run}>{restart.event.value.to_run}"
-    :replacement(_) => "replacement"
-    :carried(_) => panic("a follower carries nothing over")
-  }
+  written = lines.lines().map(line => "{line}\n")
+  for line in written { expect entries.decode(line) is not none }
+  written
 }
 
 type Mishap = write(Few) | restart | sync | power_cut | back_up | put_back | wipe(Few) | look
@@ -182,7 +166,7 @@ fn check_reuse(slot_count: Int, mishaps: [Mishap]) {
       :put_back => (writer, is_put_back) = (backup, true)
       :wipe(slot) => writer.wipe(slot % slot_count)
       :look => {
-        var differing = copy whole_records(writer)
+        var differing = copy writer.whole_records()
           .first_where(each => {
             each.stamp.run == last?.run
               and each.stamp.position == last?.position
@@ -191,20 +175,20 @@ fn check_reuse(slot_count: Int, mishaps: [Mishap]) {
 
         Fs.files["t1"] = writer.file
         var events = List<Text>()
-        for entry in reader.take_steps() {
-          :record(next) = entry else {
-            events.push(in_brief(entry))
+        for line in reader.take_steps() {
+          some(:record(next)) = entries.decode(line) else {
+            events.push(in_brief(line))
             continue
           }
 
-          expect copied.add(in_brief(entry))
+          expect copied.add(in_brief(line))
           if differing.take() is some(stamp) {
             count = Int(stamp.sequence) + 1 + max(next.position - stamp.position - 1, 0)
-            var wanted: List<Text> = ["gap:{count}+", "{stamp.run}>{stamp.run}"]
-            if next.run != stamp.run { wanted.push("{stamp.run}>{next.run}") }
+            var wanted: List<Text> = ["gap:{count}+", "restart:{stamp.run}>{stamp.run}"]
+            if next.run != stamp.run { wanted.push("restart:{stamp.run}>{next.run}") }
             expect events == wanted
 
-            // That many really were missed. NOTES.md says why an earlier copy is an exception.
+            // That many really were missed. README.md says why an earlier copy is an exception.
             expect is_put_back
               or count <= writer.written.count(each => {
                 each.position < next.position and not copied.has(each.payload.utf8_lossy())
@@ -212,7 +196,8 @@ fn check_reuse(slot_count: Int, mishaps: [Mishap]) {
           } else if next.run == last?.run {
             expect events.all(event => event.starts_with("gap:") and not event.ends_with("+"))
           } else {
-            expect events.count(event => event.contains(">")) == if last is none { 0 } else { 1 }
+            expect events.count(event => event.starts_with("restart"))
+              == if last is none { 0 } else { 1 }
           }
 
           (last, events) = (next, [])
@@ -256,6 +241,6 @@ test "a run that's lost and used again at any step of a pass is reported once" {
   writer.forget_since(on_disk, "b")
   writer.write(50)
   Fs.files["t1"] = writer.file
-  expect (reader.take_steps() + reader.take_steps()).map(entry => in_brief(entry))
-    == ["gap:{taken}+", "2>2"] + List.filled_by(50 - taken, i => "2/{taken + i}b")
+  expect (reader.take_steps() + reader.take_steps()).map(line => in_brief(line))
+    == ["gap:{taken}+", "restart:2>2"] + List.filled_by(50 - taken, i => "2/{taken + i}b")
 }

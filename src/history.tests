@@ -1,16 +1,16 @@
 import system { FakeDisk }
 import ./ring { Position, Record, Stamp }
+import ./samples { NextRecord, lines_for, take_parts }
 
 with Fs, Disk, FileInfo, FileControl = FakeDisk.new()
 
 fn open() -> History { History.open(Place { folder: ".", name: "t1" }) }
 
+fn stamp_at(position: Position) -> Stamp { Stamp { run: 1, sequence: u16(position - 1), position } }
+
 fn History.add_record(edit self, position: Position) {
-  var progress = @state.progress, lines = ""
-  stamp = Stamp { run: 1, sequence: u16(position - 1), position }
-  record = Record { stamp, payload: [] }
-  events = progress.admit(7, record) else panic("the record isn't new")
-  entries.add_record(edit lines, 7, record, events, Moment.epoch())
+  var progress = @state.progress
+  lines = lines_for(edit progress, 7, stamp_at(position))
   @add(lines, progress, Reading {})
 }
 
@@ -62,10 +62,7 @@ test "a missing checkpoint is rebuilt" {
 test "with no checkpoint, a history that's cut anywhere carries on from its last whole record" {
   var progress = Progress.new(), lines = "", ends: List<Int> = [0]
   for (file, run, position) in [(7, 1, 1), (7, 2, 5), (8, 1, 1)] {
-    stamp = Stamp { run: u32(run), sequence: 0, position }
-    record = Record { stamp, payload: [] }
-    events = progress.admit(u32(file), record) else panic("the record isn't new")
-    entries.add_record(edit lines, u32(file), record, events, Moment.epoch())
+    lines.add(lines_for(edit progress, u32(file), Stamp { run: u32(run), sequence: 0, position }))
     ends.push(lines.size)
   }
 
@@ -142,10 +139,7 @@ test "each file's last payload is known at the next start, from any checkpoint o
   files: List<u32> = each([7, 7, 7], [7, 7, 8], [7, 8, 7, 9])
   var progress = Progress.new(), lines = ""
   for i, file in files {
-    stamp = Stamp { run: 1, sequence: u16(i), position: i + 1 }
-    record = Record { stamp, payload: concat(["{i}", ending]) }
-    events = progress.admit(file, record) else panic("the record isn't new")
-    entries.add_record(edit lines, file, record, events, Moment.epoch())
+    lines.add(lines_for(edit progress, file, stamp_at(i + 1), concat(["{i}", ending])))
   }
 
   io.save("t1.jsonl", lines)
@@ -283,26 +277,8 @@ fn open_in_parts(part_size: PartSize) -> History {
   history
 }
 
-// A record from one of three files, or the end of a batch, or a new watcher with or without a
-// checkpoint.
-type Step = record(file: Few, runs: Few, slots: Few) | flush | reopen(has_checkpoint: Bool)
-type Few = Int where 0 <= it <= 2
-
-// Returns the lines for the record, after any that came before it.
-fn lines_of_step(edit progress: Progress, file: u32, runs: Few, slots: Few) -> Text {
-  last = progress.last_in(file) else Stamp { run: 1, sequence: 0, position: 1 }
-  stamp = Stamp {
-    run: last.run + u32(runs),
-    sequence: if runs > 0 { 0 } else { last.sequence + u16(slots) + 1 },
-    position: last.position + slots + 1,
-  }
-
-  record = Record { stamp, payload: [u8(slots)] }
-  events = progress.admit(file, record) else panic("the record isn't new")
-  var lines = ""
-  entries.add_record(edit lines, file, record, events, Moment.epoch())
-  lines
-}
+// A record, or the end of a batch, or a new watcher with or without a checkpoint.
+type Step = record(NextRecord) | flush | reopen(has_checkpoint: Bool)
 
 fn totals_of(lines: Str) -> Totals {
   var sums = Totals {}
@@ -320,8 +296,8 @@ test "the parts are the whole history, and each next file carries over just what
   var expected: List<Text> = [""], all = "", filled = 0, progress = Progress.new()
   var history: History? = open_in_parts(part_size), batch = ""
   for step in steps + [:flush] {
-    if step is :record(file, runs, slots) {
-      lines = lines_of_step(edit progress, u32(file), runs, slots)
+    if step is :record(next) {
+      lines = next.lines(edit progress)
       batch.add(lines)
       all.add(lines)
       expected[expected.size - 1].add(lines)
@@ -380,29 +356,18 @@ test "a history that's a symbolic link isn't closed, since its lines would be lo
 // Adds records up to this position in one batch. Each fills a part.
 fn History.add_up_to(edit self, position: Int) {
   var progress = @state.progress, lines = ""
-  while (progress.last_in(7)?.position else 1) < position {
-    lines.add(lines_of_step(edit progress, 7, 0, 0))
+  for next in (progress.last_in(7)?.position else 1) + 1..=position {
+    lines.add(lines_for(edit progress, 7, stamp_at(next)))
   }
 
   @add(lines, progress, Reading {})
 }
 
-// Takes every part out of `closed`. One that has been there before has to be just the same.
-fn take_parts(edit ashore: Map<Text, List<u8>>) {
-  if not io.exists("closed") { return }
-  for name in io.list_names("closed") {
-    lines = io.read("closed/{name}")
-    expect ashore.get_or_insert(name, lines) == lines
-  }
-
-  io.remove_tree("closed")
-}
-
 test "whenever the power is cut, a closing is finished or undone, and needs no part again" {
   run_as_written()  // It already tries every moment.
   open_in_parts(1).add_up_to(2)
-  var ashore = Map<Text, List<u8>>()
-  take_parts(edit ashore)
+  var ashore = Map<Text, Text>()
+  take_parts(edit ashore, "closed")
 
   changes = each(0..=40)
   Disk.power_loss_after = changes
@@ -415,7 +380,7 @@ test "whenever the power is cut, a closing is finished or undone, and needs no p
 
   if changes == 40 { expect is_done }  // So no change was left out.
   Disk.restart(each(0..12))
-  take_parts(edit ashore)
+  take_parts(edit ashore, "closed")
 
   // Lines that weren't synced may be damaged, and then the checkpoint is needed as it always was.
   if each(true, false) and io.read("t1.jsonl").split('\n').count() == 2 {
@@ -423,12 +388,12 @@ test "whenever the power is cut, a closing is finished or undone, and needs no p
   }
 
   open_in_parts(1).add_up_to(5)
-  take_parts(edit ashore)
+  take_parts(edit ashore, "closed")
   expect io.list_names(".").filter(name => not name.starts_with("."))
     == ["t1.checkpoint", "t1.jsonl"]
   expect ashore.size == 4
   for number in 1..=4 {
-    lines = ashore["t1.00000{number}.jsonl"].utf8_lossy()
+    lines = ashore["t1.00000{number}.jsonl"]
     expect lines.count(`"type":"record"`) == 1
     expect lines.lines().last() is some(line) and line.contains("\"position\":{number + 1},")
   }
@@ -459,8 +424,8 @@ test "an old history's stays are found in its lines and its parts, with a checkp
   io.make_folders("closed")
   var progress = Progress.new(), lines = "", count = 0
   for step in steps {
-    if step is :record(file, runs, slots) {
-      lines.add(lines_of_step(edit progress, u32(file), runs, slots))
+    if step is :record(next) {
+      lines.add(next.lines(edit progress))
     } else if step is :flush {
       count += 1
       io.save("closed/t1.{count.zero_pad(6)}.jsonl", lines)
@@ -476,7 +441,7 @@ test "an old history's stays are found in its lines and its parts, with a checkp
 
 test "an old history whose parts can't be read still knows each file's last run" {
   var progress = Progress.new()
-  for file in [7, 8] { _ = lines_of_step(edit progress, u32(file), 0, 0) }
+  for file in [7, 8] { _ = lines_for(edit progress, u32(file), stamp_at(2)) }
   io.save(
     "t1.jsonl",
     Carried { parts: 1, totals: Totals {}, progress: without_stays(progress) }.line(),
@@ -494,10 +459,9 @@ test "an old history whose parts can't be read still knows each file's last run"
 test "an old history's stay begins at its first record that isn't damaged" {
   var progress = Progress.new(), expected = Progress.new(), lines = ""
   for i, file in [7, 8, 8, 8] {
-    record = Record { stamp: Stamp { run: u32(i), sequence: 0, position: i + 1 }, payload: [] }
-    events = progress.admit(u32(file), record) else panic("the record isn't new")
-    entries.add_record(edit lines, u32(file), record, events, Moment.epoch())
-    if i != 1 { _ = expected.admit(u32(file), record) }
+    stamp = Stamp { run: u32(i), sequence: 0, position: i + 1 }
+    lines.add(lines_for(edit progress, u32(file), stamp))
+    if i != 1 { _ = lines_for(edit expected, u32(file), stamp) }
   }
 
   add_as_old_build(lines.replace(`"position":2`, `"position":1`), progress)

@@ -7,6 +7,7 @@ import server/scenarios {
   read_file, remove_file, set_disk_fault, start_command, wait,
 }
 import ./controller { Controller }
+import ./samples { take_parts }
 import ./site { briefly, history_of, publish, unbroken, write_steadily }
 
 const copy_once = "follow --history h --once t1"
@@ -39,7 +40,7 @@ test "each run carries on from the last, and reports what was overwritten" with 
     writer.restart()
     writer.write(1)
     copy_from(writer)
-    expect history_of("t1") == "1/0 1/1 gap:3 1/5 1/6 restart 2/0"
+    expect history_of("t1") == "1/0 1/1 gap:3 1/5 1/6 restart:1>2 2/0"
   })
 }
 
@@ -122,7 +123,7 @@ test "whatever fails, the next run leaves each record in the history once" with 
     simulate(() => { _ = run_command(copy_once) })
     expect run_command(copy_once) == CommandResult {}
     power_loss()
-    expect history_of("t1") == "1/0 1/1 gap:2 1/4 restart 2/0 2/1 2/2"
+    expect history_of("t1") == "1/0 1/1 gap:2 1/4 restart:1>2 2/0 2/1 2/2"
   })
 }
 
@@ -586,7 +587,7 @@ test "lost writes leave a gap, even if none of the next run is missed" with scen
     writer.lose_writes_since(on_disk)
     writer.write(1)
     copy_from(writer)
-    expect history_of("t1") == "1/0 1/1 1/2 gap:0 restart 2/0"
+    expect history_of("t1") == "1/0 1/1 1/2 gap:0+ restart:1>2 2/0"
     expect report_lines()[2] == "lost: at least 0 records"
   })
 }
@@ -685,7 +686,7 @@ test "a reused run can't be seen if the last copied record is written the same" 
   })
 }
 
-const before_reuse = "1/0 restart 2/0 2/1 2/2"
+const before_reuse = "1/0 restart:1>2 2/0 2/1 2/2"
 
 // Has `before_reuse` copied, and returns a controller that has just taken run 2 again.
 fn lose_copied_run() -> Controller {
@@ -706,7 +707,7 @@ test "a running watcher reports a reused run once, when it copies the next recor
     write_steadily("t1", edit writer, 1, 2s, 3)
     expect history_of("t1") == before_reuse
     write_steadily("t1", edit writer, 1, 2s, 2)
-    expect history_of("t1") == "{before_reuse} gap:3 restart 2/3b 2/4b"
+    expect history_of("t1") == "{before_reuse} gap:3+ restart:2>2 2/3b 2/4b"
   })
 }
 
@@ -769,7 +770,7 @@ test "a run may be lost and reused between any two of the watcher's file operati
       == if history_of("t1") == before_reuse { gone_backward } else { CommandResult {} }
     copy_from(writer)
     expect history_of("t1").strip_prefix("{before_reuse} ")
-      is some("gap:3 restart 2/3b 2/4b 2/5b" | "2/3 2/4 gap:5 restart 2/5b")
+      is some("gap:3+ restart:2>2 2/3b 2/4b 2/5b" | "2/3 2/4 gap:5+ restart:2>2 2/5b")
   })
 }
 
@@ -820,7 +821,7 @@ test "restarts in an old ring leave no doubt if the watcher isn't lapped" with s
     writer.restart()
     writer.write(1)
     copy_from(writer)
-    expect history_of("t1").ends_with("x restart 2/0 2/1 restart 3/0")
+    expect history_of("t1").ends_with("x restart:1>2 2/0 2/1 restart:2>3 3/0")
     expect report_lines()[2] == total
   })
 }
@@ -926,7 +927,7 @@ test "a lowered run is logged once, until a higher run or a new format ends it" 
     write_steadily("t1", edit writer, 1, 2s, 1)
     expect process.stderr().lines()[1..] == ["tidewatch: t1: it's being followed again"]
     expect history_of("t1")
-      == if is_formatted { "5/0 5/1 replacement 1/0" } else { "5/0 5/1 gap:3 restart 6/0" }
+      == if is_formatted { "5/0 5/1 replacement 1/0" } else { "5/0 5/1 gap:3 restart:5>6 6/0" }
   })
 }
 
@@ -1259,14 +1260,8 @@ test "--keep is a whole number from 1, and needs --part-size" with scenarios {
   })
 }
 
-// Takes every part ashore, and the folder too. A part that turns up again has to be the same.
-fn take_parts(edit ashore: Map<Text, Text>) {
-  for name in closed_names() {
-    lines = read_file("h/closed/{name}") else panic("it was listed")
-    expect ashore.get_or_insert(name, lines) == lines
-  }
-
-  main_host().run_function(() => io.remove_tree("h/closed"))
+fn send_ashore(edit ashore: Map<Text, Text>) {
+  main_host().run_function(() => take_parts(edit ashore, "h/closed"))
 }
 
 // The parts that were taken ashore in brief, and then NAME.jsonl.
@@ -1292,7 +1287,7 @@ const close_once = "{copy_once} --part-size 150"
 const caught_up: List<Text> = [
   "1/0 1/1",
   "carried 1/2 gap:1 1/4",
-  "carried restart 2/0",
+  "carried restart:1>2 2/0",
   "carried 2/1 2/2",
   "carried",
 ]
@@ -1305,12 +1300,12 @@ test "whatever fails as parts are closed, the next run needs none of them" with 
   on_site(() => {
     var ashore = Map<Text, Text>()
     _ = fall_behind()
-    take_parts(edit ashore)
+    send_ashore(edit ashore)
     simulate(() => { _ = run_command(close_once) })
-    take_parts(edit ashore)
+    send_ashore(edit ashore)
     expect run_command(close_once) == CommandResult {}
     power_loss()
-    take_parts(edit ashore)
+    send_ashore(edit ashore)
     expect joined(ashore) == caught_up
     expect report_totals() == ["copied: 7 records", "lost: 1 record", "restarts: 1"]
   })
@@ -1343,20 +1338,20 @@ test "a watcher that's killed at any file operation needs no part and no checkpo
     _ = fall_behind()
     _ = interrupt(close_once, process => process.signal(:kill))
     totals = report_totals()
-    take_parts(edit ashore)
+    send_ashore(edit ashore)
     remove_file("h/t1.checkpoint")
     expect report_totals() == totals
 
     // Without the option, a closing is still finished or undone.
     if each(true, false) {
       expect run_command(close_once) == CommandResult {}
-      take_parts(edit ashore)
+      send_ashore(edit ashore)
       expect joined(ashore) == caught_up
     } else {
       expect run_command(copy_once) == CommandResult {}
-      take_parts(edit ashore)
+      send_ashore(edit ashore)
       expect joined(ashore).join(" ").replace(" carried", "")
-        == "1/0 1/1 1/2 gap:1 1/4 restart 2/0 2/1 2/2"
+        == "1/0 1/1 1/2 gap:1 1/4 restart:1>2 2/0 2/1 2/2"
     }
 
     expect not main_host()
@@ -1423,12 +1418,12 @@ test "a reused run and an old file are still known once their parts have gone" w
     var writer = lose_copied_run(), other = Controller.new(4, id: 8), ashore = Map<Text, Text>()
     other.write(1)
     copy_in_parts(other, "1")
-    take_parts(edit ashore)
+    send_ashore(edit ashore)
     remove_file("h/t1.checkpoint")
     writer.write(4)
     copy_from(writer)
     expect joined(ashore)
-      == [before_reuse, "carried replacement 1/0", "carried replacement gap:3 restart 2/3b"]
+      == [before_reuse, "carried replacement 1/0", "carried replacement gap:3+ restart:2>2 2/3b"]
     expect report_totals() == ["copied: 6 records", "lost: at least 3 records", "restarts: 2"]
   })
 }
@@ -1731,7 +1726,7 @@ test "a part that was closed before times were carried may have had any" with sc
     write_file("north", writer.file)
     close_north()
     far_ahead = "9999-01-01T00:00:00Z"
-    expect history_of("closed/north.000002") == "carried gap:1 restart 6/1"
+    expect history_of("closed/north.000002") == "carried gap:1 restart:5>6 6/1"
     expect totals_since(far_ahead) == ["6 records", "0 records", "0"]
     remove_file("h/closed/north.000002.jsonl")
     remove_file("h/closed/north.000001.jsonl")
@@ -1893,7 +1888,7 @@ test "a missing part marks a total since a time if a run came back in it" with s
     carry_on_in(edit first, second)
     first.write(1)
     copy_in_parts(first, "1")
-    expect history_of("closed/t1.000004") == "carried gap:0 1/5"
+    expect history_of("closed/t1.000004") == "carried gap:0+ 1/5"
     remove_file("h/closed/t1.000004.jsonl")
     expect totals_since(time, ring: "t1")[1] == "at least 0 records"
   })

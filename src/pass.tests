@@ -219,14 +219,6 @@ type Mishap =
   | wipe(Few)
   | pass(Depth)
 
-fn Bench.whole_stamps(self) -> List<Stamp> {
-  List
-    .filled_by(@writer.slot_count, slot => {
-      @header().decode_slot(slot, @writer.slot(slot), @writer.slot(slot))
-    })
-    .filter_map(slot => if slot is :whole(record) { record.stamp } else { none })
-}
-
 // Takes the steps. After each pass, it checks what was reported against what really happened.
 fn check_mishaps(slot_count: Int, steps: [Mishap]) {
   var bench = Bench { writer: Controller.new(slot_count) }
@@ -252,7 +244,9 @@ fn check_mishaps(slot_count: Int, steps: [Mishap]) {
       :damage(slot) => bench.writer.damage(slot % slot_count)
       :wipe(slot) => bench.writer.wipe(slot % slot_count)
       :pass(depth) => {
-        in_file = bench.whole_stamps().sorted_by(stamp => (stamp.run, stamp.position))
+        in_file = bench.writer.whole_records()
+          .map(record => record.stamp)
+          .sorted_by(stamp => (stamp.run, stamp.position))
         uncopied = in_file.filter(stamp => {
           last is none
             or (stamp.run, stamp.position) > ((last?.run else 0), (last?.position else 0))

@@ -1,4 +1,5 @@
-import ./ring { Record, Stamp }
+import ./ring { Stamp }
+import ./samples { Few, NextRecord, lines_for }
 
 test "a total that doesn't fit is a lower bound" {
   gap = Gap { after: none, before: Label { run: 1, sequence: 0 }, count: 1 << 62, is_exact: true }
@@ -22,9 +23,7 @@ test "wherever a history is damaged, each total is right or says that it's a low
     Stamp { run: 1, sequence: 2, position: 3 },
     Stamp { run: 2, sequence: 0, position: 4 },
   ] {
-    record = Record { stamp, payload: [] }
-    events = progress.admit(7, record) else panic("the record isn't new")
-    entries.add_record(edit text, 7, record, events, Moment.epoch())
+    text.add(lines_for(edit progress, 7, stamp))
   }
 
   var lines = text.into_bytes()
@@ -38,27 +37,11 @@ test "wherever a history is damaged, each total is right or says that it's a low
   }
 }
 
-// A record from one of three files, the hour that the clock shows, and whether it ends a part.
-data Step { file: Few, runs: Few, slots: Few, hour: Few, ending: Ending }
+// A record, the hour that the clock shows, and whether it ends a part.
+data Step { record: NextRecord, hour: Few, ending: Ending }
 type Ending = stays_open | kept | removed
-type Few = Int where 0 <= it <= 2
 
 fn at_hour(hour: Int) -> Moment { Moment.epoch() + 1h * hour }
-
-fn Step.lines(self, edit progress: sequence.Progress) -> List<Text> {
-  var stamp = Stamp { run: 1, sequence: u16(@slots), position: @slots + 1 }
-  if progress.last_in(u32(@file)) is some(last) {
-    stamp.run = last.run + u32(@runs)
-    stamp.position += last.position
-    if @runs == 0 { stamp.sequence += last.sequence + 1 }
-  }
-
-  record = Record { stamp, payload: [] }
-  events = progress.admit(u32(@file), record) else panic("the record isn't new")
-  var text = ""
-  entries.add_record(edit text, u32(@file), record, events, at_hour(@hour))
-  text.lines().map(line => "{line}\n")
-}
 
 fn is_restart(line: Str) -> Bool { line.contains(`"type":"restart"`) }
 
@@ -71,7 +54,8 @@ test "a report since a time is one of just the later lines that are there, and m
   var file = List<Text>(), later = List<Text>(), kept = List<Text>(), gone = List<Text>()
   var has_event_gone = false
   for step in steps {
-    lines = step.lines(edit carried.progress)
+    lines =
+      step.record.lines(edit carried.progress, at_hour(step.hour)).lines().map(line => "{line}\n")
     for line in lines { carried.totals.add_line(line) }
     if step.hour >= hour { later.extend(lines[..lines.size - 1]) }
     file.append(lines)

@@ -1,27 +1,18 @@
 // Helpers for the tests that run the real main on a simulated machine.
-import json
 import server/scenarios { main_host, read_file, wait }
 import ./controller { Controller }
+import ./samples { in_brief }
 
 // Puts what the controller has written on the machine's disk, in place.
 pub fn publish(name: Str, writer: Controller) {
   main_host().edit_disk(disk => disk.files[name] = writer.file)
 }
 
-// Returns a ring's history in brief, as in "1/0 gap:3 restart 2/1".
+// Returns a ring's history in brief, as in "1/0 gap:3 restart:1>2 2/1".
 pub fn history_of(name: Str) -> Text { briefly(read_file("h/{name}.jsonl") else "") }
 
 pub fn briefly(lines: Str) -> Text {
   lines.lines().map(line => in_brief(line) catch e { panic("{line}: {e}") }).join(" ")
-}
-
-fn in_brief(line: Str) -> Text {
-  entry = json.parse(line)
-  match entry.at("type").text() {
-    "record" => entry.at("text").text()
-    "gap" => "gap:{entry.at("count").int()}"
-    else => entry.at("type").text()
-  }
 }
 
 // Has the controller write this many records at each tick.
