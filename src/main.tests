@@ -3,8 +3,8 @@ import io
 import sim
 import unix
 import server/scenarios {
-  CommandResult, read_file_bytes, run_command, write_file, check_concurrent, power_loss, main_host,
-  read_file, remove_file, set_disk_fault, start_command, wait,
+  CommandResult, HostProcess, read_file_bytes, run_command, write_file, check_concurrent,
+  power_loss, main_host, read_file, remove_file, set_disk_fault, start_command, wait,
 }
 import ./controller { Controller }
 import ./samples { take_parts }
@@ -12,6 +12,7 @@ import ./site { briefly, history_of, publish, unbroken, write_steadily }
 
 const copy_once = "follow --history h --once t1"
 const keep_following = "follow --history h t1"
+const report_on_t1 = "report --history h t1"
 
 fn on_site(scene: fn()) { scenarios.run(main, autostart: false, scene) }
 
@@ -246,14 +247,8 @@ test "a signal at any file operation ends the watcher, and the next one carries 
     writer.write(2)
     write_file("t1", writer.file)
     process = start_command(keep_following)
-    (exit_code, _) = sim.pause_at_file_operation(
-      each(1..=80),
-      1m,
-      () => process.wait_for_exit(1m),
-      _ => process.signal(:term),
-    )
-
-    expect exit_code == 143 and process.stderr() == ""
+    _ = meddle_during(80, () => _ = process.wait_for_exit(1m), () => process.signal(:term))
+    expect process.wait_for_exit(0s) == 143 and process.stderr() == ""
     copy_from(writer)
     expect history_of("t1") == "1/0 1/1"
   })
@@ -446,11 +441,30 @@ test "a file that's formatted again in place starts afresh" with scenarios {
   })
 }
 
-// The report on t1, without the times at which things were noticed.
-fn report_lines(exit_code: Int = 0) -> List<Text> {
-  outcome = run_command("report --history h t1")
+// What a command printed. It must have logged nothing.
+fn printed(outcome: CommandResult, exit_code: Int = 0) -> Text {
   expect outcome.exit_code == exit_code and outcome.stderr == ""
-  outcome.stdout.lines().map(line => copy (line.cut_text("Z  ").1 else line.trim()))
+  outcome.stdout
+}
+
+// A report's lines, without their indents or the times at which things were noticed.
+fn lines_in(text: Str) -> List<Text> {
+  text.lines().map(line => copy (line.cut_text("Z  ").1 else line.trim()))
+}
+
+// What a report gives as copied, lost and restarts.
+fn totals_in(text: Str) -> List<Text> {
+  lines_in(text)
+    .filter(line => ["copied", "lost", "restarts"].any(name => line.starts_with(name)))
+    .map(line => copy (line.cut_text(": ").1 else panic("it's a total")))
+}
+
+fn report_lines(exit_code: Int = 0) -> List<Text> {
+  lines_in(printed(run_command(report_on_t1), exit_code))
+}
+
+fn report_totals(exit_code: Int = 0) -> List<Text> {
+  totals_in(printed(run_command(report_on_t1), exit_code))
 }
 
 test "the report lists losses, restarts and the margin" with scenarios {
@@ -755,15 +769,7 @@ test "a run may be lost and reused between any two of the watcher's file operati
     writer.forget_since(on_disk, "b")
     writer.write(6)
 
-    operation = each(1..=80)
-    (outcome, power_cut) = sim.pause_at_file_operation(
-      operation,
-      1m,
-      () => run_command(copy_once),
-      _ => publish("t1", writer),
-    )
-
-    if operation == 80 { expect power_cut is none }  // So no operation was left out.
+    outcome = interrupt(copy_once, _ => publish("t1", writer), most_operations: 80)
 
     // If it comes between the search's two reads, only run 1 is whole, and so nothing is copied.
     expect outcome
@@ -1032,15 +1038,9 @@ test "the report is of one moment, whenever a watcher adds to the history" with 
     write_file("h/t1.checkpoint", checkpoint)
 
     // The last of the new lines is only partly written.
-    operation = each(1..=40)
-    (report, addition) = sim.pause_at_file_operation(
-      operation,
-      1m,
-      () => report_lines(),
-      _ => write_file("h/t1.jsonl", longer[..longer.size - 9]),
-    )
-
-    if operation == 40 { expect addition is none }  // So no operation was left out.
+    cut = longer[..longer.size - 9]
+    outcome = interrupt(report_on_t1, _ => write_file("h/t1.jsonl", cut), most_operations: 40)
+    report = lines_in(printed(outcome))
     expect (report[1], report[2], report.last()) is (
       "copied: 2 records",
       "lost: 0 records",
@@ -1064,13 +1064,8 @@ test "a report that stalls as the first watcher starts doesn't see damage" with 
     // The watcher has made the history, and adds its lines while the report is paused.
     write_file("h/t1.jsonl", "")
     remove_file("h/t1.checkpoint")
-    (report, _) = sim.pause_at_file_operation(
-      each(1..=20),
-      1m,
-      () => report_lines(),
-      _ => write_file("h/t1.jsonl", lines),
-    )
-
+    outcome = interrupt(report_on_t1, _ => write_file("h/t1.jsonl", lines), most_operations: 40)
+    report = lines_in(printed(outcome))
     expect report[1] is "copied: 0 records" | "copied: 2 records"
   })
 }
@@ -1083,16 +1078,7 @@ test "the controller may write between any two of the watcher's file operations"
     writer.write(1)
     writer.write_part(20)
 
-    operation = each(1..=80)
-    (outcome, overwrite) = sim.pause_at_file_operation(
-      operation,
-      1m,
-      () => run_command(copy_once),
-      _ => publish("t1", writer),
-    )
-
-    if operation == 80 { expect overwrite is none }  // So no operation was left out.
-    expect outcome == CommandResult {}
+    expect interrupt(copy_once, _ => publish("t1", writer), most_operations: 80) == CommandResult {}
     copy_from(writer)
     expect history_of("t1") is "gap:2 1/2 1/3 1/4" | "1/0 1/1 1/2 1/3 1/4"
   })
@@ -1139,7 +1125,7 @@ test "a history is closed by the record that brings it to --part-size" with scen
     expect files_of("t1")
       == ["rpm=7.04 rpm=7.84 rpm=7.05", "carried rpm=7.81 rpm=7.00 rpm=7.80", "carried rpm=7.01"]
 
-    expect run_command("report --history h t1") == CommandResult {
+    expect run_command(report_on_t1) == CommandResult {
       stdout: "t1\n  copied: 7 records\n  lost: 0 records\n  restarts: 0\n"
         + "  closed parts: 2 (2 still here)\n  margin when last read: 1 slot\n"
         + "  margin now: 8 slots; the history is 0 records behind\n",
@@ -1172,7 +1158,7 @@ test "an old history is closed whole, and the report lists what's in its part" w
     _ = close_history_with_losses()
     expect read_file("h/closed/t1.000001.jsonl") == history_with_losses
     expect history_of("t1") == "carried rpm=7.49"
-    expect run_command("report --history h t1") == CommandResult {
+    expect run_command(report_on_t1) == CommandResult {
       stdout: """
         t1
           copied: 5 records
@@ -1211,7 +1197,7 @@ test "--keep deletes the oldest parts, and the report keeps its totals" with sce
     write_file("h/closed/t1.000001.jsonl.gz", "not a part\n")
     expect run_command("{copy_once} --part-size 250 --keep 1") == deleted([1, 2])
     expect closed_names() == ["t1.000001.jsonl.gz", "t1.000003.jsonl"]
-    expect run_command("report --history h t1") == CommandResult {
+    expect run_command(report_on_t1) == CommandResult {
       stdout: """
         t1
           copied: 10 records
@@ -1292,10 +1278,6 @@ const caught_up: List<Text> = [
   "carried",
 ]
 
-fn report_totals(exit_code: Int = 0) -> List<Text> {
-  report_lines(exit_code).filter(line => line.cut(':').0 is "copied" | "lost" | "restarts")
-}
-
 test "whatever fails as parts are closed, the next run needs none of them" with scenarios {
   on_site(() => {
     var ashore = Map<Text, Text>()
@@ -1307,29 +1289,32 @@ test "whatever fails as parts are closed, the next run needs none of them" with 
     power_loss()
     send_ashore(edit ashore)
     expect joined(ashore) == caught_up
-    expect report_totals() == ["copied: 7 records", "lost: 1 record", "restarts: 1"]
+    expect report_totals() == ["7 records", "1 record", "1"]
   })
 }
 
-// Pauses the process before one of its file operations, and returns its exit code.
-fn interrupt(command: Str, meddle: concurrent fn(scenarios.HostProcess)) -> CommandResult {
+// Tries `meddle` before each of the first `count` file operations during `work`. Returns false if
+// there may have been more than that.
+fn meddle_during(count: Int, work: concurrent fn(), meddle: concurrent fn()) -> Bool {
+  operation = each(1..=count)
+  (_, meddled) = sim.pause_at_file_operation(operation, 1m, work, _ => meddle())
+  operation < count or meddled is none
+}
+
+// Runs a command to its end, and tries `meddle` before each of its file operations.
+fn interrupt(
+  command: Str,
+  meddle: concurrent fn(HostProcess),
+  most_operations: Int = 250,
+) -> CommandResult {
   process = start_command(command)
-  operation = each(1..=most_operations)
-  (exit_code, meddled) = sim.pause_at_file_operation(
-    operation,
-    1m,
-    () => process.wait_for_exit(1m),
-    _ => meddle(process),
-  )
-  if operation == most_operations { expect meddled is none }  // So no operation was left out.
+  expect meddle_during(most_operations, () => _ = process.wait_for_exit(1m), () => meddle(process))
   CommandResult {
-    exit_code: exit_code else panic("it ended"),
+    exit_code: process.wait_for_exit(0s) else panic("it ended"),
     stdout: process.stdout(),
     stderr: process.stderr(),
   }
 }
-
-const most_operations = 250
 
 test "a watcher that's killed at any file operation needs no part and no checkpoint"
     with scenarios {
@@ -1369,7 +1354,7 @@ test "the parts and their folder may be removed between any two file operations"
     }))
 
     expect outcome.exit_code == 0 and closed_names().size <= 2
-    expect report_totals() == ["copied: 7 records", "lost: 1 record", "restarts: 1"]
+    expect report_totals() == ["7 records", "1 record", "1"]
   })
 }
 
@@ -1404,7 +1389,7 @@ test "a damaged history has the same totals once it's closed, and once it's gone
     lines = read_file("h/t1.jsonl") else panic("it was copied")
     write_file("h/t1.jsonl", lines.replace(`"count":6`, `"count":7`))
     totals = report_totals(exit_code: 1)
-    expect totals[1] == "lost: at least 0 records"
+    expect totals[1] == "at least 0 records"
 
     copy_in_parts(writer, "1")
     expect report_totals(exit_code: 1) == totals
@@ -1424,7 +1409,7 @@ test "a reused run and an old file are still known once their parts have gone" w
     copy_from(writer)
     expect joined(ashore)
       == [before_reuse, "carried replacement 1/0", "carried replacement gap:3+ restart:2>2 2/3b"]
-    expect report_totals() == ["copied: 6 records", "lost: at least 3 records", "restarts: 2"]
+    expect report_totals() == ["6 records", "at least 3 records", "2"]
   })
 }
 
@@ -1457,7 +1442,7 @@ test "a second watcher is refused between any two file operations of a closing" 
 
 // A report's totals and lists, which have to be those of one moment as `fall_behind` is caught up.
 fn check_one_moment(text: Str) {
-  lines = text.lines().map(line => copy (line.cut_text("Z  ").1 else line.trim()))
+  lines = lines_in(text)
   (copied, closed) = match lines[1] {
     "copied: 3 records" => (3, 1)
     "copied: 4 records" => (4, 1)
@@ -1489,7 +1474,7 @@ test "a report counts and lists everything once, however far a closing has got" 
 test "parts may be closed between any two of a report's file operations" with scenarios {
   on_site(() => {
     _ = fall_behind()
-    outcome = interrupt("report --history h t1", _ => main_host().run_function(() => {
+    outcome = interrupt(report_on_t1, _ => main_host().run_function(() => {
       policy = history.Policy { part_size: 150 }
       _ = watcher.run([Ring { path: "t1", history: t1_history }], watcher.Options {
         is_once: true,
@@ -1498,8 +1483,7 @@ test "parts may be closed between any two of a report's file operations" with sc
       })
     }))
 
-    expect outcome.exit_code == 0 and outcome.stderr == ""
-    check_one_moment(outcome.stdout)
+    check_one_moment(printed(outcome))
   })
 }
 
@@ -1510,14 +1494,13 @@ test "parts may move or be removed between any two of a report's file operations
     (draft, part): (Path, Path) = ("h/t1.000003.closing", "h/closed/t1.000003.jsonl")
     main_host().run_function(() => io.rename(part, draft))
     is_removed = each(false, true)
-    outcome = interrupt("report --history h t1", _ => main_host().run_function(() => {
+    outcome = interrupt(report_on_t1, _ => main_host().run_function(() => {
       io.rename(draft, part)
       if is_removed { io.remove_tree("h/closed") }
     }))
 
-    expect outcome.exit_code == 0 and outcome.stderr == ""
+    expect totals_in(printed(outcome)) == report_totals()
     if not is_removed { check_one_moment(outcome.stdout) }
-    for total in report_totals() { expect outcome.stdout.contains("  {total}\n") }
   })
 }
 
@@ -1670,16 +1653,8 @@ test "--since applies to each ring, and only a later replacement marks the total
   })
 }
 
-// The report's three totals.
 fn totals_since(time: Str, exit_code: Int = 0, ring: Str = "north") -> List<Text> {
-  outcome = run_command("report --history h --since {time} {ring}")
-  expect outcome.exit_code == exit_code and outcome.stderr == ""
-  totals_in(outcome.stdout)
-}
-
-fn totals_in(text: Str) -> List<Text> {
-  lines = text.lines().filter(line => not line.starts_with("    "))
-  lines[1..4].map(line => copy (line.cut_text(": ").1 else panic("it's a total")))
+  totals_in(printed(run_command("report --history h --since {time} {ring}"), exit_code))
 }
 
 test "a total since a time is a lower bound once a part that it needs has gone" with scenarios {
@@ -1800,8 +1775,7 @@ test "totals since a time are right or marked, whenever parts go during the repo
       main_host().run_function(() => io.remove_tree("h/closed"))
     })
 
-    expect outcome.exit_code == 0 and outcome.stderr == ""
-    expect totals_in(outcome.stdout) == [
+    expect totals_in(printed(outcome)) == [
       "7 records",
       if outcome.stdout.contains("1 record: run 1 #3") { "1 record" } else { "at least 0 records" },
       if outcome.stdout.contains("from run 1 to run 2") { "1" } else { "at least 0" },
@@ -1851,8 +1825,7 @@ test "a run that goes back to an earlier file doesn't have its copied records ca
     (written, copied, lost, next) = each((1, 8, 0, 7), (2, 9, 0, 7), (18, 15, 10, 17))
     first.write(written)
     copy_from(first)
-    expect report_totals()
-      == ["copied: {copied} records", "lost: at least {lost} records", "restarts: 0"]
+    expect report_totals() == ["{copied} records", "at least {lost} records", "0"]
     expect report_lines().has("at least {lost} records: between run 1 #2 and run 1 #{next}")
   })
 }
@@ -1871,7 +1844,7 @@ test "nor if the earlier file had more to copy first, and numbers skipped later 
     first.number += 2
     first.write(1)
     copy_from(first)
-    expect report_totals() == ["copied: 9 records", "lost: at least 2 records", "restarts: 0"]
+    expect report_totals() == ["9 records", "at least 2 records", "0"]
     expect report_lines().has("2 records: run 1 #8 to #9")
   })
 }
@@ -1909,8 +1882,7 @@ test "a restart that another file showed isn't counted again, and any other is" 
     first.write(each(1, 2))
     copy_from(first)
     copied = first.written.size + second.written.size
-    expect report_totals()
-      == ["copied: {copied} records", "lost: at least 0 records", "restarts: 1"]
+    expect report_totals() == ["{copied} records", "at least 0 records", "1"]
     if closed_names().is_empty() {
       expect report_lines().filter(line => line.starts_with("from")) == ["from run 1 to run 2"]
     }
@@ -1982,13 +1954,7 @@ test "whichever call a ring hangs in, the others lose nothing, and a signal does
     write_file("south", south.file)
     process = start_command("follow --history h {each("north south", "south north")}")
     while ["north", "south"].any(name => read_file("h/{name}.checkpoint") is none) { wait(1ms) }
-    _ = sim.pause_at_file_operation(
-      each(1..=50),
-      1m,
-      () => wait(200ms),
-      _ => set_disk_fault(:stalled("south")),
-    )
-
+    _ = meddle_during(50, () => wait(200ms), () => set_disk_fault(:stalled("south")))
     write_steadily("north", edit north, 2, 200ms, 10)
     wait(300ms)
     expect history_of("north") == unbroken(20)
