@@ -1,26 +1,23 @@
 // These tests run the real main on a simulated machine.
 import io
-import sim
 import unix
 import server/scenarios {
-  CommandResult, HostProcess, read_file_bytes, run_command, write_file, check_concurrent,
-  power_loss, main_host, read_file, remove_file, set_disk_fault, start_command, wait,
+  CommandResult, check_concurrent, main_host, power_loss, read_file, read_file_bytes, remove_file,
+  run_command, set_disk_fault, start_command, wait, write_file,
 }
 import ./controller { Controller }
 import ./samples { take_parts }
-import ./site { briefly, history_of, publish, unbroken, write_steadily }
-
-const copy_once = "follow --history h --once t1"
-const keep_following = "follow --history h t1"
-const report_on_t1 = "report --history h t1"
-
-fn on_site(scene: fn()) { scenarios.run(main, autostart: false, scene) }
-
-fn copy_from(writer: Controller) {
-  publish("t1", writer)
-  expect run_command(copy_once) == CommandResult {}
-  expect read_file_bytes("t1") == writer.file
+import ./scenes/setups {
+  before_reuse, carry_on_in, caught_up, check_one_moment, close_history_with_losses, close_once,
+  fall_behind, history_with_losses, leave_first_file, lose_copied_run, write_speeds,
 }
+import ./scenes/site {
+  backward, briefly, closed_names, copy_from, copy_in_parts, copy_once, files_of, gone_backward,
+  history_of, interrupt, keep_following, lines_in, meddle_during, printed, publish, report_lines,
+  report_on_t1, report_totals, t1_history, totals_in, unbroken, write_steadily,
+}
+
+pub fn on_site(scene: fn()) { scenarios.run(main, autostart: false, scene) }
 
 test "each run carries on from the last, and reports what was overwritten" with scenarios {
   on_site(() => {
@@ -441,32 +438,6 @@ test "a file that's formatted again in place starts afresh" with scenarios {
   })
 }
 
-// What a command printed. It must have logged nothing.
-fn printed(outcome: CommandResult, exit_code: Int = 0) -> Text {
-  expect outcome.exit_code == exit_code and outcome.stderr == ""
-  outcome.stdout
-}
-
-// A report's lines, without their indents or the times at which things were noticed.
-fn lines_in(text: Str) -> List<Text> {
-  text.lines().map(line => copy (line.cut_text("Z  ").1 else line.trim()))
-}
-
-// What a report gives as copied, lost and restarts.
-fn totals_in(text: Str) -> List<Text> {
-  lines_in(text)
-    .filter(line => ["copied", "lost", "restarts"].any(name => line.starts_with(name)))
-    .map(line => copy (line.cut_text(": ").1 else panic("it's a total")))
-}
-
-fn report_lines(exit_code: Int = 0) -> List<Text> {
-  lines_in(printed(run_command(report_on_t1), exit_code))
-}
-
-fn report_totals(exit_code: Int = 0) -> List<Text> {
-  totals_in(printed(run_command(report_on_t1), exit_code))
-}
-
 test "the report lists losses, restarts and the margin" with scenarios {
   on_site(() => {
     var writer = Controller.new(4)
@@ -628,12 +599,6 @@ test "a run number that's used again is reported as a loss and a restart" with s
   })
 }
 
-fn write_speeds(edit writer: Controller, speeds: [Str]) {
-  for speed in speeds {
-    writer.write_part(writer.slot_size, copy "rpm={speed}".bytes)
-  }
-}
-
 // Copies two records of run 1 and three of run 2. Then run 2 is lost, and begins again with these.
 fn copy_reused_run(speeds: [Str]) {
   var writer = Controller.new(8, 40, id: 24)
@@ -698,20 +663,6 @@ test "a reused run can't be seen if the last copied record is written the same" 
       "margin now: 8 slots; the history is 0 records behind",
     ]
   })
-}
-
-const before_reuse = "1/0 restart:1>2 2/0 2/1 2/2"
-
-// Has `before_reuse` copied, and returns a controller that has just taken run 2 again.
-fn lose_copied_run() -> Controller {
-  var writer = Controller.new(8)
-  writer.write(1)
-  on_disk = writer
-  writer.restart()
-  writer.write(3)
-  copy_from(writer)
-  writer.forget_since(on_disk, "b")
-  writer
 }
 
 test "a running watcher reports a reused run once, when it copies the next record" with scenarios {
@@ -881,9 +832,6 @@ test "the report's margin sees past a wiped slot, and isn't given for an older r
       == "margin now: unknown: it has gone backward: its records are older than the last one copied"
   })
 }
-
-const backward = "it has gone backward: its records are older than the last one copied"
-const gone_backward = CommandResult { exit_code: 1, stderr: "tidewatch: t1: {backward}\n" }
 
 test "a run number that goes down is noticed at once, and its run isn't copied" with scenarios {
   on_site(() => {
@@ -1101,21 +1049,6 @@ test "a part that the history hasn't reached keeps the watcher from starting" wi
   })
 }
 
-fn copy_in_parts(writer: Controller, options: Str) {
-  write_file("t1", writer.file)
-  expect run_command("{copy_once} --part-size {options}") == CommandResult {}
-}
-
-fn closed_names() -> List<Text> {
-  main_host()
-    .run_function(() => io.list_names("h/closed") catch io.Error { reason: :missing, .. } { [] })
-}
-
-// Each part that's there in brief, and then NAME.jsonl.
-fn files_of(name: Str) -> List<Text> {
-  closed_names().map(part => history_of("closed/{part.trim_suffix(".jsonl")}")) + [history_of(name)]
-}
-
 test "a history is closed by the record that brings it to --part-size" with scenarios {
   on_site(() => {
     var writer = Controller.new(8, 40, id: 24)
@@ -1131,26 +1064,6 @@ test "a history is closed by the record that brings it to --part-size" with scen
         + "  margin now: 8 slots; the history is 0 records behind\n",
     }
   })
-}
-
-const history_with_losses = """
-  \{"type":"record","file":24,"run":1,"sequence":0,"position":1,"text":"rpm=7.04","check":"15fcec38"}
-  \{"type":"record","file":24,"run":1,"sequence":1,"position":2,"text":"rpm=7.84","check":"49633e83"}
-  \{"type":"gap","noticed":"2027-01-07T09:00:00.250001Z","after":\{"run":1,"sequence":1},"before":\{"run":1,"sequence":5},"count":3,"is_exact":true,"check":"89710cf1"}
-  \{"type":"record","file":24,"run":1,"sequence":5,"position":6,"text":"rpm=7.80","check":"b5edec4f"}
-  \{"type":"gap","noticed":"2027-01-07T09:01:30.500001Z","after":\{"run":1,"sequence":5},"before":\{"run":4,"sequence":2},"count":10,"is_exact":false,"check":"fb0072d5"}
-  \{"type":"restart","noticed":"2027-01-07T09:01:30.500001Z","from_run":1,"to_run":4,"check":"85357631"}
-  \{"type":"record","file":24,"run":4,"sequence":2,"position":17,"text":"rpm=7.07","check":"26b59f7e"}
-
-  """
-
-// Has `history_with_losses` closed as part 1, and one more record copied.
-fn close_history_with_losses() -> Controller {
-  write_file("h/t1.jsonl", history_with_losses)
-  var writer = Controller { ..Controller.new(8, 40, id: 24), run: 4, number: 2, position: 17 }
-  write_speeds(edit writer, ["7.07", "7.49"])
-  copy_in_parts(writer, "250")
-  writer
 }
 
 test "an old history is closed whole, and the report lists what's in its part" with scenarios {
@@ -1256,28 +1169,6 @@ fn joined(ashore: Map<Text, Text>) -> List<Text> {
   names.map(name => briefly(ashore[name])) + [history_of("t1")]
 }
 
-// Has part 1 closed, and leaves records in the ring that fill `later_files`.
-fn fall_behind() -> Controller {
-  var writer = Controller.new(4)
-  writer.write(3)
-  copy_in_parts(writer, "150")
-  writer.write(2)
-  writer.restart()
-  writer.write(3)
-  write_file("t1", writer.file)
-  writer
-}
-
-const close_once = "{copy_once} --part-size 150"
-
-const caught_up: List<Text> = [
-  "1/0 1/1",
-  "carried 1/2 gap:1 1/4",
-  "carried restart:1>2 2/0",
-  "carried 2/1 2/2",
-  "carried",
-]
-
 test "whatever fails as parts are closed, the next run needs none of them" with scenarios {
   on_site(() => {
     var ashore = Map<Text, Text>()
@@ -1291,29 +1182,6 @@ test "whatever fails as parts are closed, the next run needs none of them" with 
     expect joined(ashore) == caught_up
     expect report_totals() == ["7 records", "1 record", "1"]
   })
-}
-
-// Tries `meddle` before each of the first `count` file operations during `work`. Returns false if
-// there may have been more than that.
-fn meddle_during(count: Int, work: concurrent fn(), meddle: concurrent fn()) -> Bool {
-  operation = each(1..=count)
-  (_, meddled) = sim.pause_at_file_operation(operation, 1m, work, _ => meddle())
-  operation < count or meddled is none
-}
-
-// Runs a command to its end, and tries `meddle` before each of its file operations.
-fn interrupt(
-  command: Str,
-  meddle: concurrent fn(HostProcess),
-  most_operations: Int = 250,
-) -> CommandResult {
-  process = start_command(command)
-  expect meddle_during(most_operations, () => _ = process.wait_for_exit(1m), () => meddle(process))
-  CommandResult {
-    exit_code: process.wait_for_exit(0s) else panic("it ended"),
-    stdout: process.stdout(),
-    stderr: process.stderr(),
-  }
 }
 
 test "a watcher that's killed at any file operation needs no part and no checkpoint"
@@ -1413,8 +1281,6 @@ test "a reused run and an old file are still known once their parts have gone" w
   })
 }
 
-const t1_history = Place { folder: "h", name: "t1" }
-
 test "two watchers at once don't both close a part" with scenarios {
   on_site(() => {
     var writer = Controller.new(4)
@@ -1438,26 +1304,6 @@ test "a second watcher is refused between any two file operations of a closing" 
 
     expect outcome == CommandResult {} and files_of("t1") == caught_up
   })
-}
-
-// A report's totals and lists, which have to be those of one moment as `fall_behind` is caught up.
-fn check_one_moment(text: Str) {
-  lines = lines_in(text)
-  (copied, closed) = match lines[1] {
-    "copied: 3 records" => (3, 1)
-    "copied: 4 records" => (4, 1)
-    else => (7, 4)
-  }
-
-  var expected: List<Text> = ["t1", "copied: {copied} records"]
-  expected.append(
-    if copied == 3 { ["lost: 0 records"] } else { ["lost: 1 record", "1 record: run 1 #3"] }
-  )
-  expected.append(
-    if closed == 1 { ["restarts: 0"] } else { ["restarts: 1", "from run 1 to run 2"] }
-  )
-  expected.push("closed parts: {closed} ({closed} still here)")
-  expect lines.filter(line => not line.starts_with("margin")) == expected
 }
 
 test "a report counts and lists everything once, however far a closing has got" with scenarios {
@@ -1792,20 +1638,6 @@ test "totals since a time stay exact, however far a closing has got" with scenar
       check_one_moment(found.text.replace(" since {long_ago}", ""))
     })
   })
-}
-
-// The controller takes its run and its counter to another file.
-fn carry_on_in(edit next: Controller, from: Controller) {
-  (next.run, next.number) = (from.run, from.number)
-}
-
-// Has run 1 #0 to #2 copied from the first file, and returns it and the one that takes its name.
-fn leave_first_file() -> (Controller, Controller) {
-  var first = Controller.new(8, 40, id: 24), second = Controller.new(8, 40, id: 28)
-  first.write(3)
-  copy_from(first)
-  carry_on_in(edit second, first)
-  (first, second)
 }
 
 // Copies from the file, and leaves the next watcher its checkpoint, its lines or a carried line.
