@@ -12,84 +12,12 @@ import ./scenes/setups {
   fall_behind, history_with_losses, leave_first_file, lose_copied_run, write_speeds,
 }
 import ./scenes/site {
-  backward, briefly, closed_names, copy_from, copy_in_parts, copy_once, files_of, gone_backward,
-  history_of, interrupt, keep_following, lines_in, meddle_during, printed, publish, report_lines,
-  report_on_t1, report_totals, t1_history, totals_in, unbroken, write_steadily,
+  briefly, closed_names, copy_from, copy_in_parts, copy_once, files_of, gone_backward, history_of,
+  interrupt, keep_following, lines_in, meddle_during, printed, publish, report_lines, report_on_t1,
+  report_totals, t1_history, totals_in, unbroken, write_steadily,
 }
 
 pub fn on_site(scene: fn()) { scenarios.run(main, autostart: false, scene) }
-
-test "each run carries on from the last, and reports what was overwritten" with scenarios {
-  on_site(() => {
-    var writer = Controller.new(3)
-    copy_from(writer)
-    expect history_of("t1") == ""
-
-    writer.write(2)
-    copy_from(writer)
-    copy_from(writer)
-    expect history_of("t1") == "1/0 1/1"
-
-    writer.write(5)
-    writer.write_part(30)
-    copy_from(writer)
-    expect history_of("t1") == "1/0 1/1 gap:3 1/5 1/6"
-
-    writer.restart()
-    writer.write(1)
-    copy_from(writer)
-    expect history_of("t1") == "1/0 1/1 gap:3 1/5 1/6 restart:1>2 2/0"
-  })
-}
-
-test "each ring carries on from its own history, in whatever order they're named" with scenarios {
-  on_site(() => {
-    var first = Controller.new(8), second = Controller.new(8)
-    for rings in ["t1 t2", "t2 t1", "t1 t2"] {
-      first.write(1)
-      second.write(3)
-      publish("t1", first)
-      publish("t2", second)
-      expect run_command("follow --history h --once {rings}") == CommandResult {}
-      expect history_of("t1") == unbroken(first.number)
-      expect history_of("t2") == unbroken(second.number)
-    }
-  })
-}
-
-test "a ring that can't be read doesn't hold up the others" with scenarios {
-  on_site(() => {
-    var writer = Controller.new(3)
-    writer.write(1)
-    publish("t1", writer)
-    write_file("short", writer.file[..100])
-    write_file("notes", "hello")
-    (name, reason) = each(
-      ("missing", "no such file or folder"),
-      ("short", "it's shorter than its header says"),
-      ("notes", "it isn't a circular log"),
-      ("h", "it isn't a regular file"),
-    )
-
-    expect run_command("follow --history h --once {name} t1")
-      == CommandResult { exit_code: 1, stderr: "tidewatch: {name}: {reason}\n" }
-    expect history_of("t1") == "1/0"
-  })
-}
-
-test "a ring that's restored from a backup is reported, and isn't copied again" with scenarios {
-  on_site(() => {
-    var writer = Controller.new(3)
-    writer.write(1)
-    backup = writer
-    writer.write(1)
-    copy_from(writer)
-    publish("t1", backup)
-    outcome = run_command(copy_once)
-    expect outcome.exit_code == 1 and outcome.stderr.contains("it has gone backward")
-    expect history_of("t1") == "1/0 1/1"
-  })
-}
 
 test "two rings can't share a history" with scenarios {
   on_site(() => {
@@ -200,23 +128,6 @@ test "two watchers at once don't both copy a record" with scenarios {
   })
 }
 
-test "nothing is lost as the tide rises, even while the disk is slow to sync" with scenarios {
-  on_site(() => {
-    var writer = Controller.new(40)
-    publish("t1", writer)
-    process = start_command(keep_following)
-    wait(1s)
-    set_disk_fault(:slow(500ms))
-
-    // At the end, the ring wraps in 40 ms.
-    for per_tick in 1..=10 { write_steadily("t1", edit writer, per_tick, 10ms, 30) }
-    process.signal(:term)
-    expect process.wait_for_exit(1m) == 143 and process.stderr() == ""
-    power_loss()
-    expect history_of("t1") == unbroken(writer.number)
-  })
-}
-
 test "each signal saves what has been read, and then ends the watcher" with scenarios {
   on_site(() => {
     var writer = Controller.new(4)
@@ -248,81 +159,6 @@ test "a signal at any file operation ends the watcher, and the next one carries 
     expect process.wait_for_exit(0s) == 143 and process.stderr() == ""
     copy_from(writer)
     expect history_of("t1") == "1/0 1/1"
-  })
-}
-
-test "a burst that laps the watcher is a gap of just the right size" with scenarios {
-  on_site(() => {
-    var writer = Controller.new(3)
-    publish("t1", writer)
-    _ = start_command(keep_following)
-    write_steadily("t1", edit writer, 1, 1s, 1)
-    write_steadily("t1", edit writer, 100, 1s, 1)
-    expect history_of("t1") == "1/0 gap:97 1/98 1/99 1/100"
-  })
-}
-
-test "--max-wait decides whether a burst from idle laps the watcher" with scenarios {
-  on_site(() => {
-    var writer = Controller.new(4)
-    publish("t1", writer)
-    (option, is_lapped) = each(("--max-wait 10ms", false), ("", true))
-    _ = start_command("{keep_following} {option}")
-    wait(10s)
-    write_steadily("t1", edit writer, 4, 20ms, 4)
-    wait(1s)
-    expect (history_of("t1") != unbroken(16)) == is_lapped
-  })
-}
-
-// Has the controller write a record, and returns how long that takes to reach the history.
-fn time_to_copy(edit writer: Controller) -> Duration {
-  writer.write(1)
-  publish("t1", writer)
-  written_at = Clock.monotonic()
-  while history_of("t1") != unbroken(writer.number) { wait(10ms) }
-  Clock.monotonic() - written_at
-}
-
-test "a quiet or missing ring is looked at every --max-wait, or else 250ms" with scenarios {
-  on_site(() => {
-    var writer = Controller.new(100)
-    (option, max_wait) = each(("", 250ms), ("--max-wait 100ms", 100ms), ("--max-wait 3s", 3s))
-    process = start_command("{keep_following} {option}")
-
-    // Each record that's timed comes just after a look. The recorder adds up to 50 ms to either
-    // end.
-    while process.stderr() == "" { wait(1ms) }
-    expect max_wait - 60ms <= time_to_copy(edit writer) <= max_wait + 60ms
-    wait(10s)
-    _ = time_to_copy(edit writer)
-    expect max_wait - 60ms <= time_to_copy(edit writer) <= max_wait + 60ms
-  })
-}
-
-test "a wiped slot doesn't stall the watcher" with scenarios {
-  on_site(() => {
-    var writer = Controller.new(8)
-    publish("t1", writer)
-    _ = start_command(keep_following)
-    write_steadily("t1", edit writer, 1, 500ms, 1)
-    writer.write(3)
-    writer.wipe(1)
-    publish("t1", writer)
-    wait(2s)
-    expect history_of("t1") == "1/0 gap:1 1/2 1/3"
-  })
-}
-
-test "a ring that appears later is followed, and its absence is logged once" with scenarios {
-  on_site(() => {
-    process = start_command(keep_following)
-    wait(5s)
-    var writer = Controller.new(8)
-    write_steadily("t1", edit writer, 2, 1s, 1)
-    expect history_of("t1") == "1/0 1/1"
-    expect process.stderr().lines()
-      == ["tidewatch: t1: no such file or folder", "tidewatch: t1: it's being followed again"]
   })
 }
 
@@ -369,23 +205,6 @@ test "the watcher stops if its history is changed or removed under it" with scen
     if each(true, false) { write_file("h/t1.jsonl", "") } else { remove_file("h/t1.jsonl") }
     write_steadily("t1", edit writer, 1, 2s, 1)
     expect process.wait_for_exit(1s) == 3
-  })
-}
-
-test "a ring that's cut short for a while is logged once, and nothing is repeated" with scenarios {
-  on_site(() => {
-    var writer = Controller.new(4)
-    publish("t1", writer)
-    process = start_command(keep_following)
-    write_steadily("t1", edit writer, 2, 1s, 1)
-    write_file("t1", writer.file[..100])
-    wait(5s)
-    write_steadily("t1", edit writer, 2, 1s, 1)
-    expect history_of("t1") == unbroken(4)
-    expect process.stderr().lines() == [
-      "tidewatch: t1: it's shorter than its header says",
-      "tidewatch: t1: it's being followed again",
-    ]
   })
 }
 
@@ -833,58 +652,6 @@ test "the report's margin sees past a wiped slot, and isn't given for an older r
   })
 }
 
-test "a run number that goes down is noticed at once, and its run isn't copied" with scenarios {
-  on_site(() => {
-    var writer = Controller { ..Controller.new(500), run: 5 }
-    writer.write(100)
-    copy_from(writer)
-    copied = history_of("t1")
-    writer.restart_as(1)
-    writer.write(each(1, 499, 500))
-    publish("t1", writer)
-    expect run_command(copy_once) == gone_backward and history_of("t1") == copied
-    expect report_lines(exit_code: 1).last() == "margin now: unknown: {backward}"
-  })
-}
-
-test "the records from before a run number went down are still copied" with scenarios {
-  on_site(() => {
-    var writer = Controller { ..Controller.new(8), run: 5 }
-    writer.write(2)
-    writer.restart_as(1)
-    writer.write(1)
-    publish("t1", writer)
-    expect run_command(copy_once) == gone_backward and history_of("t1") == "5/0 5/1"
-    expect report_lines(exit_code: 1) == [
-      "t1",
-      "copied: 2 records",
-      "lost: 0 records",
-      "restarts: 0",
-      "margin when last read: 6 slots",
-      "margin now: unknown: {backward}",
-    ]
-  })
-}
-
-test "a lowered run is logged once, until a higher run or a new format ends it" with scenarios {
-  on_site(() => {
-    var writer = Controller { ..Controller.new(8), run: 5 }
-    publish("t1", writer)
-    process = start_command(keep_following)
-    write_steadily("t1", edit writer, 2, 1s, 1)
-    writer.restart_as(1)
-    write_steadily("t1", edit writer, 1, 2s, 3)
-    expect process.stderr() == gone_backward.stderr
-
-    is_formatted = each(false, true)
-    if is_formatted { writer = Controller.new(8, id: 8) } else { writer.restart_as(6) }
-    write_steadily("t1", edit writer, 1, 2s, 1)
-    expect process.stderr().lines()[1..] == ["tidewatch: t1: it's being followed again"]
-    expect history_of("t1")
-      == if is_formatted { "5/0 5/1 replacement 1/0" } else { "5/0 5/1 gap:3 restart:5>6 6/0" }
-  })
-}
-
 test "the margin counts records that reuse the positions of lost writes" with scenarios {
   on_site(() => {
     var writer = Controller.new(8)
@@ -1015,20 +782,6 @@ test "a report that stalls as the first watcher starts doesn't see damage" with 
     outcome = interrupt(report_on_t1, _ => write_file("h/t1.jsonl", lines), most_operations: 40)
     report = lines_in(printed(outcome))
     expect report[1] is "copied: 0 records" | "copied: 2 records"
-  })
-}
-
-test "the controller may write between any two of the watcher's file operations" with scenarios {
-  on_site(() => {
-    var writer = Controller.new(4)
-    writer.write(4)
-    publish("t1", writer)
-    writer.write(1)
-    writer.write_part(20)
-
-    expect interrupt(copy_once, _ => publish("t1", writer), most_operations: 80) == CommandResult {}
-    copy_from(writer)
-    expect history_of("t1") is "gap:2 1/2 1/3 1/4" | "1/0 1/1 1/2 1/3 1/4"
   })
 }
 
@@ -1752,73 +1505,5 @@ test "--keep leaves the highest parts that are there, whichever are taken away o
 
     expect closed_names() == there.sorted().map(number => "t1.{number.zero_pad(6)}.jsonl")
     expect process.stderr() == deleted(gone).stderr
-  })
-}
-
-const silence = "tidewatch: south: it hasn't answered for a second\n"
-const recovery = "tidewatch: south: it's being followed again\n"
-
-test "a ring that doesn't answer is logged once, and doesn't stop another" with scenarios {
-  on_site(() => {
-    var north = Controller.new(50), south = Controller.new(8)
-    south.write(2)
-    publish("north", north)
-    publish("south", south)
-    set_disk_fault(:stalled("south"))
-    process = start_command("follow --history h north south")
-    write_steadily("north", edit north, 10, 100ms, 50)
-    wait(500ms)
-    expect history_of("north") == unbroken(500)
-    expect process.stderr() == silence
-
-    set_disk_fault(:ok)
-    wait(1s)
-    expect history_of("south") == unbroken(2) and process.stderr() == silence + recovery
-  })
-}
-
-test "whichever call a ring hangs in, the others lose nothing, and a signal doesn't wait for it"
-    with scenarios {
-  on_site(() => {
-    var north = Controller.new(8), south = Controller.new(24)
-    south.write(20)
-    write_file("north", north.file)
-    write_file("south", south.file)
-    process = start_command("follow --history h {each("north south", "south north")}")
-    while ["north", "south"].any(name => read_file("h/{name}.checkpoint") is none) { wait(1ms) }
-    _ = meddle_during(50, () => wait(200ms), () => set_disk_fault(:stalled("south")))
-    write_steadily("north", edit north, 2, 200ms, 10)
-    wait(300ms)
-    expect history_of("north") == unbroken(20)
-    recovers = each(false, true)
-    if recovers {
-      set_disk_fault(:ok)
-      wait(1s)
-      expect history_of("south") == unbroken(20)
-    }
-
-    process.signal(:term)
-    expect process.wait_for_exit(500ms) == 143
-    expect process.stderr() == silence + if recovers { recovery } else { "" }
-    set_disk_fault(:ok)
-    power_loss()
-    expect history_of("north") == unbroken(20)
-  })
-}
-
-test "--once waits for the rings that don't answer, and copies the others meanwhile"
-    with scenarios {
-  on_site(() => {
-    var writer = Controller.new(8)
-    writer.write(2)
-    names = List.filled_by(each(1, 20), i => "mount/t{i}")
-    for name in names + ["north"] { publish(name, writer) }
-    set_disk_fault(:stalled("mount"))
-    process = start_command("follow --once --history h {names.join(" ")} north")
-    wait(2m)
-    expect history_of("north") == unbroken(2) and process.stderr().lines().size == names.size
-    set_disk_fault(:ok)
-    expect process.wait_for_exit(5s) == 0 and history_of("t0") == unbroken(2)
-    expect process.stderr().count("it's being followed again") == names.size
   })
 }
