@@ -363,23 +363,30 @@ fn History.add_up_to(edit self, position: Int) {
   @add(lines, progress, Reading {})
 }
 
+// Tries a power cut after each change to the disk, losing various things that weren't synced.
+fn cut_power_during<E>(work: fn() fails E) {
+  changes = each(0..=40)
+  Disk.power_loss_after = changes
+  work() catch _ { expect changes < 40 }  // So no change was left out.
+  Disk.restart(each(0..12))
+}
+
+test "whenever the power is cut, no part is in closed while the history still has its lines" {
+  run_as_written()  // It already tries every moment.
+  open_in_parts(1).add_up_to(2)
+  cut_power_during(() => open_in_parts(1).add_up_to(4))
+
+  in_closed = io.list_names("closed").size
+  expect open().state.closed.parts >= in_closed
+}
+
 test "whenever the power is cut, a closing is finished or undone, and needs no part again" {
   run_as_written()  // It already tries every moment.
   open_in_parts(1).add_up_to(2)
   var ashore = Map<Text, Text>()
   take_parts(edit ashore, "closed")
 
-  changes = each(0..=40)
-  Disk.power_loss_after = changes
-  is_done = {
-    open_in_parts(1).add_up_to(4)
-    true
-  } catch _ {
-    false
-  }
-
-  if changes == 40 { expect is_done }  // So no change was left out.
-  Disk.restart(each(0..12))
+  cut_power_during(() => open_in_parts(1).add_up_to(4))
   take_parts(edit ashore, "closed")
 
   // Lines that weren't synced may be damaged, and then the checkpoint is needed as it always was.

@@ -1,5 +1,8 @@
 // Deleting old parts, with --keep.
-import server/scenarios { CommandResult, remove_file, run_command, start_command, write_file }
+import server/scenarios {
+  CommandResult, read_file, remove_file, run_command, set_disk_fault, start_command, wait,
+  write_file,
+}
 import ../controller { Controller }
 import ../main { on_site }
 import ./setups { close_history_with_losses, write_speeds }
@@ -47,6 +50,30 @@ test "--keep counts the parts that are there, as it starts, and only its own rin
     expect run_command("{copy_once} --part-size 1M --keep 4") == deleted([])
     expect run_command("{copy_once} --part-size 1M --keep 2") == deleted([1, 3])
     expect closed_names() == ["t1.000004.jsonl", "t1.000006.jsonl", "t2.000001.jsonl"]
+  })
+}
+
+test "--keep isn't put off past the watcher's end, however slow it was the last time"
+    with scenarios {
+  on_site(() => {
+    var writer = Controller.new(8)
+    writer.write(2)
+    copy_in_parts(writer, "1")
+    writer.write(2)
+    publish("t1", writer)
+
+    // The checkpoint shows that the history is nearly open, and the first pruning comes next.
+    remove_file("h/t1.checkpoint")
+    set_disk_fault(:slow(10ms))
+    process = start_command("{copy_once} --part-size 1 --keep 1")
+    while read_file("h/t1.checkpoint") is none { wait(1ms) }
+
+    // That one is so slow that the pruner is still resting when the last parts are closed.
+    set_disk_fault(:stalled("h/closed"))
+    wait(1s)
+    set_disk_fault(:ok)
+    expect process.wait_for_exit(500ms) == 0 and process.stderr() == deleted([1, 2, 3]).stderr
+    expect closed_names() == ["t1.000004.jsonl"]
   })
 }
 

@@ -57,7 +57,7 @@ pub fn close_history_with_losses() -> Controller {
   writer
 }
 
-// Has part 1 closed, and leaves records in the ring that fill `later_files`.
+// Has part 1 closed, and leaves records in the ring that bring the files to `caught_up`.
 pub fn fall_behind() -> Controller {
   var writer = Controller.new(4)
   writer.write(3)

@@ -171,6 +171,23 @@ test "a missing part doesn't mark a total if all that it added was earlier" with
   })
 }
 
+test "an earlier part that has gone doesn't mark the totals of a later one that's there"
+    with scenarios {
+  on_site(() => {
+    set_up_north(two_nights)
+    close_north()
+    remove_file("h/closed/north.000001.jsonl")
+
+    time = "{Clock.now()}"
+    var writer = Controller { ..Controller.new(8, 40, id: 24), run: 6, number: 1, position: 19 }
+    writer.write(1)
+    write_file("north", writer.file)
+    close_north()
+    expect history_of("closed/north.000002") == "carried gap:1 restart:5>6 6/1"
+    expect totals_since(time) == ["6 records", "1 record", "1"]
+  })
+}
+
 // What was carried over from `two_nights` before the totals had times.
 const carried_without_times = """
   \{"type":"carried","parts":1,"totals":\{"copied":5,"lost":12,"is_loss_exact":false,"restarts":4,"restart_lines":2,"has_damage":false},"progress":\{"latest":[[24,\{"run":5,"sequence":0,"position":17}]],"payloads":[[24,"cnBtPTcuMDc="]],"current":24},"check":"dff6ec64"}

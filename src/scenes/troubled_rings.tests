@@ -147,6 +147,22 @@ test "a ring that doesn't answer is logged once, and doesn't stop another" with 
   })
 }
 
+test "a ring that laps in 20 ms loses nothing at the moment that another stops answering"
+    with scenarios {
+  on_site(() => {
+    var north = Controller.new(10)
+    for name in ["north", "south"] { publish(name, north) }
+    _ = start_command("follow --history h --max-wait 5ms north south")
+    wait(200ms)
+    write_steadily("north", edit north, 1, 2ms, 20)
+    set_disk_fault(:stalled("south"))
+    write_steadily("north", edit north, 1, 2ms, 50)
+    wait(500ms)
+    expect history_of("north") == unbroken(70)
+    set_disk_fault(:ok)
+  })
+}
+
 test "whichever call a ring hangs in, the others lose nothing, and a signal doesn't wait for it"
     with scenarios {
   on_site(() => {
