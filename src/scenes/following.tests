@@ -1,11 +1,13 @@
 // Copying records as they're written, and keeping up with the controller.
 import server/scenarios {
-  CommandResult, power_loss, run_command, set_disk_fault, start_command, wait,
+  CommandResult, power_loss, run_command, set_disk_fault, start_command, wait, write_file,
 }
 import ../controller { Controller }
 import ../main { on_site }
+import ./setups { write_speeds }
 import ./site {
-  copy_from, copy_once, history_of, interrupt, keep_following, publish, unbroken, write_steadily,
+  copy_from, copy_once, history_of, interrupt, keep_following, printed, publish, unbroken,
+  write_steadily,
 }
 
 test "each run carries on from the last, and reports what was overwritten" with scenarios {
@@ -137,5 +139,32 @@ test "a wiped slot doesn't stall the watcher" with scenarios {
     publish("t1", writer)
     wait(2s)
     expect history_of("t1") == "1/0 gap:1 1/2 1/3"
+  })
+}
+
+const about_to_wrap = """
+  \{"type":"gap","noticed":"2027-01-07T09:00:00.250001Z","before":\{"run":1,"sequence":65535},"count":65535,"is_exact":true,"check":"ccbeb7ff"}
+  \{"type":"record","file":24,"run":1,"sequence":65535,"position":65536,"text":"rpm=7.07","check":"aec1c052"}
+
+  """
+
+test "a counter that wraps between two watchers is neither a loss nor a restart" with scenarios {
+  on_site(() => {
+    var writer = Controller.new(8, 40, id: 24)
+    writer.fast_forward(65_536)
+    write_speeds(edit writer, ["7.05", "7.85", "7.04", "7.80", "7.01", "7.81", "7.00", "7.49"])
+    write_file("north", writer.file)
+    write_file("h/north.jsonl", about_to_wrap)
+    expect run_command("follow --once --history h north") == CommandResult {}
+    expect printed(run_command("report --history h north")) == """
+      north
+        copied: 9 records
+        lost: 65,535 records
+          2027-01-07T09:00:00.250001Z  65,535 records: before run 1 #65535
+        restarts: 0
+        margin when last read: none
+        margin now: 8 slots; the history is 0 records behind
+
+      """
   })
 }

@@ -3,9 +3,9 @@ import io
 import server/scenarios { main_host, remove_file, run_command, start_command, wait, write_file }
 import ../controller { Controller }
 import ../main { on_site }
-import ./setups { carry_on_in, leave_first_file }
+import ./setups { carry_on_in, leave_first_file, write_speeds }
 import ./site {
-  closed_names, copy_from, copy_once, history_of, keep_following, publish, report_lines,
+  closed_names, copy_from, copy_once, history_of, keep_following, printed, publish, report_lines,
   report_totals, write_steadily,
 }
 
@@ -144,5 +144,36 @@ test "a restart that another file showed isn't counted again, and any other is" 
     if closed_names().is_empty() {
       expect report_lines().filter(line => line.starts_with("from")) == ["from run 1 to run 2"]
     }
+  })
+}
+
+const restarted_elsewhere = """
+  \{"type":"record","file":24,"run":1,"sequence":0,"position":1,"text":"rpm=7.04","check":"15fcec38"}
+  \{"type":"replacement","noticed":"2027-01-05T03:10:00.750001Z","after":\{"run":1,"sequence":0},"old_file":24,"new_file":28,"check":"0656ac57"}
+  \{"type":"record","file":28,"run":3,"sequence":0,"position":1,"text":"rpm=7.84","check":"e786a296"}
+  \{"type":"restart","noticed":"2027-01-07T09:00:00.250001Z","from_run":3,"to_run":4,"check":"efc098a8"}
+  \{"type":"record","file":28,"run":4,"sequence":0,"position":2,"text":"rpm=7.00","check":"f2af65e5"}
+
+  """
+
+test "a file that comes back counts the restarts before and after another file's" with scenarios {
+  on_site(() => {
+    var writer = Controller.new(8, 40, id: 24)
+    write_speeds(edit writer, ["7.04"])
+    writer.restart_as(6)
+    write_speeds(edit writer, ["7.80", "7.06"])
+    write_file("north", writer.file)
+    write_file("h/north.jsonl", restarted_elsewhere)
+    expect run_command("follow --once --history h --part-size 1 --keep 1 north").exit_code == 0
+    expect printed(run_command("report --history h north")) == """
+      north
+        copied: 5 records
+        lost: at least 0 records
+        restarts: 5, or as few as 3 if the controller skips run numbers
+        closed parts: 3 (1 still here)
+        margin when last read: 6 slots
+        margin now: 8 slots; the history is 0 records behind
+
+      """
   })
 }

@@ -316,3 +316,49 @@ test "totals since a time stay exact, however far a closing has got" with scenar
     })
   })
 }
+
+const second_part = """
+  \{"type":"carried","parts":1,"totals":\{"copied":2,"lost":2,"is_loss_exact":true,"restarts":0,"restart_lines":0,"has_damage":false,"latest_loss":"2027-01-05T03:10:00.750001Z"},"progress":\{"latest":[[24,\{"run":1,"sequence":3,"position":4}]],"payloads":[[24,"cnBtPTcuODE="]],"current":24},"check":"81c289ba"}
+  \{"type":"gap","noticed":"2027-01-07T09:00:00.250001Z","after":\{"run":1,"sequence":3},"before":\{"run":1,"sequence":7},"count":3,"is_exact":true,"check":"c4cced94"}
+  \{"type":"record","file":24,"run":1,"sequence":7,"position":8,"text":"rpm=7.48","check":"d89684a0"}
+  \{"type":"record","file":24,"run":1,"sequence":8,"position":9,"text":"rpm=7.06","check":"cd7fa76b"}
+
+  """
+
+const after_second_part = """
+  \{"type":"carried","parts":2,"totals":\{"copied":4,"lost":5,"is_loss_exact":true,"restarts":0,"restart_lines":0,"has_damage":false,"latest_loss":"2027-01-07T09:00:00.250001Z"},"progress":\{"latest":[[24,\{"run":1,"sequence":8,"position":9}]],"payloads":[[24,"cnBtPTcuMDY="]],"current":24},"check":"d252c595"}
+
+  """
+
+test "a part that an earlier build closed is reported without the one before it" with scenarios {
+  on_site(() => {
+    var writer = Controller { ..Controller.new(8, 40, id: 24), number: 7, position: 8 }
+    write_speeds(edit writer, ["7.48", "7.06"])
+    write_file("north", writer.file)
+    write_file("h/closed/north.000002.jsonl", second_part)
+    write_file("h/north.jsonl", after_second_part)
+    expect printed(report_since(midnight)) == """
+      north
+        copied: 4 records
+        lost since 2027-01-07T00:00:00Z: 3 records
+          2027-01-07T09:00:00.250001Z  3 records: run 1 #4 to #6
+        restarts since 2027-01-07T00:00:00Z: 0
+        closed parts: 2 (1 still here)
+        margin now: 8 slots; the history is 0 records behind
+
+      """
+
+    write_file("h/closed/north.000002.jsonl", second_part.replace("rpm=7.48", "rpn=7.48"))
+    expect printed(run_command("report --history h north"), exit_code: 1) == """
+      north
+        copied: 4 records
+        lost: 5 records
+          2027-01-07T09:00:00.250001Z  3 records: run 1 #4 to #6
+        restarts: 0
+        damaged lines in the history: 1
+        closed parts: 2 (1 still here)
+        margin now: 8 slots; the history is 0 records behind
+
+      """
+  })
+}

@@ -5,9 +5,10 @@ import server/scenarios {
 }
 import ../controller { Controller }
 import ../main { on_site }
+import ./setups { write_speeds }
 import ./site {
-  backward, copy_from, copy_once, gone_backward, history_of, keep_following, meddle_during, publish,
-  report_lines, unbroken, write_steadily,
+  backward, copy_from, copy_once, gone_backward, history_of, keep_following, meddle_during, printed,
+  publish, report_lines, unbroken, write_steadily,
 }
 
 test "a ring that can't be read doesn't hold up the others" with scenarios {
@@ -206,5 +207,34 @@ test "--once waits for the rings that don't answer, and copies the others meanwh
     set_disk_fault(:ok)
     expect process.wait_for_exit(5s) == 0 and history_of("t0") == unbroken(2)
     expect process.stderr().count("it's being followed again") == names.size
+  })
+}
+
+test "a damaged record is lost and a half-written one isn't, beside a ring that's missing"
+    with scenarios {
+  on_site(() => {
+    var writer = Controller.new(8, 40, id: 24)
+    write_speeds(edit writer, ["7.04", "7.84", "7.05", "7.81", "7.00"])
+    writer.damage(2)
+    writer.write_part(20)
+    write_file("north", writer.file)
+    outcome = run_command("follow --once --history h --part-size 1 --keep 1 south north")
+    expect outcome.exit_code == 1 and outcome.stdout == "" and outcome.stderr.contains("south")
+    expect printed(run_command("report --history h south north"), exit_code: 1) == """
+      south
+        copied: 0 records
+        lost: 0 records
+        restarts: 0
+        margin now: unknown: no such file or folder
+
+      north
+        copied: 4 records
+        lost: 1 record
+        restarts: 0
+        closed parts: 4 (1 still here)
+        margin when last read: 3 slots
+        margin now: 8 slots; the history is 0 records behind
+
+      """
   })
 }
