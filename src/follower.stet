@@ -36,7 +36,7 @@ pub type Follower {
   // How many new records the latest search found.
   backlog: Int = 0,
   // The latest search found that the ring had gone backward. It may still have records to copy.
-  is_behind: Bool = false,
+  has_gone_backward: Bool = false,
   pub readonly passes_ended: Int = 0,
   // What was wrong with the ring in the latest pass.
   pub readonly trouble: Text? = none,
@@ -119,8 +119,8 @@ fn Follower.begin_pass(edit self) {
 
   @file = file
 
-  // A quick search could stop short of what shows that the ring is still behind.
-  is_full = @is_behind or (@backlog == 0 and @pass_began_at >= @full_search_at)
+  // A quick search could stop short of what shows that the ring has gone backward.
+  is_full = @has_gone_backward or (@backlog == 0 and @pass_began_at >= @full_search_at)
   @begin_search(if is_full { :full } else { :quick })
 }
 
@@ -152,7 +152,7 @@ fn Follower.search_on(edit self, take search: Search) {
     @full_search_at = now + max(full_search_interval, (now - @pass_began_at) * full_search_share)
   }
 
-  (@backlog, @is_behind) = (search.backlog(), search.is_behind())
+  (@backlog, @has_gone_backward) = (search.backlog(), search.has_gone_backward())
   if search.collection() is some(collection) {
     @reading = Reading { rate: speed.rate, spare_slots: search.spare_slots() }
     @phase = :collecting(collection)
@@ -221,7 +221,7 @@ fn add_if_new(
 }
 
 fn Follower.finish_reading(edit self) {
-  @end_pass(if @is_behind { pass.behind_message } else { none })
+  @end_pass(if @has_gone_backward { pass.backward_message } else { none })
 }
 
 fn Follower.end_pass(edit self, take trouble: Text?) {

@@ -123,7 +123,7 @@ test "whatever run numbers are taken, a ring is called backward just while it is
         while reader.run_pass() is :quick { expect is_backward or reader.trouble is none }
 
         for _ in 0..2 {
-          expect reader.trouble == if is_backward { pass.behind_message } else { none }
+          expect reader.trouble == if is_backward { pass.backward_message } else { none }
           last = reader.progress.last_in(7)
           expect (Int(last?.run else 0), Int(last?.position else 0)) == newest
           _ = reader.run_pass()

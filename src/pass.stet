@@ -123,9 +123,9 @@ pub fn Search.accept(edit self, take slots: List<Slot>) {
   }
 }
 
-// After lost writes, the margin depends on new records that are behind where the search began.
+// After lost writes, the margin depends on new records that come before where the search began.
 fn Search.has_seen_enough(self) -> Bool {
-  not @is_behind() and not (@may_have_lost_writes() and @spare_slots() > 0)
+  not @has_gone_backward() and not (@may_have_lost_writes() and @spare_slots() > 0)
 }
 
 // Whether a later run may have begun before the last record that was copied, and not just after it.
@@ -134,11 +134,11 @@ fn Search.may_have_lost_writes(self) -> Bool {
   last.run < newest.run and (not @is_last_in_place or newest.position <= last.position)
 }
 
-pub const behind_message = "it has gone backward: its records are older than the last one copied"
+pub const backward_message = "it has gone backward: its records are older than the last one copied"
 
 // Whether everything found so far is older than the last record that was copied, or the furthest is
 // of a lower run than another. If that's still so at the end, the file has gone backward.
-pub fn Search.is_behind(self) -> Bool {
+pub fn Search.has_gone_backward(self) -> Bool {
   (@last is some(last) and is_after(last, @newest?.stamp))
     or (@furthest is some(furthest) and @newest is some(newest) and furthest.run < newest.stamp.run)
 }

@@ -123,7 +123,7 @@ test "a run that starts behind the reader, because writes were lost, is found" {
   bench.writer.write(4)
   _ = bench.pass()
   bench.writer = on_disk
-  expect bench.search(:quick).is_behind()
+  expect bench.search(:quick).has_gone_backward()
 
   bench.writer.restart()
   bench.writer.write(2)

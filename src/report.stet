@@ -54,7 +54,7 @@ fn margin_now(path: Path, state: history.State) -> Text {
   file = RingFile.open(path)
   var search = Search.new(file.header, state.progress.last_in(file.header.id), :full)
   while search.next_span() is some(span) { search.accept(file.read(span)) }
-  if search.is_behind() { fail Unreadable { reason: pass.behind_message } }
+  if search.has_gone_backward() { fail Unreadable { reason: pass.backward_message } }
 
   margin = describe_margin(search.spare_slots(), state.reading.rate)
   "{margin}; the history is {records(search.backlog())} behind"
