@@ -2,8 +2,8 @@
 import ./entries
 import ./history
 import ./lookout { Lookout }
-import ./pace { Need, Pace, Reading }
-import ./pass { Collection, Depth, Found, Search }
+import ./pace { Need, Pace, Rate, Reading }
+import ./pass { Collection, Depth, Found, Search, backward_message }
 import ./ring { FileId, Record, Span }
 import ./ring_file { RingFile, Unreadable }
 import ./sequence { Progress }
@@ -12,31 +12,42 @@ import ./sequence { Progress }
 const full_search_interval = 1s
 const full_search_share = 100
 
-type Phase = resting | searching(Search) | collecting(Collection)
+// What's known of a ring for as long as it's the same file, with the same header.
+type OpenRing {
+  file: RingFile,
+  pace: Pace,
+  full_search_at: MonotonicTime,
+  // How many new records the latest search found.
+  backlog: Int = 0,
+  // That's the latest search's verdict. The ring may still have records to copy.
+  has_gone_backward: Bool = false,
+}
+
+// What lasts from the beginning of a pass to its end.
+type Pass {
+  ring: OpenRing,
+  began_at: MonotonicTime,
+  lookout: Lookout,
+  // The file has lost its name, and this pass is its last.
+  is_draining: Bool,
+  // A record that was found in the place of the last one copied, under the same run number.
+  rival: Record? = none,
+}
+
+type Phase =
+  | closed(overrun_at: MonotonicTime)  // It stays as urgent as it was when it was last open.
+  | resting(OpenRing)
+  | searching(Pass, Search)
+  | collecting(Pass, Collection)
 
 pub type Follower {
   path: Path,
   max_wait: Duration,
   pub readonly reading: Reading,
   pub readonly progress: Progress,
-  file: RingFile? = none,
-  // The open file has lost its name, and this pass is its last.
-  is_draining: Bool = false,
-  phase: Phase = :resting,
-  // A record that this pass found in the place of the last one copied, under the same run number.
-  rival: Record? = none,
-  // It's none between passes.
-  lookout: Lookout? = none,
-  // It's none until the ring has been opened.
-  pace: Pace? = none,
+  phase: Phase = :closed(MonotonicTime.distant_past()),
   due_at: MonotonicTime,
   ready_at: MonotonicTime,
-  pass_began_at: MonotonicTime,
-  full_search_at: MonotonicTime,
-  // How many new records the latest search found.
-  backlog: Int = 0,
-  // The latest search found that the ring had gone backward. It may still have records to copy.
-  has_gone_backward: Bool = false,
   pub readonly passes_ended: Int = 0,
   // What was wrong with the ring in the latest pass.
   pub readonly trouble: Text? = none,
@@ -51,22 +62,35 @@ pub fn Follower.new(take path: Path, state: history.State, max_wait: Duration) -
     progress: state.progress,
     due_at: now,
     ready_at: now,
-    pass_began_at: now,
-    full_search_at: now,
   }
 }
 
 pub fn Follower.need(self) -> Need {
   unread = match @phase {
-    :resting => 0
+    :closed(_) | :resting(_) => 0
     // Until the write position has been found once, any slot that we haven't seen may be unread.
-    :searching(search) => if @pace?.position is none { search.slots_left() } else { 0 }
-    :collecting(collection) => collection.slots_left()
+    :searching(pass, search) => if pass.ring.pace.position is none {
+      search.slots_left()
+    } else {
+      0
+    }
+    :collecting(_, collection) => collection.slots_left()
   }
 
-  overrun_at = @pace?.overrun_at(unread) else MonotonicTime.distant_past()
-  idle_until = @lookout?.idle_until else MonotonicTime.distant_past()
-  Need { due_at: @due_at, ready_at: @ready_at, overrun_at, idle_until }
+  idle_until = match @phase {
+    :closed(_) | :resting(_) => MonotonicTime.distant_past()
+    :searching(pass, _) | :collecting(pass, _) => pass.lookout.idle_until
+  }
+
+  Need { due_at: @due_at, ready_at: @ready_at, overrun_at: @phase.overrun_at(unread), idle_until }
+}
+
+fn Phase.overrun_at(self, unread: Int) -> MonotonicTime {
+  match self {
+    :closed(overrun_at) => overrun_at
+    :resting(ring) => ring.pace.overrun_at(unread)
+    :searching(pass, _) | :collecting(pass, _) => pass.ring.pace.overrun_at(unread)
+  }
 }
 
 // Returns the lines to add to the history. A ring that can't be read doesn't stop the others, so
@@ -77,120 +101,127 @@ pub fn Follower.step(edit self) -> Text {
 
   @ready_at = Clock.monotonic()
   @advance() catch Unreadable(e) {
-    (@file, @is_draining) = (none, false)
-    @end_pass(e.reason)
+    @end_pass(e.reason, next_at: Clock.monotonic() + @max_wait)
     ""
   }
 }
 
 fn Follower.advance(edit self) -> Text {
-  // This can fail, so it comes before the progress moves on.
-  @look_out()
-  match replace(edit @phase, :resting) {
-    :resting => @begin_pass()
-    :searching(search) => @search_on(search)
-    :collecting(collection) => return @collect_on(collection)
+  // The ring is left closed unless the step gets as far as setting the next phase.
+  closed = Phase.closed(@phase.overrun_at(unread: 0))
+  match replace(edit @phase, closed) {
+    :closed(_) => @begin_pass(none)
+    :resting(ring) => @begin_pass(ring)
+    :searching(pass, search) => @search_on(pass, search)
+    :collecting(pass, collection) => return @collect_on(pass, collection)
   }
 
   ""
 }
 
-fn Follower.look_out(edit self) {
-  edit watch = @lookout else return
-  slot = watch.next_slot(@ready_at) else return
-  file = @file else panic("a pass has a file")
-  watch.accept(file.glance_at(slot)?.stamp, @ready_at)
+fn Follower.begin_pass(edit self, take previous: OpenRing?) {
+  began_at = Clock.monotonic()
+  (ring, is_draining) = @open(previous, began_at)
+
+  // A quick search could stop short of a file's last records, or of what shows that it has gone
+  // backward.
+  is_full =
+    is_draining or ring.has_gone_backward or (ring.backlog == 0 and began_at >= ring.full_search_at)
+  lookout = Lookout.new(ring.file.header, @ready_at)
+  @begin_search(Pass { ring, began_at, lookout, is_draining }, if is_full { :full } else { :quick })
 }
 
-// Each pass opens the ring by its name, to notice a new file or a new header.
-fn Follower.begin_pass(edit self) {
-  (@pass_began_at, @rival) = (Clock.monotonic(), none)
-  file = RingFile.open(@path) catch e {
-    if @file is none { fail e }
-    return @begin_draining()
-  }
+// Each pass opens the ring by its name, to notice a new file or a new header. But a file that has
+// lost that name may still have records that we haven't read, so this returns that one, and true.
+fn Follower.open(self, take previous: OpenRing?, now: MonotonicTime) -> (OpenRing, Bool) {
+  rate = @reading.rate
+  var ring = take previous else return (OpenRing.new(RingFile.open(@path), rate, now), false)
+  file = RingFile.open(@path) catch Unreadable(_) { return (ring, true) }
+  if not ring.file.is_same_file(file) { return (ring, true) }
+  if ring.file.header != file.header { return (OpenRing.new(file, rate, now), false) }
 
-  if @file is some(previous) and not previous.is_same_file(file) { return @begin_draining() }
-
-  if @file?.header != file.header {
-    @pace = Pace.new(file.header.slot_count, @reading.rate, @pass_began_at)
-    (@backlog, @full_search_at) = (0, @pass_began_at)
-  }
-
-  @file = file
-
-  // A quick search could stop short of what shows that the ring has gone backward.
-  is_full = @has_gone_backward or (@backlog == 0 and @pass_began_at >= @full_search_at)
-  @begin_search(if is_full { :full } else { :quick })
+  ring.file = file
+  (ring, false)
 }
 
-// A file that has been removed or replaced may still have records that we haven't read.
-fn Follower.begin_draining(edit self) {
-  @is_draining = true
-  @begin_search(:full)
+fn OpenRing.new(take file: RingFile, rate: Rate, now: MonotonicTime) -> OpenRing {
+  OpenRing { pace: Pace.new(file.header.slot_count, rate, now), file, full_search_at: now }
 }
 
-fn Follower.begin_search(edit self, depth: Depth) {
-  header = @open_file().header
-  @lookout = Lookout.new(header, @ready_at)
-  @phase = :searching(Search.new(header, @progress.last_in(header.id), depth, @backlog))
+fn Follower.begin_search(edit self, take pass: Pass, depth: Depth) {
+  header = pass.ring.file.header
+  search = Search.new(header, @progress.last_in(header.id), depth, pass.ring.backlog)
+  @phase = :searching(pass, search)
 }
 
-fn Follower.open_file(self) -> read RingFile { @file else panic("a pass has a file") }
+fn Pass.look_out(edit self, now: MonotonicTime) {
+  slot = @lookout.next_slot(now) else return
+  @lookout.accept(@ring.file.glance_at(slot)?.stamp, now)
+}
 
-fn Follower.search_on(edit self, take search: Search) {
-  search.accept(@open_file().read(search.next_span() else panic("the search hasn't ended")))
+fn Follower.search_on(edit self, take pass: Pass, take search: Search) {
+  pass.look_out(@ready_at)
+  search.accept(pass.ring.file.read(search.next_span() else panic("the search hasn't ended")))
   if search.next_span() is not none {
-    @phase = :searching(search)
+    @phase = :searching(pass, search)
     return
   }
 
+  pass.ring.learn_from(search, pass.began_at)
+  collection = search.collection() else return @finish_reading(pass)
+  @reading = Reading { rate: pass.ring.pace.rate, spare_slots: search.spare_slots() }
+  @phase = :collecting(pass, collection)
+}
+
+// Takes in a search that has just ended.
+fn OpenRing.learn_from(edit self, search: Search, began_at: MonotonicTime) {
   now = Clock.monotonic()
-  edit speed = @pace else panic("a pass has a pace")
-  speed.observe(search.newest?.stamp.position else 0, now)
+  @pace.observe(search.newest?.stamp.position else 0, now)
   if search.depth is :full {
-    @full_search_at = now + max(full_search_interval, (now - @pass_began_at) * full_search_share)
+    @full_search_at = now + max(full_search_interval, (now - began_at) * full_search_share)
   }
 
   (@backlog, @has_gone_backward) = (search.backlog(), search.has_gone_backward())
-  if search.collection() is some(collection) {
-    @reading = Reading { rate: speed.rate, spare_slots: search.spare_slots() }
-    @phase = :collecting(collection)
-  } else {
-    @finish_reading()
-  }
 }
 
-fn Follower.collect_on(edit self, take collection: Collection) -> Text {
-  slots = @open_file().read(collection.next_span() else panic("the collection hasn't ended"))
+// Any read can fail, so they all come before the progress moves on.
+fn Follower.collect_on(edit self, take pass: Pass, take collection: Collection) -> Text {
+  pass.look_out(@ready_at)
+  slots = pass.ring.file.read(collection.next_span() else panic("the collection hasn't ended"))
 
   // This is read after the span, so that a reused run's records can't be taken for the old run's.
   // What the pass has read so far may be from before the restart, so it begins again.
-  if @read_rival() is some(rival) and rival != @rival {
-    @rival = rival
-    @begin_search(:full)
+  if @read_rival(pass.ring.file) is some(rival) and rival != pass.rival {
+    pass.rival = rival
+    pass.lookout = Lookout.new(pass.ring.file.header, @ready_at)
+    @begin_search(pass, :full)
     return ""
   }
 
-  (id, now) = (@open_file().header.id, Clock.now())
+  (id, now) = (pass.ring.file.header.id, Clock.now())
   var lines = ""
   for found in collection.accept(slots) {
-    add_if_new(edit lines, edit @progress, id, found, @rival, now)
+    add_if_new(edit lines, edit @progress, id, found, pass.rival, now)
   }
 
-  if collection.next_span() is none { @finish_reading() } else { @phase = :collecting(collection) }
+  if collection.next_span() is none {
+    @finish_reading(pass)
+  } else {
+    @phase = :collecting(pass, collection)
+  }
+
   lines
 }
 
-fn Follower.read_rival(self) -> Record? {
-  header = @open_file().header
+fn Follower.read_rival(self, file: RingFile) -> Record? {
+  header = file.header
   last = try @progress.last_in(header.id)
   slot = header.slot_of(last.position)
 
   // One read is enough to rule a rival out.
-  if not @progress.is_rival(header.id, try @open_file().glance_at(slot)) { return none }
+  if not @progress.is_rival(header.id, try file.glance_at(slot)) { return none }
 
-  slots = @open_file().read(Span { first_slot: slot, count: 1 })
+  slots = file.read(Span { first_slot: slot, count: 1 })
   if slots[0] is :whole(record) and @progress.is_rival(header.id, record) { record } else { none }
 }
 
@@ -220,24 +251,17 @@ fn add_if_new(
   entries.add_record(edit lines, file, found.record, events, now)
 }
 
-fn Follower.finish_reading(edit self) {
-  @end_pass(if @has_gone_backward { pass.backward_message } else { none })
+fn Follower.finish_reading(edit self, take pass: Pass) {
+  // That file is done with, and the next step opens whatever has the name now.
+  if pass.is_draining { return }
+
+  trouble = if pass.ring.has_gone_backward { backward_message } else { none }
+  @end_pass(trouble, next_at: pass.ring.pace.next_look_at(@max_wait))
+  @phase = :resting(take pass.ring)
 }
 
-fn Follower.end_pass(edit self, take trouble: Text?) {
-  @lookout = none
-  if @is_draining {
-    (@file, @is_draining) = (none, false)
-    return
-  }
-
+fn Follower.end_pass(edit self, take trouble: Text?, next_at: MonotonicTime) {
   @passes_ended += 1
-  @due_at = if @file is not none and @pace is some(speed) {
-    speed.next_look_at(@max_wait)
-  } else {
-    Clock.monotonic() + @max_wait
-  }
-
-  @ready_at = @due_at
+  (@due_at, @ready_at) = (next_at, next_at)
   @trouble = trouble
 }

@@ -15,9 +15,9 @@ fn follower_of(writer: Controller) -> Follower {
 fn Follower.run_pass(edit self) -> Depth {
   _ = tasks.sleep(@need().ready_at - Clock.monotonic())
   _ = @step()
-  :searching(search) = copy @phase else panic("a pass begins with a search")
-  while @phase is not :resting { _ = @step() }
-  search.depth
+  depth = if @phase is :searching(_, search) { search.depth } else { panic("it searches first") }
+  while @phase is not :resting(_) { _ = @step() }
+  depth
 }
 
 // Follows for this long, with `records` written before each pass, and counts the full searches.
@@ -46,7 +46,7 @@ test "full searches that are slow take only a hundredth of the time" {
   var reader = follower_of(writer)
   _ = reader.step()
   _ = tasks.sleep(100ms)
-  while reader.phase is not :resting { _ = reader.step() }
+  while reader.phase is not :resting(_) { _ = reader.step() }
   expect reader.full_searches(edit writer, 0, 9500ms) == 0
   expect reader.full_searches(edit writer, 0, 1s) == 1
 }
@@ -70,12 +70,23 @@ test "a ring that's formatted again is paced by its new size" {
   expect reader.need().overrun_at == Clock.monotonic() + 4s
 }
 
+test "a ring that can't be read stays as urgent as it was, and is tried again after the longest wait" {
+  var reader = follower_of(Controller.new(100))
+  _ = reader.run_pass()
+  overrun_at = reader.need().overrun_at
+
+  Fs.files["t1"].truncate(30)
+  while reader.trouble is none { _ = reader.step() }
+  expect reader.need().overrun_at == overrun_at
+  expect reader.need().ready_at == Clock.monotonic() + 250ms
+}
+
 test "a pass is due from when it could have begun, until it ends" {
   var reader = follower_of(Controller.new(100))
   due_at = reader.need().due_at
   _ = tasks.sleep(5s)
   _ = reader.step()
-  while reader.phase is not :resting {
+  while reader.phase is not :resting(_) {
     expect reader.need().due_at == due_at
     _ = reader.step()
   }
@@ -138,7 +149,7 @@ fn Follower.take_steps(edit self, limit: Int = Int.max_value()) -> List<Text> {
   var lines = ""
   for _ in 0..limit {
     lines.add(@step())
-    if @phase is :resting { break }
+    if @phase is :resting(_) { break }
   }
 
   written = lines.lines().map(line => "{line}\n")
