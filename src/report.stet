@@ -7,7 +7,7 @@ import ./parts
 import ./pass { Search }
 import ./ring_file { RingFile, Unreadable }
 import ./sequence { Gap, Label }
-import ./since { Recent, Since }
+import ./since { Missing, Recent, Since }
 import ./totals { Totals }
 
 pub data Report { text: Text, is_all_well: Bool }
@@ -138,15 +138,31 @@ spec fn is_extended(before: [Text], after: [Text], by_one: Bool) -> Bool {
   after.size == before.size + (if by_one { 1 } else { 0 }) and after[..before.size] == before
 }
 
+// The totals whose losses and restarts are reported.
+fn Tally.reported(self) -> Totals { @recent?.totals else @totals }
+
+// Each total that isn't exact says "at least".
+data Exactness { copied: Bool, lost: Bool, restarts: Bool }
+
+fn Tally.exactness(self) -> Exactness {
+  (sums, missing) = (@reported(), @recent?.missing else Missing {})
+
+  // A damaged line may have added to any total, at any time.
+  is_intact = not @totals.has_damage and not sums.has_damage
+  Exactness {
+    copied: not @totals.has_damage,
+    lost: is_intact and sums.is_loss_exact and not missing.losses,
+    restarts: is_intact and not missing.restarts,
+  }
+}
+
 fn Tally.describe(self) -> Text {
-  sums = @recent?.totals else @totals
+  (sums, is_exact) = (@reported(), @exactness())
   period = if @recent is some(recent) { " since {recent.since}" } else { "" }
-  is_whole = not @totals.has_damage and not sums.has_damage
-  has_all_restarts = is_whole and @recent?.may_lack_restarts != true
-  var text = "  copied: {qualifier(not @totals.has_damage)}{records(@totals.copied)}\n"
-  text.add("  lost{period}: {qualifier(is_whole and sums.is_loss_exact)}{records(sums.lost)}\n")
+  var text = "  copied: {qualifier(is_exact.copied)}{records(@totals.copied)}\n"
+  text.add("  lost{period}: {qualifier(is_exact.lost)}{records(sums.lost)}\n")
   for loss in @losses { text.add("    {loss}\n") }
-  text.add("  restarts{period}: {qualifier(has_all_restarts)}{describe_restarts(sums)}\n")
+  text.add("  restarts{period}: {qualifier(is_exact.restarts)}{describe_restarts(sums)}\n")
   for restart in @restarts { text.add("    {restart}\n") }
   if @damaged_lines > 0 {
     text.add("  damaged lines in the history: {@damaged_lines}\n")

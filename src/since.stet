@@ -28,12 +28,15 @@ fn is_well_formed(text: Str) -> Bool {
     and not text.contains(":60")
 }
 
+// Whether parts that have gone may have had any losses, or any restarts, since the time.
+pub data Missing { losses: Bool = false, restarts: Bool = false }
+
 // What a history's lines add up to, leaving out those that were noticed before `since`.
 // Parts may be missing from them, so each carried line is compared with the lines before it.
 pub type Recent {
   pub readonly since: Since,
   pub readonly totals: Totals = Totals {},
-  pub readonly may_lack_restarts: Bool = false,
+  pub readonly missing: Missing = Missing {},
   // The last carried line's totals and all the lines after it, whatever their times.
   seen: Totals = Totals {},
   last_record: List<u8> = [],
@@ -52,7 +55,7 @@ pub fn Recent.add_record(edit self, line: [u8]) {
 pub fn Recent.add(edit self, entry: Entry?) -> Bool {
   // A line from before the time changes no total and no mark, and any other is added as usual.
   claim if time_of(entry) is some(noticed) {
-    @may_lack_restarts == old @may_lack_restarts
+    @missing == old @missing
       and @totals
         == if noticed < @since.moment { old @totals } else { with_entry(old @totals, entry) }
   }
@@ -97,13 +100,14 @@ fn Recent.allow_for_missing(edit self, carried: Carried) {
   // A replacement, or a gap of at least 0, doesn't change a total that's already a lower bound.
   may_be_uncounted = not all.is_loss_exact and (@seen.is_loss_exact or not @runs_on_to(carried))
   if (all.lost != @seen.lost or may_be_uncounted) and not @is_earlier(all.latest_loss) {
-    @totals.is_loss_exact = false
+    @missing.losses = true
   }
 
   if all.restart_lines != @seen.restart_lines and not @is_earlier(all.latest_restart) {
-    @may_lack_restarts = true
+    @missing.restarts = true
   }
 
+  // So the next carried line is only compared with what comes after this one.
   @seen = all
 }
 
