@@ -108,7 +108,7 @@ fn add_part(edit carried: Carried, file: io.File, ending: [u8]) {
   carried.parts += 1
   var bytes_read = 0
   each_line(file, 0, line => {
-    carried.totals.add_line(line)
+    carried.totals.add(entries.skim(line))
     share_time(edit bytes_read, line)
     true
   })

@@ -77,9 +77,6 @@ fn add(edit lines: Text, entry: Entry) { checked_line.add(edit lines, entry) }
 
 pub fn is_record(line: [u8]) -> Bool { line.starts_with(`{"type":"record",`) }
 
-// This is much quicker than `decode`, for counting the records of a long history.
-pub fn is_intact_record(line: [u8]) -> Bool { is_record(line) and is_intact(line) }
-
 pub fn is_replacement(line: [u8]) -> Bool { line.starts_with(`{"type":"replacement",`) }
 
 // No record's line is this long, even if each byte of the largest payload takes six to escape.
@@ -102,4 +99,13 @@ pub fn is_cut_short(line: [u8]) -> Bool {
 // Returns none if the line, with its newline, is cut short or damaged.
 pub fn decode(line: [u8]) -> Entry? {
   if is_intact(line) { json.try_decode<Entry>(try line.utf8()) } else { none }
+}
+
+// As much of a line as it takes to count it.
+pub type Skimmed = record | other(Entry) | damaged
+
+// This is much quicker than `decode` on a long history, since it only checks a record's checksum.
+pub fn skim(line: [u8]) -> Skimmed {
+  if is_record(line) and is_intact(line) { return :record }
+  if decode(line) is some(entry) { :other(entry) } else { :damaged }
 }

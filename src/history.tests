@@ -282,7 +282,7 @@ type Step = record(NextRecord) | flush | reopen(has_checkpoint: Bool)
 
 fn totals_of(lines: Str) -> Totals {
   var sums = Totals {}
-  for line in lines.lines() { sums.add_line("{line}\n") }
+  for line in lines.lines() { sums.add(entries.skim("{line}\n")) }
   sums
 }
 

@@ -1,6 +1,6 @@
 // Reports a ring's losses and restarts from its history, and its margin from the ring as it is now.
 // It only reads, so it can run beside a watcher.
-import ./entries { Entry }
+import ./entries { Skimmed }
 import ./history { Place }
 import ./pace { Rate }
 import ./parts
@@ -78,55 +78,54 @@ type Tally {
   damaged_lines: Int = 0,
 }
 
-fn Tally.add(edit self, line: [u8]) {
-  if entries.is_intact_record(line) {
-    @totals.copied += 1
-    return
-  }
+// Takes a line of NAME.jsonl.
+fn Tally.add(edit self, bytes: [u8]) {
+  line = entries.skim(bytes)
+  @totals.add(line)
+  if line is :record { return }
 
-  entry = entries.decode(line)
-  @totals.add(entry)
-  @list(entry)
+  if edit @recent is some(recent) { recent.add(line) }
+  @list(line)
 }
 
-// The closed parts are in the whole history's totals already.
-fn Tally.add_closed(edit self, line: [u8]) {
-  if not entries.is_intact_record(line) {
-    @list(entries.decode(line))
-  } else if edit @recent is some(recent) {
-    recent.add_record(line)
+// Takes a line of a closed part, which is in the whole history's totals already.
+fn Tally.add_closed(edit self, bytes: [u8]) {
+  line = entries.skim(bytes)
+  if edit @recent is some(recent) {
+    if line is :record { recent.add_record(bytes) } else { recent.add(line) }
   }
+
+  @list(line)
 }
 
-// `found` is none for a damaged line.
-fn Tally.list(edit self, found: Entry?) {
+fn Tally.list(edit self, line: Skimmed) {
   // A line is listed just if it wasn't noticed before the time, and after those already listed.
-  claim is_extended(old @losses, @losses, match found {
-    some(:gap(entry)) => (old self).covers(entry.noticed)
-    some(:replacement(entry)) => (old self).covers(entry.noticed)
+  claim is_extended(old @losses, @losses, match line {
+    :other(:gap(entry)) => (old self).covers(entry.noticed)
+    :other(:replacement(entry)) => (old self).covers(entry.noticed)
     else => false
   })
 
   claim is_extended(
     old @restarts,
     @restarts,
-    found is some(:restart(entry)) and (old self).covers(entry.noticed),
+    line is :other(:restart(entry)) and (old self).covers(entry.noticed),
   )
 
-  if edit @recent is some(recent) and not recent.add(found) { return }
+  if @recent is some(recent) and recent.leaves_out(line) { return }
 
-  match found {
-    some(:record(_) | :carried(_)) => {}
-    some(:gap(entry)) => @losses.push("{entry.noticed}  {describe_gap(entry.event.value)}")
-    some(:replacement(entry)) => {
+  match line {
+    :record | :other(:record(_) | :carried(_)) => {}
+    :other(:gap(entry)) => @losses.push("{entry.noticed}  {describe_gap(entry.event.value)}")
+    :other(:replacement(entry)) => {
       after = name_of(entry.event.value.after)
       @losses.push("{entry.noticed}  any after {after}, when the file was replaced")
     }
-    some(:restart(entry)) => {
+    :other(:restart(entry)) => {
       restart = entry.event.value
       @restarts.push("{entry.noticed}  from run {restart.from_run} to run {restart.to_run}")
     }
-    none => @damaged_lines += 1
+    :damaged => @damaged_lines += 1
   }
 }
 

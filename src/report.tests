@@ -56,7 +56,7 @@ test "a report since a time is one of just the later lines that are there, and m
   for step in steps {
     lines =
       step.record.lines(edit carried.progress, at_hour(step.hour)).lines().map(line => "{line}\n")
-    for line in lines { carried.totals.add_line(line) }
+    for line in lines { carried.totals.add(entries.skim(line)) }
     if step.hour >= hour { later.extend(lines[..lines.size - 1]) }
     file.append(lines)
     match step.ending {

@@ -1,6 +1,6 @@
 // The losses and restarts that were noticed at a given time or later.
 import time
-import ./entries { Carried, Entry }
+import ./entries { Carried, Skimmed }
 import ./totals { Totals }
 
 // The report names the time just as it was typed.
@@ -51,41 +51,42 @@ pub fn Recent.add_record(edit self, line: [u8]) {
   @last_record.extend(line)
 }
 
-// Returns false if the entry is left out. It's none for a damaged line.
-pub fn Recent.add(edit self, entry: Entry?) -> Bool {
+pub fn Recent.add(edit self, line: Skimmed) {
   // A line from before the time changes no total and no mark, and any other is added as usual.
-  claim if time_of(entry) is some(noticed) {
+  claim if time_of(line) is some(noticed) {
     @missing == old @missing
       and @totals
-        == if noticed < @since.moment { old @totals } else { with_entry(old @totals, entry) }
+        == if noticed < @since.moment { old @totals } else { with_line(old @totals, line) }
   }
 
   // Nothing is counted that can't be dated, such as the totals of a part that has gone.
-  claim if time_of(entry) is none {
+  claim if time_of(line) is none {
     @totals.lost == old @totals.lost
       and @totals.restarts == old @totals.restarts
       and @totals.restart_lines == old @totals.restart_lines
   }
 
-  if entry is some(:carried(carried)) { @allow_for_missing(carried) }
-  @seen.add(entry)
-  if @is_earlier(entry?.noticed()) { return false }
-  @totals.add(entry)
-  true
+  if line is :other(:carried(carried)) { @allow_for_missing(carried) }
+  @seen.add(line)
+  if not @leaves_out(line) { @totals.add(line) }
 }
 
-spec fn time_of(entry: Entry?) -> Moment? {
-  match entry {
-    some(:gap(gap)) => gap.noticed
-    some(:replacement(replacement)) => replacement.noticed
-    some(:restart(restart)) => restart.noticed
+spec fn time_of(line: Skimmed) -> Moment? {
+  match line {
+    :other(:gap(gap)) => gap.noticed
+    :other(:replacement(replacement)) => replacement.noticed
+    :other(:restart(restart)) => restart.noticed
     else => none
   }
 }
 
-fn with_entry(take sums: Totals, entry: Entry?) -> Totals {
-  sums.add(entry)
+fn with_line(take sums: Totals, line: Skimmed) -> Totals {
+  sums.add(line)
   sums
+}
+
+pub fn Recent.leaves_out(self, line: Skimmed) -> Bool {
+  line is :other(entry) and @is_earlier(entry.noticed())
 }
 
 fn Recent.is_earlier(self, noticed: Moment?) -> Bool {

@@ -1,6 +1,6 @@
 // What a history's lines add up to.
 import json { Json }
-import ./entries { Entry }
+import ./entries { Skimmed }
 import ./sequence { Gap, Restart }
 
 pub data Totals is Json {
@@ -18,28 +18,23 @@ pub data Totals is Json {
   latest_restart: Moment? = none,
 }
 
-pub fn Totals.add_line(edit self, line: [u8]) {
-  if entries.is_intact_record(line) { @copied += 1 } else { @add(entries.decode(line)) }
-}
-
-// `entry` is none for a damaged line.
-pub fn Totals.add(edit self, entry: Entry?) {
-  match entry {
-    some(:record(_)) => @copied += 1
-    some(:gap(gap)) => {
+pub fn Totals.add(edit self, line: Skimmed) {
+  match line {
+    :record | :other(:record(_)) => @copied += 1
+    :other(:gap(gap)) => {
       @latest_loss = latest(@latest_loss, gap.noticed, is_first: not @has_losses())
       @add_loss(gap.event.value)
     }
-    some(:replacement(replacement)) => {
+    :other(:replacement(replacement)) => {
       @latest_loss = latest(@latest_loss, replacement.noticed, is_first: not @has_losses())
       @is_loss_exact = false
     }
-    some(:restart(restart)) => {
+    :other(:restart(restart)) => {
       @latest_restart = latest(@latest_restart, restart.noticed, is_first: @restart_lines == 0)
       @add_restart(restart.event.value)
     }
-    some(:carried(_)) => {}
-    none => @has_damage = true
+    :other(:carried(_)) => {}
+    :damaged => @has_damage = true
   }
 }
 
