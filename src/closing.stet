@@ -106,33 +106,16 @@ fn Place.link_as_part(self, number: Number) {
 // the file, so that they're what the report would have said of it, even if it has been damaged.
 fn add_part(edit carried: Carried, file: io.File, ending: [u8]) {
   carried.parts += 1
-  var bytes_read = 0
   each_line(file, 0, line => {
     carried.totals.add(entries.skim(line))
-    share_time(edit bytes_read, line)
     true
   })
 
   var lines = Replay.new(carried.progress), rest = ending
   while rest.find('\n') is some(length) {
-    line = rest[..length + 1]
-    rest = rest[line.size..]
-    lines.add(line)
-    share_time(edit bytes_read, line)
+    lines.add(rest[..length + 1])
+    rest = rest[length + 1..]
   }
 
   carried.progress = lines.finish()
-  _ = tasks.sleep(0s)  // There may be thousands of small parts.
-}
-
-const bytes_per_turn = 128 << 10
-
-// Gives the rings a turn now and then. `yield_now` would keep them waiting for a millisecond for
-// each history that's being closed.
-fn share_time(edit bytes_read: Int, line: [u8]) {
-  bytes_read += line.size
-  if bytes_read >= bytes_per_turn {
-    bytes_read = 0
-    _ = tasks.sleep(0s)
-  }
 }

@@ -57,7 +57,11 @@ fn list_each(places: [Place], stage: Stage) -> List<List<Number>> {
   found.map(numbers => numbers.sorted())
 }
 
-// Compressed parts may pile up, and `io.list_names` would keep the rings waiting for all of them.
+// The rings are read on another core, but this one notices signals and writes the other histories.
+// Reads, syncs and removals let those tasks run, but `read_names` and `io.rename_new` don't.
+fn let_others_run() { _ = tasks.sleep(0s) }
+
+// Compressed parts may pile up, and `io.list_names` would hold and sort all of their names.
 fn each_name(path: Path, visit: fn(Str)) {
   folder = io.Folder.open_to_read(path)
   var is_first = true
@@ -70,7 +74,7 @@ fn each_name(path: Path, visit: fn(Str)) {
     if batch.is_empty() { return }
     for entry in batch { visit(entry.text()) }
     is_first = false
-    _ = tasks.sleep(0s)
+    let_others_run()
   }
 }
 
@@ -103,7 +107,7 @@ pub fn publish(place: Place, numbers: [Number]) {
 
   for number in numbers {
     move_to_closed(place, number)
-    _ = tasks.sleep(0s)  // There may be thousands of small parts.
+    let_others_run()  // There may be thousands of small parts.
   }
 
   // In the other order, a power cut could leave a part with neither name.
@@ -141,7 +145,6 @@ pub fn prune(places: [Place], keep: Keep?) {
       part = path(places[i], :closed, number)
       io.remove(part, durable: false)
       Log.line("tidewatch: deleted {part.display()}")
-      _ = tasks.sleep(0s)
     }
   }
 }
