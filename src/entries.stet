@@ -105,7 +105,7 @@ pub fn decode(line: [u8]) -> Entry? {
 pub type Skimmed = record | other(Entry) | damaged
 
 // This is much quicker than `decode` on a long history, since it only checks a record's checksum.
-pub fn skim(line: [u8]) -> Skimmed {
+pub inline fn skim(line: [u8]) -> Skimmed {
   if is_record(line) and is_intact(line) { return :record }
   if decode(line) is some(entry) { :other(entry) } else { :damaged }
 }

@@ -82,19 +82,22 @@ type Tally {
 fn Tally.add(edit self, bytes: [u8]) {
   line = entries.skim(bytes)
   @totals.add(line)
-  if line is :record { return }
-
-  if edit @recent is some(recent) { recent.add(line) }
-  @list(line)
+  if line is not :record { @add_other(line) }
 }
 
 // Takes a line of a closed part, which is in the whole history's totals already.
 fn Tally.add_closed(edit self, bytes: [u8]) {
   line = entries.skim(bytes)
-  if edit @recent is some(recent) {
-    if line is :record { recent.add_record(bytes) } else { recent.add(line) }
+  if line is not :record {
+    @add_other(line)
+  } else if edit @recent is some(recent) {
+    recent.add_record(bytes)
   }
+}
 
+// Takes a line that isn't a record, from either.
+fn Tally.add_other(edit self, line: Skimmed) {
+  if edit @recent is some(recent) { recent.add(line) }
   @list(line)
 }
 

@@ -195,6 +195,21 @@ data FileState {
   stay: Stay?,
 }
 
+fn FileState.begin_turn(edit self, turn: Int, stamp: Stamp) {
+  stay = @stay else Stay { first: stamp, first_turn: turn, last_turn: turn }
+  @stay = Stay { ..stay, last_turn: turn }
+}
+
+// This is done for every record, so it reuses the last payload's memory.
+fn FileState.set_payload(edit self, payload: [u8]?) {
+  if edit @payload is some(kept) and payload is some(bytes) {
+    kept.clear()
+    kept.extend(bytes)
+  } else {
+    @payload = payload
+  }
+}
+
 // How far a history has got. It remembers every file that has had the ring's name, so that nothing
 // is copied twice if an old one is put back.
 pub type Progress {
@@ -314,19 +329,17 @@ fn Progress.replacement_by(self, file: FileId) -> Replacement? {
 }
 
 // Makes this the last record copied.
-fn Progress.move_to(edit self, file: FileId, stamp: Stamp, take payload: List<u8>?) {
-  var stay = @files.get(file)?.stay
-  if @current != file {
-    turn = (@files.filter_map((_, known) => known.stay?.last_turn).max() else 0) + 1
-    stay = Stay {
-      first: stay?.first else stamp,
-      first_turn: stay?.first_turn else turn,
-      last_turn: turn,
-    }
-  }
-
-  @files[file] = FileState { last: stamp, payload, stay }
+fn Progress.move_to(edit self, file: FileId, stamp: Stamp, payload: [u8]?) {
+  turn = if @current == file { none } else { @latest_turn() + 1 }
+  edit known = @files.get_or_insert(file, FileState { last: stamp, payload: none, stay: none })
+  if turn is some(number) { known.begin_turn(number, stamp) }
+  known.last = stamp
+  known.set_payload(payload)
   @current = file
+}
+
+fn Progress.latest_turn(self) -> Int {
+  @files.filter_map((_, known) => known.stay?.last_turn).max() else 0
 }
 
 // Whether this record has the run and position of the last one copied, but is a different record.
