@@ -85,9 +85,10 @@ fn Place.read_checkpoint(self) -> Checkpoint? {
 
 // Calls `visit` with each line from `start` on, newline included, until it returns false.
 pub fn each_line<E>(file: io.File, start: Size, visit: fn([u8]) -> Bool fails E) {
-  var reader = file.reader(start), at = start
+  var reader = file.reader(start), at = start, line = List<u8>()
   while reader.read_until('\n') is some(found) {
-    var line = found
+    line.clear()
+    line.extend(found)
     if reader.position() > at + line.size { line.push('\n') }
     at += line.size
     if not visit(line) { return }
