@@ -1,5 +1,11 @@
 # Notes
 
+## Open questions
+- **Should the history remember more of each file, to close one hole in rule 2?** Only a file's first and last
+  records are kept, and those can't show a whole turn of the counter that a run spent elsewhere. Say that #0 is
+  copied from file A, then #1, #5 and the next turn's #3 from B, and then #4 and #6 from A. The report calls #5
+  lost, though it was copied. A fix would change answers, so for now it's among README.md's limits.
+
 ## Rules that must always hold
 README.md's "Limits" and the other rules below give the only exceptions.
 
@@ -41,9 +47,6 @@ README.md's "Limits" and the other rules below give the only exceptions.
 - A power cut may lose any number of a controller's writes. So once the last copied record has been
   overwritten, a gap across a restart is marked "at least", unless the positions rule that out, which
   they can only do in a file's first 65,535 records.
-- Three losses leave no trace in the file, and aren't counted: 65,536 or more numbers that a controller
-  skips within one gap, some numbers that it skips in a gap across a restart, and writes that it loses
-  unseen without losing any that were copied.
 - A half-written newest record isn't a loss. It's copied once it's whole, or the next run overwrites it.
 - A gap across a restart can be "at least 0", if no record is known to be missing but some may be.
 - A restart is reported once a record of the new run is copied, and a replacement once one of the new
@@ -55,10 +58,8 @@ README.md's "Limits" and the other rules below give the only exceptions.
 - A file has only come back if a record was copied from it before. A gap isn't taken back if its records
   turn up later in another file.
 - A damaged record is a loss, and is reported when the next whole record is copied.
-- Wiped and stale slots are rare, and can cost whole records, which are counted as gaps. One can hide
-  newer records until the next full search of a quiet ring. That comes after a second, or after 100
-  times as long as the last one took if that's longer. And a stale slot's own record is called lost if
-  newer ones come before it in the file.
+- A quiet ring is searched in full after a second, or after 100 times as long as the last such search took
+  if that's longer.
 - A sequence number that a controller repeats reads as a skip of 65,535 numbers.
 - A ring that's missing, malformed or has gone backward is logged once and tried again, while the
   others carry on.
@@ -79,8 +80,8 @@ README.md's "Limits" and the other rules below give the only exceptions.
   appear in `closed` again, with the same number and contents.
 - A history that has been cut short, or whose checkpoint is damaged, is refused until the checkpoint is
   removed. It then carries on from its last whole record, unless it has a damaged line.
-- A checkpoint holds each file's last payload. If it's from before they did, the watcher finds them in
-  the history as it starts. That takes one reading of all of it if the ring was ever replaced.
+- A checkpoint holds each file's last payload, its first record and its turns. If it's from before they did,
+  the watcher finds them in the history as it starts. That means reading all of it if the ring was ever replaced.
 - Nobody edits a history, or restores it with an earlier checkpoint. Deleted lines wouldn't be counted
   as lost once the checkpoint was removed. A damaged line after an earlier checkpoint would be taken for
   a crash's, and be cut off with all the later lines, as a gap.
